@@ -1,0 +1,136 @@
+// Sets of days that have a simple shape. Descriptions and phrases are both unions of these.
+import ./calendar { Day, Position, dawn, dusk }
+
+// Both ends are included. It's empty if last is less than first.
+pub data Range { first: Int, last: Int }
+
+pub const all_time = Range { first: dawn, last: dusk }
+pub const all_months = Range { first: 1, last: 12 }
+pub const all_days = Range { first: 1, last: 31 }
+
+pub fn only(value: Int) -> Range { Range { first: value, last: value } }
+
+pub fn Range.has(self, value: Int) -> Bool { @first <= value <= @last }
+pub fn Range.is_empty(self) -> Bool { @last < @first }
+pub fn Range.is_single(self) -> Bool { @first == @last }
+
+pub fn Range.overlap(self, other: Range) -> Range {
+  Range { first: max(@first, other.first), last: min(@last, other.last) }
+}
+
+// The days in a span of positions whose month and day of the month are in the given ranges. "March
+// in the 1920s" is a window, and so are "before 1900" and "the 5th of some month".
+pub data Window { span: Range = all_time, months: Range = all_months, days: Range = all_days }
+
+pub fn Window.has(self, day: Day) -> Bool {
+  @span.has(day.position()) and @months.has(day.month) and @days.has(day.day)
+}
+
+pub fn Window.overlap(self, other: Window) -> Window {
+  claim every day: Day { result.has(day) == (@has(day) and other.has(day)) }
+
+  Window {
+    span: @span.overlap(other.span),
+    months: @months.overlap(other.months),
+    days: @days.overlap(other.days),
+  }
+}
+
+// Whether any year has a day with these fields. If so, one comes at least every eight years, which
+// keeps the two searches below short.
+fn Window.has_possible_fields(self) -> Bool {
+  claim if not result {
+    every day: Day { not @has(day) }
+  }
+
+  months = @months.overlap(all_months)
+  days = @days.overlap(all_days)
+  if months.is_empty() or days.is_empty() { return false }
+  not months.is_single() or days.first <= calendar.longest_month_length(months.first)
+}
+
+pub fn Window.first_day(self) -> Day? {
+  claim if result is some(first) { @has(first) }
+  claim every day: Day {
+    if @has(day) { result is some(first) and first.position() <= day.position() }
+  }
+
+  if not @has_possible_fields() { return none }
+  span = @span.overlap(all_time)
+  for position in span.first..span.last + 1 {
+    invariant every day: Day {
+      if @has(day) { day.position() >= position }
+    }
+
+    if calendar.day_at(position) is some(found) and @has(found) { return found }
+  }
+
+  none
+}
+
+pub fn Window.last_day(self) -> Day? {
+  claim if result is some(last) { @has(last) }
+  claim every day: Day {
+    if @has(day) { result is some(last) and day.position() <= last.position() }
+  }
+
+  if not @has_possible_fields() { return none }
+  span = @span.overlap(all_time)
+  for position in reverse span.first..span.last + 1 {
+    invariant every day: Day {
+      if @has(day) { day.position() < position }
+    }
+
+    if calendar.day_at(position) is some(found) and @has(found) { return found }
+  }
+
+  none
+}
+
+// Returns the same days, in a span that starts and ends on one of them, or none if there aren't
+// any. An open end stays open.
+pub fn Window.trimmed(self) -> Window? {
+  claim every day: Day { @has(day) == (result is some(kept) and kept.has(day)) }
+
+  first = try @first_day()
+  last = try @last_day()
+  span = Range {
+    first: if @span.first <= dawn { dawn } else { first.position() },
+    last: if @span.last >= dusk { dusk } else { last.position() },
+  }
+
+  Window { ..self, span }
+}
+
+// Counts the days, up to the ends of the calendar.
+pub fn Window.count(self) -> Int {
+  span = @span.overlap(all_time)
+  if span.is_empty() { return 0 }
+  first_year = calendar.year_at(span.first)
+  last_year = calendar.year_at(span.last)
+  if first_year == last_year { return @count_in(first_year) }
+
+  // The years in between are whole, so they differ only in whether they're leap years.
+  whole = Window { ..self, span: all_time }
+  leap_years = leap_years_through(last_year - 1) - leap_years_through(first_year)
+  common_years = last_year - first_year - 1 - leap_years
+  between = leap_years * whole.count_in(2000) + common_years * whole.count_in(2001)
+  @count_in(first_year) + between + @count_in(last_year)
+}
+
+fn Window.count_in(self, year: Int) -> Int {
+  var total = 0
+  for month in max(@months.first, 1)..=min(@months.last, 12) {
+    before = calendar.position_of(year, month, 0)
+    first = max(max(@days.first, 1), @span.first - before)
+    last = min(min(@days.last, calendar.month_length(year, month)), @span.last - before)
+    if first <= last { total += last - first + 1 }
+  }
+
+  total
+}
+
+// Counts from year 1, so it's negative for earlier years.
+fn leap_years_through(year: Int) -> Int {
+  year.floor_div(4) - year.floor_div(100) + year.floor_div(400)
+}
