@@ -134,3 +134,78 @@ fn Window.count_in(self, year: Int) -> Int {
 fn leap_years_through(year: Int) -> Int {
   year.floor_div(4) - year.floor_div(100) + year.floor_div(400)
 }
+
+pub spec fn any_has(windows: [Window], day: Day) -> Bool {
+  any each in windows { each.has(day) }
+}
+
+// Returns the days of the windows that aren't in any of the holes. Every window that it returns has
+// a day in it, and the ones that come from the same window don't overlap.
+pub fn subtract(windows: [Window], holes: [Window]) -> List<Window> {
+  claim every day: Day {
+    any_has(result, day) == (any_has(windows, day) and not any_has(holes, day))
+  }
+
+  var left = trim_all(windows)
+  for at, hole in holes {
+    invariant every day: Day {
+      any_has(left, day) == (any_has(windows, day) and not any_has(holes[..at], day))
+    }
+
+    left = cut_out(left, hole)
+  }
+
+  left
+}
+
+pub fn trim_all(windows: [Window]) -> List<Window> {
+  claim every day: Day { any_has(result, day) == any_has(windows, day) }
+
+  var kept = List<Window>()
+  for at, window in windows {
+    invariant every day: Day { any_has(kept, day) == any_has(windows[..at], day) }
+
+    if window.trimmed() is some(trimmed) { kept.push(trimmed) }
+  }
+
+  kept
+}
+
+fn cut_out(windows: [Window], hole: Window) -> List<Window> {
+  claim every day: Day {
+    any_has(result, day) == (any_has(windows, day) and not hole.has(day))
+  }
+
+  var left = List<Window>()
+  for at, window in windows {
+    invariant every day: Day {
+      any_has(left, day) == (any_has(windows[..at], day) and not hole.has(day))
+    }
+
+    if window.overlap(hole).first_day() is none {
+      left.push(window)
+    } else {
+      left.extend(trim_all(window.around(hole)))
+    }
+  }
+
+  left
+}
+
+// The six sides of the window that lie outside the hole, of which any may be empty.
+fn Window.around(self, hole: Window) -> List<Window> {
+  claim every day: Day { any_has(result, day) == (@has(day) and not hole.has(day)) }
+
+  both = @overlap(hole)
+  [
+    Window { ..self, span: @span.below(hole.span) },
+    Window { ..self, span: both.span, months: @months.below(hole.months) },
+    Window { ..both, days: @days.below(hole.days) },
+    Window { ..both, days: @days.above(hole.days) },
+    Window { ..self, span: both.span, months: @months.above(hole.months) },
+    Window { ..self, span: @span.above(hole.span) },
+  ]
+}
+
+fn Range.below(self, other: Range) -> Range { Range { ..self, last: min(@last, other.first - 1) } }
+fn Range.above(self, other: Range) -> Range { Range { ..self, first: max(@first, other.last + 1) } }

@@ -43,3 +43,14 @@ test "30 February is never found" {
 test "trimming leaves open ends open" {
   expect Window { months: only(3) }.trimmed() == Window { months: only(3) }
 }
+
+test "subtracting leaves each other day in just one window" (whole: Sample, cuts: [Sample; 3]) {
+  window = whole.window(1895)
+  holes = cuts.map(cut => cut.window(1895))
+  left = subtract([window], holes)
+  expect left.all(piece => piece.count() > 0)
+  for day in ten_years_from(1895) {
+    is_left = window.has(day) and not holes.any(hole => hole.has(day))
+    expect left.count(piece => piece.has(day)) == if is_left { 1 } else { 0 }
+  }
+}
