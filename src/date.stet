@@ -1,0 +1,191 @@
+// What the caller knows about a date: the days that it may be, and the doubts about them.
+import ./calendar { Day, dawn, dusk, max_year, position_of }
+import ./window { Range, Window, all_days, all_months, any_has, only }
+
+pub type DateError =
+  | year_out_of_range(Int)
+  | no_such_day
+  | no_alternatives
+  | contradiction
+  | bound_has_no_year
+
+DateError is Shown {
+  fn text(self) -> Text {
+    match self {
+      :year_out_of_range(year) => "the year {year} isn't between {-max_year} and {max_year}"
+      :no_such_day => "the calendar has no such month or day"
+      :no_alternatives => "a date needs at least one alternative"
+      :contradiction => "no day fits everything that's said about the date"
+      :bound_has_no_year => "a bound needs a year"
+    }
+  }
+}
+
+pub type Doubt = uncertain | approximate | inferred
+pub type Field = whole | year | month | day
+pub data Mark { doubt: Doubt, field: Field }
+
+// The window is trimmed, so it has at least one day.
+internal data Alternative { window: Window, marks: Set<Mark> }
+
+pub type Date { internal alternatives: List<Alternative> } where alternatives.size > 0
+
+// A date with the fields that are known, as in Date(1923, 3) or Date(month: 3, day: 5).
+pub fn Date.new(year: Int? = none, month: Int? = none, day: Int? = none) -> Date fails DateError {
+  claim if succeeds {
+    every any_day: Day {
+      result.allows(any_day) == has_fields(any_day, year, month, day)
+    }
+  }
+
+  var window = Window {}
+  if year is some(known) {
+    if not (-max_year <= known <= max_year) { fail DateError.year_out_of_range(known) }
+    window.span = Range { first: position_of(known, 1, 1), last: position_of(known, 12, 31) }
+  }
+
+  if month is some(known) { window.months = only(known) }
+  if day is some(known) { window.days = only(known) }
+  of_window(window, Set()) else fail DateError.no_such_day
+}
+
+spec fn has_fields(candidate: Day, year: Int?, month: Int?, day: Int?) -> Bool {
+  (year is none or year == candidate.year)
+    and (month is none or month == candidate.month)
+    and (day is none or day == candidate.day)
+}
+
+pub fn Date.unknown() -> Date {
+  claim every day: Day { result.allows(day) }
+
+  Date { alternatives: [Alternative { window: Window {}, marks: Set() }] }
+}
+
+// Any of the dates. Each keeps its own marks.
+pub fn Date.one_of(dates: [Date]) -> Date fails DateError {
+  claim fails == dates.is_empty()
+  claim if succeeds {
+    every day: Day { result.allows(day) == dates.any(date => date.allows(day)) }
+  }
+
+  if dates.is_empty() { fail DateError.no_alternatives }
+  Date { alternatives: dates.flat_map(date => date.alternatives) }
+}
+
+// From the earliest day that first may be to the latest that last may be, including both.
+pub fn Date.between(first: Date, last: Date) -> Date fails DateError {
+  Date.not_before(first).narrowed_to(Date.not_after(last))
+}
+
+// On or after the earliest day that the bound may be. Not before 1923 includes all of 1923.
+pub fn Date.not_before(bound: Date) -> Date fails DateError {
+  first = bound.earliest() else fail DateError.bound_has_no_year
+  bound.marking(Range { first: first.position(), last: dusk })
+}
+
+// On or before the latest day that the bound may be.
+pub fn Date.not_after(bound: Date) -> Date fails DateError {
+  last = bound.latest() else fail DateError.bound_has_no_year
+  bound.marking(Range { first: dawn, last: last.position() })
+}
+
+// Later than every day that the bound may be. After 1923 starts on 1 January 1924.
+pub fn Date.after(bound: Date) -> Date fails DateError {
+  last = bound.latest() else fail DateError.bound_has_no_year
+  bound.marking(Range { first: last.position() + 1, last: dusk })
+}
+
+// Earlier than every day that the bound may be.
+pub fn Date.before(bound: Date) -> Date fails DateError {
+  first = bound.earliest() else fail DateError.bound_has_no_year
+  bound.marking(Range { first: dawn, last: first.position() - 1 })
+}
+
+// A span that's worked out from a doubtful bound is as doubtful as the bound.
+fn Date.marking(self, span: Range) -> Date fails DateError {
+  of_window(Window { span }, @all_marks()) else fail DateError.contradiction
+}
+
+// The days that both dates allow, with the marks of both, as in March, between 1921 and 1925.
+pub fn Date.narrowed_to(self, other: Date) -> Date fails DateError {
+  claim if succeeds {
+    every day: Day { result.allows(day) == (@allows(day) and other.allows(day)) }
+  } else {
+    every day: Day { not (@allows(day) and other.allows(day)) }
+  }
+
+  var alternatives = List<Alternative>()
+  for mine in @alternatives {
+    for theirs in other.alternatives {
+      if mine.window.overlap(theirs.window).trimmed() is some(window) {
+        alternatives.push(Alternative { window, marks: mine.marks.union(theirs.marks) })
+      }
+    }
+  }
+
+  if alternatives.is_empty() { fail DateError.contradiction }
+  Date { alternatives }
+}
+
+// The same days, with a mark of doubt on the whole date or on one of its fields.
+pub fn Date.marked(self, doubt: Doubt, field: Field = :whole) -> Date {
+  claim every day: Day { result.allows(day) == @allows(day) }
+
+  added = Set.of([Mark { doubt, field }])
+  Date {
+    alternatives: @alternatives.map(each => Alternative { ..each, marks: each.marks.union(added) }),
+  }
+}
+
+pub fn Date.allows(self, day: Day) -> Bool { @alternatives.any(each => each.window.has(day)) }
+
+// Returns none if there's no limit to how early the date may be.
+pub fn Date.earliest(self) -> Day? {
+  first = @span().first
+  if first <= dawn { none } else { calendar.day_at(first) }
+}
+
+// Returns none if there's no limit to how late the date may be.
+pub fn Date.latest(self) -> Day? {
+  last = @span().last
+  if last >= dusk { none } else { calendar.day_at(last) }
+}
+
+// How many days the date may be, or none if there's no end to them.
+pub fn Date.day_count(self) -> Int? {
+  if @earliest() is none or @latest() is none { none } else { @count_to_horizon() }
+}
+
+// Alternatives may overlap, but the gaps between them don't, so it's those that are counted.
+internal fn Date.count_to_horizon(self) -> Int {
+  whole = Window { span: @span() }
+  whole.count() - window.subtract([whole], @windows()).sum(gap => gap.count())
+}
+
+internal fn Date.span(self) -> Range {
+  var span = @alternatives[0].window.span
+  for each in @alternatives {
+    span.first = min(span.first, each.window.span.first)
+    span.last = max(span.last, each.window.span.last)
+  }
+
+  span
+}
+
+internal fn Date.windows(self) -> List<Window> {
+  claim every day: Day { any_has(result, day) == @allows(day) }
+
+  @alternatives.map(each => each.window)
+}
+
+internal fn Date.all_marks(self) -> Set<Mark> { marks_of(@alternatives) }
+
+internal fn marks_of(alternatives: [Alternative]) -> Set<Mark> {
+  var marks = Set<Mark>()
+  for each in alternatives { marks.add_all(each.marks) }
+  marks
+}
+
+fn of_window(untrimmed: Window, marks: Set<Mark>) -> Date? {
+  Date { alternatives: [Alternative { window: try untrimmed.trimmed(), marks }] }
+}
