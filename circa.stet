@@ -5,17 +5,21 @@ pub module
 
 import ./src/calendar
 import ./src/date
-
-pub type Month = calendar.Month
-
-pub type Year = calendar.Year
+import ./src/vocabulary
 
 pub type Day = calendar.Day
+pub type Month = calendar.Month
+pub type Year = calendar.Year
 
 pub type Date = date.Date
 pub type DateError = date.DateError
 pub type Doubt = date.Doubt
 pub type Field = date.Field
+
+pub type Vocabulary = vocabulary.Vocabulary
+pub type VocabularyError = vocabulary.VocabularyError
+pub type Scale = vocabulary.Scale
+pub type CenturyStart = vocabulary.CenturyStart
 
 // Converts a year BC to this package's numbering, in which 1 BC is year 0.
 pub fn bc(year: Int) -> Int {

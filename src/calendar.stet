@@ -33,7 +33,6 @@ pub table longest_month_length(month: Int) -> Int {
   else              => 31
 }
 
-// A month after 12 runs on into the next year.
 pub fn position_of(year: Int, month: Int, day: Int) -> Int {
   (year + horizon) * positions_per_year + (month - 1) * positions_per_month + day - 1
 }
