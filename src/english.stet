@@ -1,0 +1,257 @@
+// Puts terms into English. Nothing here chooses which days a phrase admits.
+import ./date { Doubt, Field, Mark }
+import ./name { Era, Name }
+import ./term { Pattern, Stretch, Term }
+import ./vocabulary { Scale, Vocabulary, without_hyphen }
+import ./window { Range }
+
+const month_names: List<Text> = [
+  "January", "February", "March", "April", "May", "June",
+  "July", "August", "September", "October", "November", "December",
+]
+
+// Neighboring terms share a clause where they can, as in "possibly March or June 1923". A clause's
+// doubts and pattern apply to all of it and to nothing else, so ", or" sets clauses apart.
+internal fn phrase(terms: [Term], words: Vocabulary) -> Text {
+  var clauses = List<Text>(), start = 0
+  for end in 1..=terms.size {
+    if end < terms.size and share_a_clause(terms[end - 1], terms[end]) { continue }
+    text = clause(terms[start..end], words)
+    is_set_apart = start > 0 and could_borrow_words(terms[start - 1], terms[start])
+    clauses.push(if is_set_apart { "sometime in {text}" } else { text })
+    start = end
+  }
+
+  clauses.join(", or ")
+}
+
+fn share_a_clause(a: Term, b: Term) -> Bool {
+  if a.marks != b.marks { return false }
+  if a.stretch is :named(first) and b.stretch is :named(second) {
+    return first.kind == second.kind and a.pattern == b.pattern
+  }
+
+  a.stretch.is_all_time() and b.stretch.is_all_time() and list_well(a.pattern, b.pattern)
+}
+
+// "5 March or April" could mean 5 April, so patterns are listed only if they have the same shape.
+fn list_well(a: Pattern, b: Pattern) -> Bool {
+  if not a.has_days() and not b.has_days() { return a.has_months() and b.has_months() }
+  a.has_days() and b.has_days() and a.months.is_single() and b.months.is_single()
+}
+
+// "5 March 1921, or 1923" could be read as stating a day in 1923.
+fn could_borrow_words(previous: Term, term: Term) -> Bool {
+  name = plain_name(term) else return false
+  if has_doubt_before_it(term.marks) or name.kind is not (:month | :year) { return false }
+  plain_name(previous)?.kind != name.kind
+}
+
+fn plain_name(term: Term) -> Name? {
+  if term.stretch is :named(name) and term.pattern.is_plain() { name } else { none }
+}
+
+fn clause(terms: [Term], words: Vocabulary) -> Text {
+  first = terms[0]
+  text = match first.stretch {
+    :named(_) => {
+      names = terms.filter_map(term => if term.stretch is :named(name) { name } else { none })
+      within_names(first.pattern, names, words)
+    }
+    :bounds(none, none) => within_all_time(terms.map(term => term.pattern), words)
+    :bounds(some(from), some(to)) => {
+      [start, end] = shortened([from, to])[..] else panic("each name has a spelling")
+      within_bounds(first.pattern, "between {start} and {end}", words)
+    }
+    :bounds(some(from), none) => one_sided(first.pattern, from, "later", "no earlier than", words)
+    :bounds(none, some(to)) => one_sided(first.pattern, to, "earlier", "no later than", words)
+  }
+
+  with_marks(text, first.marks)
+}
+
+fn within_names(pattern: Pattern, names: [Name], words: Vocabulary) -> Text {
+  article = if names[0].unit is :decade(..) | :century(..) { "the " } else { "" }
+  list = article + either(shortened(names))
+  if pattern.is_plain() { return list }
+  if pattern.has_months() and names[0].kind == :year {
+    return "{day_in_year(pattern, true, words)} of {list}"
+  }
+
+  if not pattern.has_months() and names[0].kind == :month {
+    return "{ordinal_days(pattern.days)} of {list}"
+  }
+
+  within_bounds(pattern, "in {list}", words)
+}
+
+fn within_all_time(patterns: [Pattern], words: Vocabulary) -> Text {
+  first = patterns[0]
+  if first.is_plain() { return "an unknown date" }
+  if not first.has_months() {
+    return "{ordinal_days(first.days)} of an unknown month and year"
+  }
+
+  "{either(patterns.map(pattern => day_in_year(pattern, false, words)))} of an unknown year"
+}
+
+fn within_bounds(pattern: Pattern, bounds: Str, words: Vocabulary) -> Text {
+  if pattern.is_plain() { return bounds }
+  if not pattern.has_months() {
+    return "{ordinal_days(pattern.days)} of an unknown month {bounds}"
+  }
+
+  "{day_in_year(pattern, true, words)} of an unknown year {bounds}"
+}
+
+fn one_sided(pattern: Pattern, bound: Name, side: Str, limit: Str, words: Vocabulary) -> Text {
+  text = spell(pieces(bound))
+  if pattern.is_plain() {
+    "{text} or {side}"
+  } else {
+    within_bounds(pattern, "{limit} {text}", words)
+  }
+}
+
+// Words a pattern that restricts the month, as in "late March" or "summer".
+fn day_in_year(pattern: Pattern, has_years: Bool, words: Vocabulary) -> Text {
+  months = months_text(pattern, has_years, words)
+  days = pattern.days
+  if not pattern.has_days() { return months }
+  if not pattern.months.is_single() {
+    return "{ordinal_days(days)} of an unknown month in {months}"
+  }
+
+  if days.is_single() { return "{days.first} {months}" }
+  if word_for(days, :part_of_month, words) is some(word) { return spell([word, months]) }
+  "{days.first} to {days.last} {months}"
+}
+
+fn months_text(pattern: Pattern, has_years: Bool, words: Vocabulary) -> Text {
+  Range { first, last } = pattern.months
+  if first == last { return month_name(first) }
+  if word_for(pattern.months, :season, words) is some(word) {
+    // A pattern keeps to calendar years, which "winter of 1923" wouldn't be taken to do.
+    season = without_hyphen(word)
+    return if pattern.is_over_new_year() and has_years { "the {season} months" } else { season }
+  }
+
+  link = if last == first % 12 + 1 { "or" } else { "to" }
+  "{month_name(first)} {link} {month_name(last)}"
+}
+
+fn word_for(range: Range, scale: Scale, words: Vocabulary) -> Text? {
+  words.definitions.first_where(each => each.scale == scale and each.range == range)?.word
+}
+
+fn ordinal_days(days: Range) -> Text {
+  first = "the {ordinal(days.first)}"
+  if days.is_single() { first } else { "{first} to {ordinal(days.last)}" }
+}
+
+// Spells each name, leaving off the ending that it shares with the next if that's of the same kind.
+fn shortened(names: [Name]) -> List<Text> {
+  List.filled_by(names.size, at => {
+    var mine = pieces(names[at])
+    if names.get(at + 1) is some(next) and next.kind == names[at].kind {
+      var theirs = pieces(next)
+      while mine.size > 1 and mine.last() == theirs.last() {
+        _ = mine.pop()
+        _ = theirs.pop()
+      }
+    }
+
+    spell(mine)
+  })
+}
+
+fn pieces(name: Name) -> List<Text> {
+  unit: List<Text> = match name.unit {
+    :day(day) => ["{day.day}", month_name(day.month), year_text(day.year)]
+    :month(year, month) => [month_name(month), year_text(year)]
+    :year(year) => [year_text(year)]
+    :turn_of_year(year) => [turn_of_year_text(year)]
+    :decade(era, lowest) => [decade_text(era, lowest)]
+    :century(era, number) => [ordinal(number), "century{era_suffix(era, number == 1)}"]
+  }
+
+  if name.word is some(word) { [word] + unit } else { unit }
+}
+
+fn spell(pieces: [Text]) -> Text {
+  var text = ""
+  for piece in pieces {
+    if not text.is_empty() and not text.ends_with("-") { text.add(" ") }
+    text.add(piece)
+  }
+
+  without_hyphen(text)
+}
+
+fn either(choices: [Text]) -> Text {
+  last = choices.size - 1
+  if last == 0 { choices[0] } else { "{choices[..last].join(", ")} or {choices[last]}" }
+}
+
+fn month_name(month: Int) -> Text { month_names[month - 1] }
+
+// Without its era, a short year could be taken for a day, or for a year of this century.
+fn year_text(year: Int) -> Text {
+  (era, number) = name.written_year(year)
+  "{number}{era_suffix(era, number < 1000)}"
+}
+
+fn turn_of_year_text(year: Int) -> Text {
+  is_short = year >= 1000 and year % 100 != 99
+  next = if is_short { ((year + 1) % 100).zero_pad(2) } else { year_text(year + 1) }
+  "{year_text(year)}–{next}"
+}
+
+// Most readers take "the late 1900s" for the end of the century, which would leave out the date.
+fn decade_text(era: Era, lowest: Int) -> Text {
+  "{lowest}s{era_suffix(era, lowest < 1000)}{if lowest % 100 == 0 { " decade" } else { "" }}"
+}
+
+table era_suffix(era: Era, is_unclear: Bool) -> Str {
+  :bc | _     => " BC"
+  :ad | true  => " AD"
+  :ad | false => ""
+}
+
+fn ordinal(number: Int) -> Text {
+  if number % 100 is 11..=13 { return "{number}th" }
+  match number % 10 {
+    1 => "{number}st"
+    2 => "{number}nd"
+    3 => "{number}rd"
+    else => "{number}th"
+  }
+}
+
+const possibly = Mark { doubt: :uncertain, field: :whole }
+const around = Mark { doubt: :approximate, field: :whole }
+
+fn has_doubt_before_it(marks: Set<Mark>) -> Bool { marks.has(possibly) or marks.has(around) }
+
+// A doubt about a field is kept even if the phrase no longer states that field.
+fn with_marks(text: Str, marks: Set<Mark>) -> Text {
+  var marked = ""
+  if marks.has(possibly) { marked.add("possibly ") }
+  if marks.has(around) {
+    marked.add(if text.starts_with("between ") { "roughly " } else { "around " })
+  }
+
+  marked.add(text)
+
+  var notes = List<Text>()
+  for field in Field.all {
+    for doubt in Doubt.all {
+      mark = Mark { doubt, field }
+      if not marks.has(mark) or mark == possibly or mark == around { continue }
+      notes.push(if field == :whole { doubt.name } else { "{field.name} {doubt.name}" })
+    }
+  }
+
+  if not notes.is_empty() { marked.add(" ({notes.join(", ")})") }
+  marked
+}

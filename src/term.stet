@@ -1,0 +1,42 @@
+// A phrase before it's put into words is a list of terms, any of which may hold the date.
+import ./calendar { Day, dawn, dusk }
+import ./date { Mark }
+import ./name { Name }
+import ./window { Range, Window, all_days, all_months }
+
+// The months, and the days of them, that a term keeps in every year of its stretch. The months run
+// over the new year if the last is less than the first.
+internal data Pattern { months: Range = all_months, days: Range = all_days }
+
+// A bound is included, and none means that there isn't one.
+internal type Stretch = named(Name) | bounds(Name?, Name?)
+
+internal data Term { pattern: Pattern = Pattern {}, stretch: Stretch, marks: Set<Mark> = Set() }
+
+internal fn Pattern.has_months(self) -> Bool { @months != all_months }
+internal fn Pattern.has_days(self) -> Bool { @days != all_days }
+internal fn Pattern.is_plain(self) -> Bool { not @has_months() and not @has_days() }
+internal fn Pattern.is_over_new_year(self) -> Bool { @months.last < @months.first }
+
+internal fn Pattern.windows(self, span: Range) -> List<Window> {
+  if not @is_over_new_year() { return [Window { span, months: @months, days: @days }] }
+  [
+    Window { span, months: Range { first: 1, last: @months.last }, days: @days },
+    Window { span, months: Range { first: @months.first, last: 12 }, days: @days },
+  ]
+}
+
+internal fn Stretch.span(self) -> Range {
+  match self {
+    :named(name) => name.span
+    :bounds(first, last) => Range {
+      first: first?.span.first else dawn,
+      last: last?.span.last else dusk,
+    }
+  }
+}
+
+internal fn Stretch.is_all_time(self) -> Bool { self is :bounds(none, none) }
+
+// The days that the term's words admit.
+internal fn Term.windows(self) -> List<Window> { @pattern.windows(@stretch.span()) }
