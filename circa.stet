@@ -5,6 +5,7 @@ pub module
 
 import ./src/calendar
 import ./src/date
+import ./src/style
 import ./src/vocabulary
 
 pub type Day = calendar.Day
@@ -20,6 +21,10 @@ pub type Vocabulary = vocabulary.Vocabulary
 pub type VocabularyError = vocabulary.VocabularyError
 pub type Scale = vocabulary.Scale
 pub type CenturyStart = vocabulary.CenturyStart
+
+pub type Style = style.Style
+pub type NameCount = style.NameCount
+pub type Wording = style.Wording
 
 // Converts a year BC to this package's numbering, in which 1 BC is year 0.
 pub fn bc(year: Int) -> Int {

@@ -139,6 +139,11 @@ pub fn Date.marked(self, doubt: Doubt, field: Field = :whole) -> Date {
 
 pub fn Date.allows(self, day: Day) -> Bool { @alternatives.any(each => each.window.has(day)) }
 
+// Whether some alternative that allows the day has this mark of doubt.
+pub fn Date.is_marked(self, day: Day, doubt: Doubt, field: Field = :whole) -> Bool {
+  @alternatives.any(each => each.window.has(day) and each.marks.has(Mark { doubt, field }))
+}
+
 // Returns none if there's no limit to how early the date may be.
 pub fn Date.earliest(self) -> Day? {
   first = @span().first
@@ -160,6 +165,39 @@ pub fn Date.day_count(self) -> Int? {
 internal fn Date.count_to_horizon(self) -> Int {
   whole = Window { span: @span() }
   whole.count() - window.subtract([whole], @windows()).sum(gap => gap.count())
+}
+
+// The days that this date allows and the other doesn't, with no marks, or none if there aren't any.
+internal fn Date.without(self, other: Date) -> Date? {
+  claim every day: Day {
+    is_in(result, day) == (@allows(day) and not other.allows(day))
+  }
+
+  left = window.subtract(@windows(), other.windows())
+  if left.is_empty() { return none }
+  Date { alternatives: left.map(window => Alternative { window, marks: Set() }) }
+}
+
+pub spec fn is_in(date: Date?, day: Day) -> Bool { date is some(days) and days.allows(day) }
+
+// Whether this date allows every day that the other does, with at least the same marks.
+internal fn Date.stands_for(self, other: Date) -> Bool {
+  claim if result {
+    every day: Day {
+      if other.allows(day) { @allows(day) }
+    }
+  }
+
+  claim if result {
+    every day: Day, doubt: Doubt, field: Field {
+      if other.is_marked(day, doubt, field) { @is_marked(day, doubt, field) }
+    }
+  }
+
+  other.alternatives.all(theirs => {
+    doubted = @alternatives.filter(mine => mine.marks.has_all(theirs.marks))
+    window.subtract([theirs.window], doubted.map(mine => mine.window)).is_empty()
+  })
 }
 
 internal fn Date.span(self) -> Range {

@@ -1,8 +1,8 @@
 // A phrase before it's put into words is a list of terms, any of which may hold the date.
 import ./calendar { Day, dawn, dusk }
-import ./date { Mark }
+import ./date { Alternative, Date, Mark }
 import ./name { Name }
-import ./window { Range, Window, all_days, all_months }
+import ./window { Range, Window, all_days, all_months, trim_all }
 
 // The months, and the days of them, that a term keeps in every year of its stretch. The months run
 // over the new year if the last is less than the first.
@@ -26,6 +26,8 @@ internal fn Pattern.windows(self, span: Range) -> List<Window> {
   ]
 }
 
+internal fn Pattern.count(self, span: Range) -> Int { @windows(span).sum(each => each.count()) }
+
 internal fn Stretch.span(self) -> Range {
   match self {
     :named(name) => name.span
@@ -40,3 +42,15 @@ internal fn Stretch.is_all_time(self) -> Bool { self is :bounds(none, none) }
 
 // The days that the term's words admit.
 internal fn Term.windows(self) -> List<Window> { @pattern.windows(@stretch.span()) }
+
+// The same days as a date, with each term's marks.
+internal fn admitted_by(terms: [Term]) -> Date {
+  var alternatives = List<Alternative>()
+  for term in terms {
+    for window in trim_all(term.windows()) {
+      alternatives.push(Alternative { window, marks: term.marks })
+    }
+  }
+
+  Date { alternatives }
+}

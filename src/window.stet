@@ -121,13 +121,18 @@ pub fn Window.count(self) -> Int {
 fn Window.count_in(self, year: Int) -> Int {
   var total = 0
   for month in max(@months.first, 1)..=min(@months.last, 12) {
-    before = calendar.position_of(year, month, 0)
-    first = max(max(@days.first, 1), @span.first - before)
-    last = min(min(@days.last, calendar.month_length(year, month)), @span.last - before)
-    if first <= last { total += last - first + 1 }
+    days = @days_in(year, month)
+    if not days.is_empty() { total += days.last - days.first + 1 }
   }
 
   total
+}
+
+// The days of a month that are in the window, given that the month is one of its months.
+pub fn Window.days_in(self, year: Int, month: Int) -> Range {
+  before = calendar.position_of(year, month, 0)
+  in_span = Range { first: @span.first - before, last: @span.last - before }
+  @days.overlap(in_span).overlap(Range { first: 1, last: calendar.month_length(year, month) })
 }
 
 // Counts from year 1, so it's negative for earlier years.

@@ -1,0 +1,148 @@
+// Finds the tightest conventional terms for one set of days.
+import ./calendar { Day }
+import ./name { Name }
+import ./outline { Outline }
+import ./term { Pattern, Stretch, Term }
+import ./vocabulary { Vocabulary }
+import ./window { Range, all_months, only }
+
+// A pattern in one stretch, or in two neighboring names of one kind. It admits size days.
+internal data Cover { pattern: Pattern, stretches: List<Stretch>, size: Int }
+
+// Returns the tightest cover with one name, and then the tightest with two if that's tighter still.
+// Where no names reach, it returns a cover with bounds, so the list is never empty.
+internal fn tightest_covers(
+  outline: Outline,
+  words: Vocabulary,
+  allows_pairs: Bool,
+) -> List<Cover> {
+  patterns = patterns_for(outline, words)
+  named = named_covers(outline, patterns, words)
+  single = tightest(named.filter(cover => cover.stretches.size == 1))
+  pair = if allows_pairs {
+    tightest(named.filter(cover => cover.stretches.size == 2))
+  } else {
+    none
+  }
+
+  var covers = List<Cover>()
+  if single is some(one) { covers.push(one) }
+  if pair is some(two) and covers.all(one => two.rank() < one.rank()) { covers.push(two) }
+  if covers.is_empty() {
+    bounded = tightest(patterns.map(pattern => bounded_cover(outline, pattern)))
+    covers.push(bounded else panic("the plain pattern always fits"))
+  }
+
+  covers
+}
+
+fn tightest(covers: [Cover]) -> Cover? { covers.min_by(cover => cover.rank()) }
+
+// "March 1923" is better than "March of 1923", though they admit the same days.
+fn Cover.rank(self) -> (Int, Bool, Bool) { (@size, @pattern.has_days(), @pattern.has_months()) }
+
+internal fn Cover.terms(self) -> List<Term> {
+  @stretches.map(stretch => Term { pattern: @pattern, stretch })
+}
+
+fn Cover.of(pattern: Pattern, take stretches: List<Stretch>) -> Cover {
+  Cover { pattern, size: pattern.count(joint_span(stretches)), stretches }
+}
+
+// The names of a pair touch, so there's no gap in this.
+fn joint_span(stretches: [Stretch]) -> Range {
+  Range { first: stretches[0].span().first, last: stretches[stretches.size - 1].span().last }
+}
+
+// Every conventional pattern that all of the outline's days fit.
+fn patterns_for(outline: Outline, words: Vocabulary) -> List<Pattern> {
+  var month_choices: List<Range> = [all_months]
+  for each in words.definitions {
+    if each.scale == :season and outline.fits_months(each.range) { month_choices.push(each.range) }
+  }
+
+  // If the months are all that's known, any run of them says more than "an unknown date".
+  run = outline.month_run()
+  is_only_news = outline.span == window.all_time and month_choices.size == 1
+  if run.is_single() or is_only_news { month_choices.push_unique(run) }
+
+  var patterns = List<Pattern>()
+  for months in month_choices {
+    patterns.push(Pattern { months })
+    if outline.only_day() is some(day) { patterns.push(Pattern { months, days: only(day) }) }
+    if not months.is_single() { continue }
+    for each in words.definitions {
+      if each.scale == :part_of_month and outline.fits_days(each.range) {
+        patterns.push(Pattern { months, days: each.range })
+      }
+    }
+  }
+
+  patterns
+}
+
+fn named_covers(outline: Outline, patterns: [Pattern], words: Vocabulary) -> List<Cover> {
+  first = outline.first_day() else return []
+  last = outline.last_day() else return []
+  endings = name.names_around(last, words)
+
+  var covers = List<Cover>()
+  for start in name.names_around(first, words) {
+    var runs = List<List<Stretch>>()
+    if start.span.has(last.position()) {
+      runs.push([:named(start)])
+    } else {
+      for end in endings {
+        if make_a_pair(start, end) and not end.span.has(first.position()) {
+          runs.push([:named(start), :named(end)])
+        }
+      }
+    }
+
+    for pattern in patterns {
+      if can_repeat_in(pattern, start) {
+        for run in runs { covers.push(Cover.of(pattern, run)) }
+      }
+    }
+  }
+
+  covers
+}
+
+// Two whole centuries are no pair: for 1890 to 1960, the bounds say much more in as few words.
+fn make_a_pair(start: Name, end: Name) -> Bool {
+  if start.kind != end.kind or start.kind == :century { return false }
+  window.Window { span: Range { first: start.span.last + 1, last: end.span.first - 1 } }.count()
+    == 0
+}
+
+// A month needs whole years to repeat in, and a day of the month needs whole months.
+fn can_repeat_in(pattern: Pattern, stretch: Name) -> Bool {
+  match stretch.kind.grain {
+    :years => true
+    :months => not pattern.has_months()
+    :days => pattern.is_plain()
+  }
+}
+
+fn bounded_cover(outline: Outline, pattern: Pattern) -> Cover {
+  first = outline.first_day().map(day => {
+    coarsest_bound(day, pattern, span => Range { ..span, last: day.position() - 1 })
+  })
+
+  last = outline.last_day().map(day => {
+    coarsest_bound(day, pattern, span => Range { ..span, first: day.position() + 1 })
+  })
+
+  Cover.of(pattern, [:bounds(first, last)])
+}
+
+// A bound states a month or a day only if leaving it off would admit more days. Given the span of a
+// year or a month, overhang returns the part of it that's past the bound.
+fn coarsest_bound(day: Day, pattern: Pattern, overhang: fn(Range) -> Range) -> Name {
+  for rounded in [name.year_name(day), name.month_name(day)] {
+    if pattern.count(overhang(rounded.span)) == 0 { return rounded }
+  }
+
+  name.day_name(day)
+}

@@ -1,0 +1,74 @@
+// All that the choice of a term depends on: where a set of days starts and ends, and which months
+// and days of the month occur in it.
+import ./calendar { Day, dawn, dusk, positions_per_month, positions_per_year }
+import ./term { Pattern, Term }
+import ./window { Range, Window, all_months, only }
+
+// The months and the days are bit sets, in which bit n stands for the number n.
+internal data Outline { span: Range, months: u32, days: u32 }
+
+// The window has to be trimmed.
+internal fn Outline.of(window: Window) -> Outline {
+  var outline = Outline { span: window.span, months: 0, days: 0 }
+
+  // Leap years are at most eight years apart, so nothing new occurs after the ninth.
+  first = window.span.first
+  last = min(window.span.last, first + 9 * positions_per_year)
+  for start in first - first % positions_per_month..=last by positions_per_month {
+    month = calendar.month_at(start)
+    days = window.days_in(calendar.year_at(start), month)
+    if window.months.has(month) and not days.is_empty() {
+      outline.months |= bits(only(month))
+      outline.days |= bits(days)
+    }
+  }
+
+  outline
+}
+
+internal fn Outline.joined(self, other: Outline) -> Outline {
+  span = Range { first: min(@span.first, other.span.first), last: max(@span.last, other.span.last) }
+  Outline { span, months: @months | other.months, days: @days | other.days }
+}
+
+internal fn Outline.first_day(self) -> Day? {
+  if @span.first <= dawn { none } else { end_at(@span.first) }
+}
+
+internal fn Outline.last_day(self) -> Day? {
+  if @span.last >= dusk { none } else { end_at(@span.last) }
+}
+
+fn end_at(position: Int) -> Day {
+  calendar.day_at(position) else panic("a trimmed window ends on a day")
+}
+
+internal fn Outline.fits_months(self, months: Range) -> Bool {
+  (@months & ~month_bits(months)) == 0
+}
+
+internal fn Outline.fits_days(self, days: Range) -> Bool { (@days & ~bits(days)) == 0 }
+
+// The shortest run of months that has all of the outline's, which may run over the new year.
+internal fn Outline.month_run(self) -> Range {
+  for length in 1..12 {
+    for first in 1..=12 {
+      run = Range { first, last: (first + length - 2) % 12 + 1 }
+      if @fits_months(run) { return run }
+    }
+  }
+
+  all_months
+}
+
+// The day of the month, if all of the outline's days have the same one.
+internal fn Outline.only_day(self) -> Int? {
+  if @days.count_ones() == 1 { Int(@days.trailing_zeros()) } else { none }
+}
+
+fn month_bits(months: Range) -> u32 {
+  if not months.is_empty() { return bits(months) }
+  bits(Range { first: months.first, last: 12 }) | bits(Range { first: 1, last: months.last })
+}
+
+fn bits(range: Range) -> u32 { u32((2 << range.last) - (1 << range.first)) }

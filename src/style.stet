@@ -1,0 +1,53 @@
+// Words a date. The search only proposes a phrase, and a proved check decides whether it's used.
+import ./calendar { Day }
+import ./cover
+import ./date { Date, Doubt, Field, is_in }
+import ./english
+import ./outline { Outline }
+import ./term { Term }
+import ./vocabulary { Vocabulary }
+
+pub type NameCount = Int where it >= 1
+
+pub data Style {
+  words: Vocabulary,
+
+  // The most names that a conventional phrase may join with "or".
+  max_names: NameCount = 2,
+}
+
+pub data Wording {
+  text: Text,
+
+  // Every day that the text admits, with the marks of doubt that it gives them.
+  admitted: Date,
+
+  // The days that the text admits and the description doesn't, or none if the text is exact.
+  extra: Date?,
+}
+
+pub fn Style.describe(self, date: Date) -> Wording {
+  claim every day: Day {
+    if date.allows(day) { result.admitted.allows(day) }
+  }
+
+  claim every day: Day, doubt: Doubt, field: Field {
+    if date.is_marked(day, doubt, field) { result.admitted.is_marked(day, doubt, field) }
+  }
+
+  claim every day: Day {
+    is_in(result.extra, day) == (result.admitted.allows(day) and not date.allows(day))
+  }
+
+  terms = @conventional_terms(date)
+  admitted = term.admitted_by(terms)
+  if not admitted.stands_for(date) { panic("a phrase lost a day or a doubt") }
+  Wording { text: english.phrase(terms, @words), extra: admitted.without(date), admitted }
+}
+
+fn Style.conventional_terms(self, date: Date) -> List<Term> {
+  var outline = Outline.of(date.alternatives[0].window)
+  for each in date.alternatives { outline = outline.joined(Outline.of(each.window)) }
+  covers = cover.tightest_covers(outline, @words, @max_names > 1)
+  covers[covers.size - 1].terms().map(term => Term { ..term, marks: date.all_marks() })
+}

@@ -1,0 +1,103 @@
+import circa { Date, Style, Vocabulary, bc }
+
+fn with_seasons() -> Vocabulary {
+  var words = Vocabulary.thirds()
+  words.define("summer", :season, 6, 8)
+  words.define("winter", :season, 12, 2)
+  words
+}
+
+fn say(date: Date, max_names: Int = 2) -> Text {
+  Style { words: with_seasons(), max_names }.describe(date).text
+}
+
+fn years(first: Int, last: Int) -> Date { Date.between(Date(first), Date(last)) }
+
+test "known fields are stated, and no others" {
+  expect say(Date(1923, 3, 5)) == "5 March 1923"
+  expect say(Date(1923, 2)) == "February 1923"
+  expect say(Date(1923)) == "1923"
+  expect say(Date(month: 3)) == "March of an unknown year"
+  expect say(Date(month: 2, day: 29)) == "29 February of an unknown year"
+  expect say(Date(1923, day: 5)) == "the 5th of an unknown month in 1923"
+  expect say(Date(day: 31)) == "the 31st of an unknown month and year"
+  expect say(Date()) == "an unknown date"
+  expect say(Date.unknown()) == "an unknown date"
+}
+
+test "a range gets its tightest name" {
+  expect say(years(1927, 1929)) == "the late 1920s"
+  expect say(years(1921, 1929)) == "the 1920s"
+  expect say(years(1870, 1895)) == "the late 19th century"
+  expect say(years(bc(49), bc(46))) == "the early 40s BC"
+  expect say(Date.between(Date(1923, 3, 22), Date(1923, 3, 27))) == "late March 1923"
+  expect say(Date.between(Date(1923, 12), Date(1924, 2))) == "winter 1923–24"
+}
+
+test "two neighboring names are used if they're tighter" {
+  expect say(years(1928, 1929)) == "1928 or 1929"
+  expect say(years(1928, 1932)) == "the late 1920s or early 1930s"
+  expect say(years(1880, 1930)) == "the late 19th or early 20th century"
+  expect say(Date.between(Date(1923, 2, 28), Date(1923, 3, 1))) == "28 February or 1 March 1923"
+  expect say(years(1928, 1929), max_names: 1) == "the late 1920s"
+  expect say(years(1928, 1932), max_names: 1) == "the early 20th century"
+}
+
+test "bounds are given where no name reaches, and no finer than they were known" {
+  expect say(years(1890, 1960)) == "between 1890 and 1960"
+  expect say(years(1899, 1901), max_names: 1) == "between 1899 and 1901"
+  expect say(Date.between(Date(1750, 2), Date(1950, 2)))
+    == "between February 1750 and February 1950"
+  expect say(Date.not_before(Date(1923))) == "1923 or later"
+  expect say(Date.before(Date(1923, 3))) == "February 1923 or earlier"
+}
+
+test "a known month or day outlasts the shortening of the year" {
+  march = Date(month: 3)
+  expect say(march.narrowed_to(years(1927, 1929))) == "March of an unknown year in the late 1920s"
+  expect say(march.narrowed_to(years(1923, 1924))) == "March of 1923 or 1924"
+  expect say(march.narrowed_to(Date.after(Date(1922, 6))))
+    == "March of an unknown year no earlier than 1923"
+  expect say(Date(day: 5).narrowed_to(Date.between(Date(1923, 1), Date(1923, 2))))
+    == "the 5th of January or February 1923"
+}
+
+test "months with no year" {
+  expect say(Date.one_of([12, 1, 2].map(month => Date(month: month))))
+    == "winter of an unknown year"
+  expect say(Date.one_of([3, 4, 5].map(month => Date(month: month))))
+    == "March to May of an unknown year"
+  expect say(Date.one_of([22, 25, 27].map(day => Date(month: 3, day: day))))
+    == "late March of an unknown year"
+}
+
+test "the caller's definitions decide" {
+  var words = Vocabulary.new(:year_00)
+  expect Style { words }.describe(years(1926, 1928)).text == "the 1920s"
+  words.define("late", :part_of_decade, 6, 9)
+  words.define("first half of the", :part_of_century, 1, 50)
+  expect Style { words }.describe(years(1926, 1928)).text == "the late 1920s"
+  expect Style { words }.describe(years(1900, 1949)).text == "the first half of the 20th century"
+}
+
+test "the extra time is what the wording adds" {
+  style = Style { words: Vocabulary.thirds() }
+  extra = style.describe(years(1921, 1929)).extra else panic("1920 is extra")
+  expect extra.day_count() == 366 and style.describe(extra).text == "1920"
+  expect style.describe(years(1927, 1929)).extra is none
+}
+
+test "doubts survive shortening" {
+  first = Date(1927, 3, 5).marked(:uncertain, :day)
+  expect say(Date.between(first, Date(1929).marked(:approximate)))
+    == "around the late 1920s (day uncertain)"
+  expect say(years(1890, 1960).marked(:approximate)) == "roughly between 1890 and 1960"
+  expect say(Date(1923).marked(:inferred).marked(:uncertain)) == "possibly 1923 (inferred)"
+}
+
+test "the furthest years" {
+  expect say(Date(999_999, 12, 31)) == "31 December 999999"
+  expect say(Date.after(Date(999_999))) == "1000000 or later"
+  expect say(Date.before(Date(-999_999))) == "1000001 BC or earlier"
+  expect say(years(-999_999, 999_999)) == "between 1000000 BC and 999999"
+}
