@@ -1,5 +1,6 @@
 // Finds the tightest conventional terms for one set of days.
 import ./calendar { Day }
+import ./date { Mark }
 import ./name { Name }
 import ./outline { Outline }
 import ./term { Pattern, Stretch, Term }
@@ -41,8 +42,16 @@ fn tightest(covers: [Cover]) -> Cover? { covers.min_by(cover => cover.rank()) }
 // "March 1923" is better than "March of 1923", though they admit the same days.
 fn Cover.rank(self) -> (Int, Bool, Bool) { (@size, @pattern.has_days(), @pattern.has_months()) }
 
-internal fn Cover.terms(self) -> List<Term> {
-  @stretches.map(stretch => Term { pattern: @pattern, stretch })
+internal fn Cover.terms(self, marks: Set<Mark>) -> List<Term> {
+  @stretches.map(stretch => Term { pattern: @pattern, stretch, marks })
+}
+
+internal fn Cover.fits(self, outline: Outline) -> Bool {
+  span = joint_span(@stretches)
+  span.has(outline.span.first)
+    and span.has(outline.span.last)
+    and outline.fits_months(@pattern.months)
+    and outline.fits_days(@pattern.days)
 }
 
 fn Cover.of(pattern: Pattern, take stretches: List<Stretch>) -> Cover {

@@ -1,10 +1,9 @@
 // Words a date. The search only proposes a phrase, and a proved check decides whether it's used.
 import ./calendar { Day }
-import ./cover
 import ./date { Date, Doubt, Field, is_in }
 import ./english
-import ./outline { Outline }
-import ./term { Term }
+import ./search
+import ./term
 import ./vocabulary { Vocabulary }
 
 pub type NameCount = Int where it >= 1
@@ -39,15 +38,8 @@ pub fn Style.describe(self, date: Date) -> Wording {
     is_in(result.extra, day) == (result.admitted.allows(day) and not date.allows(day))
   }
 
-  terms = @conventional_terms(date)
+  terms = search.conventional_terms(date, @words, @max_names)
   admitted = term.admitted_by(terms)
   if not admitted.stands_for(date) { panic("a phrase lost a day or a doubt") }
   Wording { text: english.phrase(terms, @words), extra: admitted.without(date), admitted }
-}
-
-fn Style.conventional_terms(self, date: Date) -> List<Term> {
-  var outline = Outline.of(date.alternatives[0].window)
-  for each in date.alternatives { outline = outline.joined(Outline.of(each.window)) }
-  covers = cover.tightest_covers(outline, @words, @max_names > 1)
-  covers[covers.size - 1].terms().map(term => Term { ..term, marks: date.all_marks() })
 }

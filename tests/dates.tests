@@ -101,3 +101,34 @@ test "the furthest years" {
   expect say(Date.before(Date(-999_999))) == "1000001 BC or earlier"
   expect say(years(-999_999, 999_999)) == "between 1000000 BC and 999999"
 }
+
+fn any_year(years: [Int]) -> Date { Date.one_of(years.map(year => Date(year))) }
+
+test "alternatives are listed while there are names to spare" {
+  expect say(any_year([1987, 1923])) == "1923 or 1987"
+  expect say(any_year([1923, 1923])) == "1923"
+  expect say(any_year([1923, 1924, 1925]), max_names: 3) == "1923, 1924 or 1925"
+  expect say(any_year([1927, 1928, 1929]), max_names: Int.max_value()) == "the late 1920s"
+  expect say(Date.one_of([Date(1923, 3, 8), Date(1923, 3, 3)])) == "3 or 8 March 1923"
+  expect say(Date.one_of([Date(month: 9), Date(month: 3)]))
+    == "March or September of an unknown year"
+}
+
+test "too many alternatives are grouped where that adds least" {
+  expect say(any_year([1921, 1987, 1923])) == "the early 1920s, or sometime in 1987"
+  expect say(any_year([1921, 1987, 1923, 1989])) == "the early 1920s or late 1980s"
+  expect say(any_year([1921, 1987]), max_names: 1) == "the 20th century"
+  expect say(Date.one_of([Date(1921, 3), Date(1924, 3), Date(1928, 3)]), max_names: 1)
+    == "March of an unknown year in the 1920s"
+}
+
+test "a month that only some alternatives have isn't stated of the others" {
+  expect say(Date.one_of([Date(1921, 3), Date(1922, 3), Date(1923)]), max_names: 1)
+    == "the early 1920s"
+}
+
+test "a doubt stays with its alternative, until they're merged" {
+  date = Date.one_of([Date(1923), Date(1924).marked(:uncertain)])
+  expect say(date) == "1923, or possibly 1924"
+  expect say(date, max_names: 1) == "possibly the 1920s"
+}
