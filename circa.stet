@@ -23,6 +23,7 @@ pub type Scale = vocabulary.Scale
 pub type CenturyStart = vocabulary.CenturyStart
 
 pub type Style = style.Style
+pub type Mode = style.Mode
 pub type NameCount = style.NameCount
 pub type Wording = style.Wording
 

@@ -1,11 +1,11 @@
-// Finds the tightest conventional terms for one set of days.
+// Finds the tightest terms for one set of days.
 import ./calendar { Day }
 import ./date { Mark }
 import ./name { Name }
 import ./outline { Outline }
 import ./term { Pattern, Stretch, Term }
 import ./vocabulary { Vocabulary }
-import ./window { Range, all_months, only }
+import ./window { Range, Window, all_months, only }
 
 // A pattern in one stretch, or in two neighboring names of one kind. It admits size days.
 internal data Cover { pattern: Pattern, stretches: List<Stretch>, size: Int }
@@ -35,6 +35,16 @@ internal fn tightest_covers(
   }
 
   covers
+}
+
+// Returns a cover that admits just the window's days, with names if any do. The window has to be
+// trimmed.
+internal fn exact_cover(days: Window, words: Vocabulary) -> Cover {
+  outline = Outline.of(days)
+  patterns = patterns_for(outline, words) + [Pattern { months: days.months, days: days.days }]
+  named = named_covers(outline, patterns, words).sorted_by(cover => cover.stretches.size)
+  tightest(named + patterns.map(pattern => bounded_cover(outline, pattern)))
+    else panic("the window's own pattern always fits")
 }
 
 fn tightest(covers: [Cover]) -> Cover? { covers.min_by(cover => cover.rank()) }
@@ -121,8 +131,7 @@ fn named_covers(outline: Outline, patterns: [Pattern], words: Vocabulary) -> Lis
 // Two whole centuries are no pair: for 1890 to 1960, the bounds say much more in as few words.
 fn make_a_pair(start: Name, end: Name) -> Bool {
   if start.kind != end.kind or start.kind == :century { return false }
-  window.Window { span: Range { first: start.span.last + 1, last: end.span.first - 1 } }.count()
-    == 0
+  Window { span: Range { first: start.span.last + 1, last: end.span.first - 1 } }.count() == 0
 }
 
 // A month needs whole years to repeat in, and a day of the month needs whole months.

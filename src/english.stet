@@ -1,4 +1,5 @@
 // Puts terms into English. Nothing here chooses which days a phrase admits.
+import ./calendar
 import ./date { Doubt, Field, Mark }
 import ./name { Era, Name }
 import ./term { Pattern, Stretch, Term }
@@ -122,9 +123,10 @@ fn day_in_year(pattern: Pattern, has_years: Bool, words: Vocabulary) -> Text {
     return "{ordinal_days(days)} of an unknown month in {months}"
   }
 
-  if days.is_single() { return "{days.first} {months}" }
+  last = min(days.last, calendar.longest_month_length(pattern.months.first))
+  if days.first == last { return "{last} {months}" }
   if word_for(days, :part_of_month, words) is some(word) { return spell([word, months]) }
-  "{days.first} to {days.last} {months}"
+  "{days.first} to {last} {months}"
 }
 
 fn months_text(pattern: Pattern, has_years: Bool, words: Vocabulary) -> Text {

@@ -2,14 +2,20 @@
 import ./calendar { Day }
 import ./date { Date, Doubt, Field, is_in }
 import ./english
+import ./exact
 import ./search
-import ./term
+import ./term { Term }
 import ./vocabulary { Vocabulary }
+
+// A conventional phrase is short, and may admit extra days. An exact one is as long as it has to
+// be.
+pub type Mode = conventional | exact
 
 pub type NameCount = Int where it >= 1
 
 pub data Style {
   words: Vocabulary,
+  mode: Mode = :conventional,
 
   // The most names that a conventional phrase may join with "or".
   max_names: NameCount = 2,
@@ -38,8 +44,25 @@ pub fn Style.describe(self, date: Date) -> Wording {
     is_in(result.extra, day) == (result.admitted.allows(day) and not date.allows(day))
   }
 
-  terms = search.conventional_terms(date, @words, @max_names)
+  claim if @mode == :exact { result.extra is none }
+
+  Phrase { terms, admitted, extra } = @phrase_for(date)
+  Wording { text: english.phrase(terms, @words), admitted, extra }
+}
+
+internal data Phrase { terms: List<Term>, admitted: Date, extra: Date? }
+
+internal fn Style.phrase_for(self, date: Date) -> Phrase {
+  conventional = checked(search.conventional_terms(date, @words, @max_names), date)
+  if @mode == :conventional or conventional.extra is none { return conventional }
+
+  longer = checked(exact.exact_terms(date, @words), date)
+  if longer.extra is not none { panic("an exact phrase admitted an extra day") }
+  longer
+}
+
+fn checked(take terms: List<Term>, date: Date) -> Phrase {
   admitted = term.admitted_by(terms)
   if not admitted.stands_for(date) { panic("a phrase lost a day or a doubt") }
-  Wording { text: english.phrase(terms, @words), extra: admitted.without(date), admitted }
+  Phrase { terms, extra: admitted.without(date), admitted }
 }

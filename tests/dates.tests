@@ -132,3 +132,33 @@ test "a doubt stays with its alternative, until they're merged" {
   expect say(date) == "1923, or possibly 1924"
   expect say(date, max_names: 1) == "possibly the 1920s"
 }
+
+fn exactly(date: Date) -> Text {
+  Style { words: with_seasons(), mode: :exact }.describe(date).text
+}
+
+test "exact mode uses a name only if it adds nothing" {
+  expect exactly(years(1927, 1929)) == "the late 1920s"
+  expect exactly(years(1926, 1929)) == "between 1926 and 1929"
+  expect exactly(Date.between(Date(1923, 3, 9), Date(1923, 3, 12))) == "between 9 and 12 March 1923"
+  expect exactly(Date.between(Date(1921, 3, 1), Date(1925, 12, 31)))
+    == "between March 1921 and 1925"
+  expect exactly(Date(month: 3).narrowed_to(years(1921, 1925)))
+    == "March of an unknown year between 1921 and 1925"
+}
+
+test "exact mode lists every alternative, and joins those that touch" {
+  expect exactly(any_year([1987, 1921, 1923])) == "1921, 1923 or 1987"
+  expect exactly(any_year([1921, 1923, 1922, 1924, 1950]))
+    == "between 1921 and 1924, or sometime in 1950"
+  expect exactly(Date.one_of([years(1921, 1925), years(1924, 1928).marked(:uncertain)]))
+    == "between 1921 and 1925, or possibly between 1924 and 1928"
+}
+
+test "extra time with no end can be put into words too" {
+  style = Style { words: Vocabulary.new(), max_names: 1 }
+  wording = style.describe(Date.one_of([Date(month: 4, day: 3), Date(month: 4, day: 8)]))
+  extra = wording.extra else panic("most of April is extra")
+  expect wording.text == "April of an unknown year" and extra.day_count() is none
+  expect exactly(extra) == "1 to 2 April, 4 to 7 April or 9 to 30 April of an unknown year"
+}
