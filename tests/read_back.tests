@@ -1,0 +1,86 @@
+// The rules, checked against what the words of a phrase say.
+import circa { Date, Mode, Style }
+import ./reader { month_names }
+import ./samples { Piece, Sample, World, dialect, real_day }
+
+type FewNames = Int where 1 <= it <= 4
+
+fn check_words(sample: Sample, is_tidy: Bool, mode: Mode, max_names: Int) {
+  language = dialect(is_tidy)
+  wording = Style { words: language.vocabulary(), mode, max_names }.describe(sample.date)
+  clauses = language.read(wording.text)
+  for day in sample.world.days() {
+    real = real_day(day) else panic("the calendars disagree")
+    is_allowed = sample.allows(day)
+    is_admitted = clauses.any(clause => clause.has(day))
+    expect sample.date.allows(real) == is_allowed
+    expect wording.admitted.allows(real) == is_admitted
+    expect is_admitted or not is_allowed
+    expect mode != :exact or is_admitted == is_allowed
+    expect (wording.extra is some(extra) and extra.allows(real)) == (is_admitted and not is_allowed)
+    for piece in sample.pieces {
+      if piece.mark is some(mark) and piece.allows(day, sample.world) {
+        expect clauses.any(clause => clause.has(day) and clause.marks.has(mark))
+      }
+    }
+  }
+
+  expect clauses.all(
+    clause => clause.marks.all(mark => sample.pieces.any(piece => piece.mark == mark))
+  )
+  if mode == :conventional { expect clauses.sum(clause => clause.spans.size) <= max_names }
+
+  // Extra time comes in shapes that no caller builds, and has to be worded as faithfully.
+  extra = wording.extra else return
+  extra_clauses =
+    language.read(Style { words: language.vocabulary(), mode: :exact }.describe(extra).text)
+  for day in sample.world.days() {
+    is_extra = clauses.any(clause => clause.has(day)) and not sample.allows(day)
+    expect extra_clauses.any(clause => clause.has(day)) == is_extra
+  }
+}
+
+test "the words admit the date, its doubts and just the extra time that's reported" (
+  pieces: List<Piece>,
+  world: World,
+  is_tidy: Bool,
+  mode: Mode,
+  max_names: FewNames,
+) {
+  sample = Sample.of(pieces, world) else return
+  check_words(sample, is_tidy, mode, max_names)
+}
+
+// Open ends swallow most mixed samples, so these have none.
+test "the same holds of plain ranges and lists" (
+  ranges: List<(samples.Point, samples.Point?)>,
+  world: World,
+  is_tidy: Bool,
+  mode: Mode,
+  max_names: FewNames,
+) {
+  pieces = ranges.map(((first, last)) => {
+    Piece { bounds: :between(first, last else first), month: none, day: none, mark: none }
+  })
+
+  sample = Sample.of(pieces, world) else return
+  check_words(sample, is_tidy, mode, max_names)
+}
+
+test "a month or a day appears only if the description has one" (
+  pieces: List<Piece>,
+  knows_months: Bool,
+  is_tidy: Bool,
+  mode: Mode,
+  max_names: FewNames,
+) {
+  coarse = pieces.map(piece => piece.coarsened(knows_months))
+  sample = Sample.of(coarse, :modern) else return
+  text = Style { words: dialect(is_tidy).vocabulary(), mode, max_names }.describe(sample.date).text
+  for word in text.replace("-", " ").replace(",", "").words() {
+    expect not (word.to_int() is some(number) and number <= 31)
+    expect knows_months or not month_names.any(name => name == word)
+  }
+
+  expect not text.contains("unknown month")
+}

@@ -1,0 +1,187 @@
+// Generated descriptions, and what each means, worked out without the package.
+import circa { Date, Day, Doubt, Field, Scale }
+import ./reader { Dialect, Meaning, Span, Ymd }
+
+// Samples lie around the turn of a century, or of the era, where most can go wrong.
+pub table World | year: Int {
+  modern        | 1900
+  ancient       | 0
+}
+
+// One dialect is tidy. The other has overlaps, gaps, and words that mean a whole unit.
+pub fn dialect(is_tidy: Bool) -> Dialect {
+  tidy: List<(Text, Scale, Int, Int)> = [
+    ("early", :part_of_month, 1, 10),
+    ("mid-", :part_of_month, 11, 20),
+    ("late", :part_of_month, 21, 31),
+    ("early", :part_of_year, 1, 4),
+    ("mid-", :part_of_year, 5, 8),
+    ("late", :part_of_year, 9, 12),
+    ("early", :part_of_decade, 0, 3),
+    ("mid-", :part_of_decade, 4, 6),
+    ("late", :part_of_decade, 7, 9),
+    ("early", :part_of_century, 1, 33),
+    ("late", :part_of_century, 67, 100),
+    ("spring", :season, 3, 5),
+    ("summer", :season, 6, 8),
+    ("winter", :season, 12, 2),
+  ]
+
+  odd: List<(Text, Scale, Int, Int)> = [
+    ("early", :part_of_month, 1, 18),
+    ("late", :part_of_month, 12, 31),
+    ("end-", :part_of_month, 30, 31),
+    ("early", :part_of_year, 1, 1),
+    ("late", :part_of_year, 6, 12),
+    ("early", :part_of_decade, 0, 5),
+    ("mid-", :part_of_decade, 2, 7),
+    ("late", :part_of_decade, 9, 9),
+    ("early", :part_of_century, 1, 5),
+    ("late", :part_of_century, 95, 100),
+    ("wet", :season, 10, 3),
+    ("cold", :season, 11, 1),
+    ("round", :season, 7, 6),
+  ]
+
+  rows = if is_tidy { tidy } else { odd }
+  meanings = rows.map(((word, scale, first, last)) => Meaning { word, scale, first, last })
+  Dialect { centuries_start_in: if is_tidy { 1 } else { 0 }, meanings }
+}
+
+pub fn real_day(day: Ymd) -> Day? { Day.of(day.year, day.month, day.day) }
+
+pub fn days_in(span: Span) -> List<Ymd> {
+  var days = List<Ymd>()
+  for year in span.first.year..=span.last.year {
+    for month in 1..=12 {
+      for day in 1..=month_length(year, month) {
+        if span.has(Ymd { year, month, day }) { days.push(Ymd { year, month, day }) }
+      }
+    }
+  }
+
+  days
+}
+
+fn month_length(year: Int, month: Int) -> Int {
+  is_leap = year % 400 == 0 or (year % 4 == 0 and year % 100 != 0)
+  [31, if is_leap { 29 } else { 28 }, 31, 30, 31, 30, 31, 31, 30, 31, 30, 31][month - 1]
+}
+
+// Every day of the years that samples use, and of the years at the edges of the names around them.
+pub fn World.days(self) -> List<Ymd> {
+  far = [-101, -100, -99, -98, -34, -33, -32, -20, -19, 19, 20, 32, 33, 34, 99, 100, 101]
+  years = (List.filled_by(25, at => at - 12) + far).sorted()
+  years.flat_map(offset => days_in(reader.years(@year + offset, @year + offset)))
+}
+
+pub type Offset = Int where -11 <= it <= 11
+pub type MonthNumber = Int where 1 <= it <= 12
+pub type DayNumber = Int where 1 <= it <= 31
+
+// A year, a month or a day.
+pub data Point { offset: Offset, within: (MonthNumber, DayNumber?)? }
+
+fn Point.span(self, world: World) -> Span {
+  year = world.year + @offset
+  match @within {
+    none => reader.years(year, year)
+    some((month, none)) => reader.months_of(year, month, month)
+    some((month, some(day))) => reader.days_of(year, month, (day, day))
+  }
+}
+
+fn Point.date(self, world: World) -> Date { Date(world.year + @offset, @within?.0, @day()) }
+fn Point.day(self) -> Int? { try (try @within).1 }
+
+pub type Bounds =
+  | at(Point)
+  | between(Point, Point)
+  | before(Point)
+  | after(Point)
+  | not_before(Point)
+  | not_after(Point)
+  | open
+
+pub data Piece { bounds: Bounds, month: MonthNumber?, day: DayNumber?, mark: (Doubt, Field)? }
+
+pub fn Piece.allows(self, day: Ymd, world: World) -> Bool {
+  if (@month is some(month) and month != day.month)
+      or (@day is some(number) and number != day.day) {
+    return false
+  }
+
+  match @bounds {
+    :at(point) => point.span(world).has(day)
+    :between(a, b) => a.span(world).first <= day <= b.span(world).last
+    :before(point) => day < point.span(world).first
+    :after(point) => day > point.span(world).last
+    :not_before(point) => day >= point.span(world).first
+    :not_after(point) => day <= point.span(world).last
+    :open => true
+  }
+}
+
+pub fn Piece.points(self) -> List<Point> {
+  match @bounds {
+    :at(point) | :before(point) | :after(point) | :not_before(point) | :not_after(point) => [point]
+    :between(a, b) => [a, b]
+    :open => []
+  }
+}
+
+pub fn Piece.date(self, world: World) -> Date {
+  bounded = match @bounds {
+    :at(point) => point.date(world)
+    :between(a, b) => Date.between(a.date(world), b.date(world))
+    :before(point) => Date.before(point.date(world))
+    :after(point) => Date.after(point.date(world))
+    :not_before(point) => Date.not_before(point.date(world))
+    :not_after(point) => Date.not_after(point.date(world))
+    :open => Date.unknown()
+  }
+
+  date = bounded.narrowed_to(Date(month: @month, day: @day))
+  if @mark is some((doubt, field)) { date.marked(doubt, field) } else { date }
+}
+
+pub data Sample { pieces: List<Piece>, date: Date, world: World }
+
+// Leaves out the pieces that the package refuses, once it's seen that it had a reason to.
+pub fn Sample.of(pieces: [Piece], world: World) -> Sample? {
+  var kept = List<Piece>(), dates = List<Date>()
+  for piece in pieces {
+    date = piece.date(world) catch _ {
+      has_bad_point = piece.points().any(point => days_in(point.span(world)).is_empty())
+      expect has_bad_point or not world.days().any(day => piece.allows(day, world))
+      continue
+    }
+
+    kept.push(piece)
+    dates.push(date)
+  }
+
+  if kept.is_empty() { none } else { Sample { pieces: kept, date: Date.one_of(dates), world } }
+}
+
+pub fn Sample.allows(self, day: Ymd) -> Bool { @pieces.any(piece => piece.allows(day, @world)) }
+
+// The piece as it would be if no day were known, or no month either.
+pub fn Piece.coarsened(self, knows_months: Bool) -> Piece {
+  bounds: Bounds = match @bounds {
+    :at(point) => :at(point.coarsened(knows_months))
+    :between(a, b) => :between(a.coarsened(knows_months), b.coarsened(knows_months))
+    :before(point) => :before(point.coarsened(knows_months))
+    :after(point) => :after(point.coarsened(knows_months))
+    :not_before(point) => :not_before(point.coarsened(knows_months))
+    :not_after(point) => :not_after(point.coarsened(knows_months))
+    :open => :open
+  }
+
+  Piece { ..self, bounds, month: if knows_months { @month } else { none }, day: none }
+}
+
+fn Point.coarsened(self, knows_months: Bool) -> Point {
+  if knows_months and @within is some((month, _)) { return Point { ..self, within: (month, none) } }
+  Point { ..self, within: none }
+}
