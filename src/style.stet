@@ -3,6 +3,7 @@ import ./calendar { Day }
 import ./date { Date, Doubt, Field, is_in }
 import ./english
 import ./exact
+import ./key
 import ./search
 import ./term { Term }
 import ./vocabulary { Vocabulary }
@@ -23,6 +24,9 @@ pub data Style {
 
 pub data Wording {
   text: Text,
+
+  // Sorts dates and periods in order of time. It's the same in every style.
+  key: Int,
 
   // Every day that the text admits, with the marks of doubt that it gives them.
   admitted: Date,
@@ -47,7 +51,7 @@ pub fn Style.describe(self, date: Date) -> Wording {
   claim if @mode == :exact { result.extra is none }
 
   Phrase { terms, admitted, extra } = @phrase_for(date)
-  Wording { text: english.phrase(terms, @words), admitted, extra }
+  Wording { text: english.phrase(terms, @words), key: key.of_date(date), admitted, extra }
 }
 
 internal data Phrase { terms: List<Term>, admitted: Date, extra: Date? }

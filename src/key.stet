@@ -1,0 +1,25 @@
+// Sort keys. A key depends on the description alone, so changing a style never reorders a catalog.
+import ./calendar { Position, dawn, dusk }
+import ./date { Date }
+import ./window { Range, all_days, all_months }
+
+// A key is a position in time, multiplied by this to leave room for breaking ties.
+const ties = dusk + 2
+
+// Dates sort by their earliest day, and then the wider first, so 1923 comes before January 1923.
+// "1922 or earlier" comes just before 1923. Dates with no year come last, by month and day.
+internal fn of_date(date: Date) -> Int {
+  Range { first, last } = date.span()
+  if first > dawn { return of_span(first, last) }
+  if last < dusk { return (last + 1) * ties }
+
+  places = date.alternatives.map(each => place_in_year(each.window.months, each.window.days))
+  (dusk + 1) * ties + (places.min() else panic("a date has an alternative"))
+}
+
+internal fn of_span(first: Position, last: Position) -> Int { first * ties + 1 + dusk - last }
+
+fn place_in_year(months: Range, days: Range) -> Int {
+  month = if months == all_months { 13 } else { months.first }
+  month * 32 + if days == all_days { 0 } else { days.first }
+}
