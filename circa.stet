@@ -26,6 +26,8 @@ pub type Style = style.Style
 pub type Mode = style.Mode
 pub type NameCount = style.NameCount
 pub type Wording = style.Wording
+pub type PeriodWording = style.PeriodWording
+pub type EndWording = style.EndWording
 
 // Converts a year BC to this package's numbering, in which 1 BC is year 0.
 pub fn bc(year: Int) -> Int {

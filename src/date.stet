@@ -102,7 +102,7 @@ pub fn Date.before(bound: Date) -> Date fails DateError {
 }
 
 // A span that's worked out from a doubtful bound is as doubtful as the bound.
-fn Date.marking(self, span: Range) -> Date fails DateError {
+internal fn Date.marking(self, span: Range) -> Date fails DateError {
   of_window(Window { span }, @all_marks()) else fail DateError.contradiction
 }
 

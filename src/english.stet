@@ -26,6 +26,31 @@ internal fn phrase(terms: [Term], words: Vocabulary) -> Text {
   clauses.join(", or ")
 }
 
+internal fn period(from: [Term], to: [Term], words: Vocabulary) -> Text {
+  if sure_name(from) is some(first) and sure_name(to) is some(last) {
+    if first == last and first.kind != :day { return "within {phrase(from, words)}" }
+    if first != last and first.unit is :day(..) | :month(..) {
+      ends = shortened([first, last])
+      return "from {ends[0]} to {ends[1]}"
+    }
+  }
+
+  // The comma shows where a start that has several parts stops.
+  start = period_end(from, words)
+  is_long = start.contains(", ") or start.contains(" to ")
+  "from {start}{if is_long { "," } else { "" }} to {period_end(to, words)}"
+}
+
+fn sure_name(terms: [Term]) -> Name? {
+  if terms is [only] and only.marks.is_empty() { plain_name(only) } else { none }
+}
+
+fn period_end(terms: [Term], words: Vocabulary) -> Text {
+  text = phrase(terms, words)
+  opens_with_bounds = terms[0].pattern.is_plain() and terms[0].stretch is :bounds(some(_), some(_))
+  if opens_with_bounds { "a date {text}" } else { text }
+}
+
 fn share_a_clause(a: Term, b: Term) -> Bool {
   if a.marks != b.marks { return false }
   if a.stretch is :named(first) and b.stretch is :named(second) {

@@ -17,7 +17,14 @@ internal fn of_date(date: Date) -> Int {
   (dusk + 1) * ties + (places.min() else panic("a date has an alternative"))
 }
 
-internal fn of_span(first: Position, last: Position) -> Int { first * ties + 1 + dusk - last }
+// A period sorts like a date from its earliest start to its latest end. If it has no earliest
+// start, it sorts like its start.
+internal fn of_period(start: Date, end: Date) -> Int {
+  first = start.span().first
+  if first > dawn { of_span(first, end.span().last) } else { of_date(start) }
+}
+
+fn of_span(first: Position, last: Position) -> Int { first * ties + 1 + dusk - last }
 
 fn place_in_year(months: Range, days: Range) -> Int {
   month = if months == all_months { 13 } else { months.first }

@@ -1,12 +1,15 @@
 // Words a date. The search only proposes a phrase, and a proved check decides whether it's used.
-import ./calendar { Day }
-import ./date { Date, Doubt, Field, is_in }
+part period
+
+import ./calendar { Day, dawn, dusk }
+import ./date { Date, DateError, Doubt, Field, is_in }
 import ./english
 import ./exact
 import ./key
 import ./search
 import ./term { Term }
 import ./vocabulary { Vocabulary }
+import ./window { Range }
 
 // A conventional phrase is short, and may admit extra days. An exact one is as long as it has to
 // be.
@@ -54,9 +57,9 @@ pub fn Style.describe(self, date: Date) -> Wording {
   Wording { text: english.phrase(terms, @words), key: key.of_date(date), admitted, extra }
 }
 
-internal data Phrase { terms: List<Term>, admitted: Date, extra: Date? }
+data Phrase { terms: List<Term>, admitted: Date, extra: Date? }
 
-internal fn Style.phrase_for(self, date: Date) -> Phrase {
+fn Style.phrase_for(self, date: Date) -> Phrase {
   conventional = checked(search.conventional_terms(date, @words, @max_names), date)
   if @mode == :conventional or conventional.extra is none { return conventional }
 

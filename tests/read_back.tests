@@ -1,7 +1,7 @@
 // The rules, checked against what the words of a phrase say.
 import circa { Date, Mode, Style }
 import ./reader { month_names }
-import ./samples { Piece, Sample, World, dialect, real_day }
+import ./samples { Piece, Sample, World, dialect, expect_marks_kept, real_day }
 
 type FewNames = Int where 1 <= it <= 4
 
@@ -18,11 +18,7 @@ fn check_words(sample: Sample, is_tidy: Bool, mode: Mode, max_names: Int) {
     expect is_admitted or not is_allowed
     expect mode != :exact or is_admitted == is_allowed
     expect (wording.extra is some(extra) and extra.allows(real)) == (is_admitted and not is_allowed)
-    for piece in sample.pieces {
-      if piece.mark is some(mark) and piece.allows(day, sample.world) {
-        expect clauses.any(clause => clause.has(day) and clause.marks.has(mark))
-      }
-    }
+    expect_marks_kept(sample, clauses, day)
   }
 
   expect clauses.all(

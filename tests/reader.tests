@@ -47,6 +47,21 @@ pub fn Dialect.read(self, phrase: Str) -> List<Clause> {
   phrase.split_text(", or ").map(text => @clause(text) else panic("can't read \"{phrase}\""))
 }
 
+pub fn Dialect.read_period(self, phrase: Str) -> (List<Clause>, List<Clause>) {
+  if phrase.strip_prefix("within ") is some(both) { return (@read(both), @read(both)) }
+  link = if phrase.contains(", to ") { ", to " } else { " to " }
+  (start, some(end)) =
+    phrase.trim_prefix("from ").cut_text(link) else panic("can't read \"{phrase}\"")
+  to = @read(end.trim_prefix("a date "))
+
+  // "From 5 to 9 March 1923" leaves the ending off its start.
+  if @clause(start) is none and @names("{start} or {end}") is some(spans) {
+    return ([Clause { fields: [Fields {}], spans: [spans[0]] }], to)
+  }
+
+  (@read(start.trim_prefix("a date ")), to)
+}
+
 fn Dialect.clause(self, whole: Str) -> Clause? {
   var marks = List<(Doubt, Field)>()
   (before_notes, notes) = whole.cut_text(" (")

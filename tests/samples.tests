@@ -1,6 +1,6 @@
 // Generated descriptions, and what each means, worked out without the package.
 import circa { Date, Day, Doubt, Field, Scale }
-import ./reader { Dialect, Meaning, Span, Ymd }
+import ./reader { Clause, Dialect, Meaning, Span, Ymd }
 
 // Samples lie around the turn of a century, or of the era, where most can go wrong.
 pub table World | year: Int {
@@ -70,8 +70,8 @@ fn month_length(year: Int, month: Int) -> Int {
 
 // Every day of the years that samples use, and of the years at the edges of the names around them.
 pub fn World.days(self) -> List<Ymd> {
-  far = [-101, -100, -99, -98, -34, -33, -32, -20, -19, 19, 20, 32, 33, 34, 99, 100, 101]
-  years = (List.filled_by(25, at => at - 12) + far).sorted()
+  far = [-101, -100, -99, -98, -34, -33, -32, 32, 33, 34, 99, 100, 101]
+  years = (List.filled_by(41, at => at - 20) + far).sorted()
   years.flat_map(offset => days_in(reader.years(@year + offset, @year + offset)))
 }
 
@@ -165,6 +165,14 @@ pub fn Sample.of(pieces: [Piece], world: World) -> Sample? {
 }
 
 pub fn Sample.allows(self, day: Ymd) -> Bool { @pieces.any(piece => piece.allows(day, @world)) }
+
+pub fn expect_marks_kept(sample: Sample, clauses: [Clause], day: Ymd) {
+  for piece in sample.pieces {
+    if piece.mark is some(mark) and piece.allows(day, sample.world) {
+      expect clauses.any(clause => clause.has(day) and clause.marks.has(mark))
+    }
+  }
+}
 
 // The piece as it would be if no day were known, or no month either.
 pub fn Piece.coarsened(self, knows_months: Bool) -> Piece {
