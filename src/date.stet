@@ -27,6 +27,7 @@ pub data Mark { doubt: Doubt, field: Field }
 
 // The window is trimmed, so it has at least one day.
 internal data Alternative { window: Window, marks: Set<Mark> }
+  where dawn <= window.span.first <= window.span.last <= dusk
 
 pub type Date { internal alternatives: List<Alternative> } where alternatives.size > 0
 
@@ -74,29 +75,58 @@ pub fn Date.one_of(dates: [Date]) -> Date fails DateError {
 
 // From the earliest day that first may be to the latest that last may be, including both.
 pub fn Date.between(first: Date, last: Date) -> Date fails DateError {
+  claim if succeeds {
+    every day: Day {
+      result.allows(day)
+        == (first.earliest() is some(from)
+          and last.latest() is some(to)
+          and from.position() <= day.position() <= to.position())
+    }
+  }
+
   Date.not_before(first).narrowed_to(Date.not_after(last))
 }
 
 // On or after the earliest day that the bound may be. Not before 1923 includes all of 1923.
 pub fn Date.not_before(bound: Date) -> Date fails DateError {
+  claim if succeeds {
+    bound.earliest() is some(edge)
+      and every day: Day { result.allows(day) == (day.position() >= edge.position()) }
+  }
+
   first = bound.earliest() else fail DateError.bound_has_no_year
   bound.marking(Range { first: first.position(), last: dusk })
 }
 
 // On or before the latest day that the bound may be.
 pub fn Date.not_after(bound: Date) -> Date fails DateError {
+  claim if succeeds {
+    bound.latest() is some(edge)
+      and every day: Day { result.allows(day) == (day.position() <= edge.position()) }
+  }
+
   last = bound.latest() else fail DateError.bound_has_no_year
   bound.marking(Range { first: dawn, last: last.position() })
 }
 
 // Later than every day that the bound may be. After 1923 starts on 1 January 1924.
 pub fn Date.after(bound: Date) -> Date fails DateError {
+  claim if succeeds {
+    bound.latest() is some(edge)
+      and every day: Day { result.allows(day) == (day.position() > edge.position()) }
+  }
+
   last = bound.latest() else fail DateError.bound_has_no_year
   bound.marking(Range { first: last.position() + 1, last: dusk })
 }
 
 // Earlier than every day that the bound may be.
 pub fn Date.before(bound: Date) -> Date fails DateError {
+  claim if succeeds {
+    bound.earliest() is some(edge)
+      and every day: Day { result.allows(day) == (day.position() < edge.position()) }
+  }
+
   first = bound.earliest() else fail DateError.bound_has_no_year
   bound.marking(Range { first: dawn, last: first.position() - 1 })
 }
@@ -146,12 +176,24 @@ pub fn Date.is_marked(self, day: Day, doubt: Doubt, field: Field = :whole) -> Bo
 
 // Returns none if there's no limit to how early the date may be.
 pub fn Date.earliest(self) -> Day? {
+  claim if result is some(limit) {
+    every day: Day {
+      if @allows(day) { limit.position() <= day.position() }
+    }
+  }
+
   first = @span().first
   if first <= dawn { none } else { calendar.day_at(first) }
 }
 
 // Returns none if there's no limit to how late the date may be.
 pub fn Date.latest(self) -> Day? {
+  claim if result is some(limit) {
+    every day: Day {
+      if @allows(day) { day.position() <= limit.position() }
+    }
+  }
+
   last = @span().last
   if last >= dusk { none } else { calendar.day_at(last) }
 }
@@ -201,6 +243,11 @@ internal fn Date.stands_for(self, other: Date) -> Bool {
 }
 
 internal fn Date.span(self) -> Range {
+  claim dawn <= result.first <= result.last <= dusk
+  claim every day: Day {
+    if @allows(day) { result.has(day.position()) }
+  }
+
   var span = @alternatives[0].window.span
   for each in @alternatives {
     span.first = min(span.first, each.window.span.first)

@@ -30,3 +30,11 @@ fn place_in_year(months: Range, days: Range) -> Int {
   month = if months == all_months { 13 } else { months.first }
   month * 32 + if days == all_days { 0 } else { days.first }
 }
+
+pub proof fn what_is_certainly_earlier_sorts_first(a: Date, b: Date) {
+  require a.latest() is some(end)
+    and b.earliest() is some(start)
+    and end.position() < start.position()
+
+  claim of_date(a) < of_date(b)
+}

@@ -17,6 +17,21 @@ pub data PeriodWording { text: Text, key: Int, start: EndWording, end: EndWordin
 
 // Fails with :contradiction if the period would have to end before it starts.
 pub fn Style.describe_period(self, start: Date, end: Date) -> PeriodWording fails DateError {
+  // It's refused only if there's no such period, and otherwise none is left out.
+  claim every first: Day, last: Day {
+    if is_period(start, end, first, last) {
+      succeeds and result.start.admitted.allows(first) and result.end.admitted.allows(last)
+    }
+  }
+
+  claim if succeeds and @mode == :exact {
+    every first: Day, last: Day {
+      if is_period(result.start.admitted, result.end.admitted, first, last) {
+        is_period(start, end, first, last)
+      }
+    }
+  }
+
   starts = no_later_than(start, end)
   ends = no_earlier_than(end, start)
 
@@ -49,6 +64,10 @@ pub fn Style.describe_period(self, start: Date, end: Date) -> PeriodWording fail
       extra: extra_ends,
     },
   }
+}
+
+spec fn is_period(start: Date, end: Date, first: Day, last: Day) -> Bool {
+  start.allows(first) and end.allows(last) and first.position() <= last.position()
 }
 
 data Choice { from: Phrase, to: Phrase, extra_starts: Date?, extra_ends: Date? }
