@@ -39,6 +39,10 @@ pub fn Date.new(year: Int? = none, month: Int? = none, day: Int? = none) -> Date
     }
   }
 
+  claim if fails and (year is none or (year is some(known) and -max_year <= known <= max_year)) {
+    every any_day: Day { not has_fields(any_day, year, month, day) }
+  }
+
   var window = Window {}
   if year is some(known) {
     if not (-max_year <= known <= max_year) { fail DateError.year_out_of_range(known) }
@@ -67,6 +71,12 @@ pub fn Date.one_of(dates: [Date]) -> Date fails DateError {
   claim fails == dates.is_empty()
   claim if succeeds {
     every day: Day { result.allows(day) == dates.any(date => date.allows(day)) }
+  }
+
+  claim if succeeds {
+    every day: Day, doubt: Doubt, field: Field {
+      result.is_marked(day, doubt, field) == dates.any(date => date.is_marked(day, doubt, field))
+    }
   }
 
   if dates.is_empty() { fail DateError.no_alternatives }
@@ -144,22 +154,54 @@ pub fn Date.narrowed_to(self, other: Date) -> Date fails DateError {
     every day: Day { not (@allows(day) and other.allows(day)) }
   }
 
-  var alternatives = List<Alternative>()
-  for mine in @alternatives {
-    for theirs in other.alternatives {
-      if mine.window.overlap(theirs.window).trimmed() is some(window) {
-        alternatives.push(Alternative { window, marks: mine.marks.union(theirs.marks) })
+  claim if succeeds {
+    every day: Day, doubt: Doubt, field: Field {
+      if @allows(day)
+          and other.allows(day)
+          and (@is_marked(day, doubt, field) or other.is_marked(day, doubt, field)) {
+        result.is_marked(day, doubt, field)
       }
     }
   }
 
+  alternatives = @alternatives.flat_map(mine => mine.overlaps(other))
   if alternatives.is_empty() { fail DateError.contradiction }
   Date { alternatives }
+}
+
+fn Alternative.overlaps(self, other: Date) -> List<Alternative> {
+  claim every day: Day {
+    result.any(both => both.window.has(day)) == (@window.has(day) and other.allows(day))
+  }
+
+  claim every day: Day, mark: Mark {
+    if @window.has(day)
+        and other.allows(day)
+        and (@marks.has(mark) or has_mark(other.alternatives, day, mark)) {
+      has_mark(result, day, mark)
+    }
+  }
+
+  other.alternatives.filter_map(theirs => {
+    Alternative {
+      window: try @window.overlap(theirs.window).trimmed(),
+      marks: @marks.union(theirs.marks),
+    }
+  })
+}
+
+fn has_mark(alternatives: [Alternative], day: Day, mark: Mark) -> Bool {
+  alternatives.any(each => each.window.has(day) and each.marks.has(mark))
 }
 
 // The same days, with a mark of doubt on the whole date or on one of its fields.
 pub fn Date.marked(self, doubt: Doubt, field: Field = :whole) -> Date {
   claim every day: Day { result.allows(day) == @allows(day) }
+
+  claim every day: Day, any_doubt: Doubt, any_field: Field {
+    is_new = @allows(day) and any_doubt == doubt and any_field == field
+    result.is_marked(day, any_doubt, any_field) == (is_new or @is_marked(day, any_doubt, any_field))
+  }
 
   added = Set.of([Mark { doubt, field }])
   Date {
@@ -171,7 +213,7 @@ pub fn Date.allows(self, day: Day) -> Bool { @alternatives.any(each => each.wind
 
 // Whether some alternative that allows the day has this mark of doubt.
 pub fn Date.is_marked(self, day: Day, doubt: Doubt, field: Field = :whole) -> Bool {
-  @alternatives.any(each => each.window.has(day) and each.marks.has(Mark { doubt, field }))
+  has_mark(@alternatives, day, Mark { doubt, field })
 }
 
 // Returns none if there's no limit to how early the date may be.

@@ -52,6 +52,7 @@ pub fn Style.describe(self, date: Date) -> Wording {
   }
 
   claim if @mode == :exact { result.extra is none }
+  claim result.key == key.of_date(date)
 
   Phrase { terms, admitted, extra } = @phrase_for(date)
   Wording { text: english.phrase(terms, @words), key: key.of_date(date), admitted, extra }
