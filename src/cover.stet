@@ -145,21 +145,35 @@ fn can_repeat_in(pattern: Pattern, stretch: Name) -> Bool {
 
 fn bounded_cover(outline: Outline, pattern: Pattern) -> Cover {
   first = outline.first_day().map(day => {
-    coarsest_bound(day, pattern, span => Range { ..span, last: day.position() - 1 })
+    coarsest_bound(day, outline.span.last, pattern, span => Range {
+      ..span,
+      last: day.position() - 1,
+    })
   })
 
   last = outline.last_day().map(day => {
-    coarsest_bound(day, pattern, span => Range { ..span, first: day.position() + 1 })
+    coarsest_bound(day, outline.span.first, pattern, span => Range {
+      ..span,
+      first: day.position() + 1,
+    })
   })
 
   Cover.of(pattern, [:bounds(first, last)])
 }
 
-// A bound states a month or a day only if leaving it off would admit more days. Given the span of a
-// year or a month, overhang returns the part of it that's past the bound.
-fn coarsest_bound(day: Day, pattern: Pattern, overhang: fn(Range) -> Range) -> Name {
+// A bound states a month or a day only if leaving it off would admit more days, or would swallow
+// the other end, as in "between June and 9 June". Given the span of a year or a month, overhang
+// returns the part of it that's past the bound.
+fn coarsest_bound(
+  day: Day,
+  other_end: Int,
+  pattern: Pattern,
+  overhang: fn(Range) -> Range,
+) -> Name {
   for rounded in [name.year_name(day), name.month_name(day)] {
-    if pattern.count(overhang(rounded.span)) == 0 { return rounded }
+    if not rounded.span.has(other_end) and pattern.count(overhang(rounded.span)) == 0 {
+      return rounded
+    }
   }
 
   name.day_name(day)

@@ -147,6 +147,11 @@ test "exact mode uses a name only if it adds nothing" {
     == "March of an unknown year between 1921 and 1925"
 }
 
+test "one bound doesn't swallow the other" {
+  expect exactly(Date.between(Date(1931, 6), Date(1931, 6, 9))) == "between 1 and 9 June 1931"
+  expect exactly(Date.between(Date(1931, 4), Date(1931))) == "between April and December 1931"
+}
+
 test "exact mode lists every alternative, and joins those that touch" {
   expect exactly(any_year([1987, 1921, 1923])) == "1921, 1923 or 1987"
   expect exactly(any_year([1921, 1923, 1922, 1924, 1950]))
