@@ -16,3 +16,18 @@
 5. The extra time that's reported is just what the phrase admits and my description doesn't.
 6. No other conventional phrase that covers my date is tighter.
 7. A date that's certainly earlier than another sorts before it.
+
+## Other rules that a user would notice
+- Two whole centuries don't count as a pair of neighbors, so 1890 to 1960 is given by its bounds.
+- Of phrases that are equally tight, the one that spreads a doubt over the fewest days is chosen,
+  then the one that repeats no month or day across years, and then the one with the fewest names.
+- When alternatives are merged, the merged phrase has the marks of all of them.
+- A doubt about a field is kept even if the phrase no longer states that field.
+- Months with no year that fit no season are given as a run: "March to May of an unknown year".
+- A period may start and end on the same day.
+- One end of a period can rule out some of the other's days. If the wording relies on that, the
+  narrowed end takes on the other's marks of doubt. An alternative that's ruled out is dropped.
+- A decade that opens a century is "the 1900s decade", so that it isn't read as the century. The
+  years 1 to 9 of each era have no decade.
+- Years before 1000 carry "AD" or "BC". The early part of a decade or century BC is the part that
+  came first, which has the higher numbers.
