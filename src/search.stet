@@ -29,9 +29,8 @@ fn Cost.plus(self, cover: Cover, is_doubted: Bool) -> Cost {
   }
 }
 
-// The best way found to word the first so many alternatives. Its last cover is for those from
-// start.
-data Plan { cost: Cost, start: Size, cover: Cover }
+// The best way found to word the first so many alternatives. Its cover is for the last `length`.
+data Plan { cost: Cost, length: Int, cover: Cover } where length >= 1
 
 internal fn conventional_terms(date: Date, words: Vocabulary, max_names: Int) -> List<Term> {
   alternatives = in_date_order(date.alternatives)
@@ -68,7 +67,7 @@ internal fn conventional_terms(date: Date, words: Vocabulary, max_names: Int) ->
           cost = so_far.plus(cover, is_doubted)
           if cost.names > max_names { continue }
           if plans[end].get(cost.names) is some(rival) and rival.cost <= cost { continue }
-          plans[end][cost.names] = Plan { cost, start, cover }
+          plans[end][cost.names] = Plan { cost, length: end - start, cover }
         }
       }
     }
@@ -87,9 +86,9 @@ fn terms_of_best(plans: [Map<Int, Plan>], alternatives: [Alternative]) -> List<T
     decreases end
 
     plan = plans[end].get(names) else panic("a plan extends one that was kept")
-    runs.push(plan.cover.terms(date.marks_of(alternatives[plan.start..end])))
+    runs.push(plan.cover.terms(date.marks_of(alternatives[end - plan.length..end])))
     names -= plan.cover.stretches.size
-    end = plan.start
+    end -= plan.length
   }
 
   runs.reversed().flat_map(run => run)
