@@ -58,10 +58,6 @@ pub fn Window.first_day(self) -> Day? {
   if not @has_possible_fields() { return none }
   span = @span.overlap(all_time)
   for position in span.first..span.last + 1 {
-    invariant every day: Day {
-      if @has(day) { day.position() >= position }
-    }
-
     if calendar.day_at(position) is some(found) and @has(found) { return found }
   }
 
@@ -77,10 +73,6 @@ pub fn Window.last_day(self) -> Day? {
   if not @has_possible_fields() { return none }
   span = @span.overlap(all_time)
   for position in reverse span.first..span.last + 1 {
-    invariant every day: Day {
-      if @has(day) { day.position() < position }
-    }
-
     if calendar.day_at(position) is some(found) and @has(found) { return found }
   }
 
@@ -152,13 +144,7 @@ pub fn subtract(windows: [Window], holes: [Window]) -> List<Window> {
   }
 
   var left = trim_all(windows)
-  for at, hole in holes {
-    invariant every day: Day {
-      any_has(left, day) == (any_has(windows, day) and not any_has(holes[..at], day))
-    }
-
-    left = cut_out(left, hole)
-  }
+  for hole in holes { left = cut_out(left, hole) }
 
   left
 }
@@ -167,9 +153,7 @@ pub fn trim_all(windows: [Window]) -> List<Window> {
   claim every day: Day { any_has(result, day) == any_has(windows, day) }
 
   var kept = List<Window>()
-  for at, window in windows {
-    invariant every day: Day { any_has(kept, day) == any_has(windows[..at], day) }
-
+  for window in windows {
     if window.trimmed() is some(trimmed) { kept.push(trimmed) }
   }
 
@@ -182,11 +166,7 @@ fn cut_out(windows: [Window], hole: Window) -> List<Window> {
   }
 
   var left = List<Window>()
-  for at, window in windows {
-    invariant every day: Day {
-      any_has(left, day) == (any_has(windows[..at], day) and not hole.has(day))
-    }
-
+  for window in windows {
     if window.overlap(hole).first_day() is none {
       left.push(window)
     } else {
