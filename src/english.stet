@@ -29,7 +29,7 @@ internal fn phrase(terms: [Term], words: Vocabulary) -> Text {
 internal fn period(from: [Term], to: [Term], words: Vocabulary) -> Text {
   if sure_name(from) is some(first) and sure_name(to) is some(last) {
     if first == last and first.kind != :day { return "within {phrase(from, words)}" }
-    if first != last and first.unit is :day(..) | :month(..) {
+    if first != last and first.kind == last.kind and first.unit is :day(..) | :month(..) {
       ends = shortened([first, last])
       return "from {ends[0]} to {ends[1]}"
     }

@@ -9,6 +9,7 @@ fn years(first: Int, last: Int) -> Date { Date.between(Date(first), Date(last)) 
 
 test "each end is worded with its own precision and doubts" {
   expect say(years(1927, 1929), Date(1931, 3)) == "from the late 1920s to March 1931"
+  expect say(Date(1923, 3), years(1927, 1929)) == "from March 1923 to the late 1920s"
   expect say(Date(1850).marked(:approximate), Date(1901)) == "from around 1850 to 1901"
   expect say(Date(1850), Date(1901).marked(:uncertain)) == "from 1850 to possibly 1901"
   expect say(Date.unknown(), Date(1923, 3, 5)) == "from an unknown date to 5 March 1923"

@@ -166,7 +166,10 @@ fn Dialect.stretch(self, text: Str) -> List<Span>? {
     return [Span { first: ends[0].first, last: ends[1].last }]
   }
 
-  @names(text.trim_prefix("in ").trim_prefix("the "))
+  // Decades and centuries take an article, and nothing else does.
+  list = text.trim_prefix("in ")
+  if list.starts_with("the ") != (list.contains("0s") or list.contains("century")) { return none }
+  @names(list.trim_prefix("the "))
 }
 
 // A name that's incomplete borrows its ending from the next.
