@@ -23,7 +23,8 @@
   then the one that repeats no month or day across years, and then the one with the fewest names.
 - When alternatives are merged, the merged phrase has the marks of all of them.
 - A doubt about a field is kept even if the phrase no longer states that field.
-- Months with no year that fit no season are given as a run: "March to May of an unknown year".
+- Months with no year that fit no season are given as a run: "March to May of an unknown year". It
+  goes the way round the year that has fewer days, so March and September are "September to March".
 - A period may start and end on the same day.
 - One end of a period can rule out some of the other's days. If the wording relies on that, the
   narrowed end takes on the other's marks of doubt. An alternative that's ruled out is dropped.

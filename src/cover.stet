@@ -80,10 +80,12 @@ fn patterns_for(outline: Outline, words: Vocabulary) -> List<Pattern> {
     if each.scale == :season and outline.fits_months(each.range) { month_choices.push(each.range) }
   }
 
-  // If the months are all that's known, any run of them says more than "an unknown date".
-  run = outline.month_run()
-  is_only_news = outline.span == window.all_time and month_choices.size == 1
-  if run.is_single() or is_only_news { month_choices.push_unique(run) }
+  if outline.only_month() is some(month) {
+    month_choices.push_unique(only(month))
+  } else if outline.span == window.all_time and month_choices.size == 1 {
+    // If the months are all that's known, any run of them says more than "an unknown date".
+    month_choices.extend(outline.month_runs())
+  }
 
   var patterns = List<Pattern>()
   for months in month_choices {

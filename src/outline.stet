@@ -2,7 +2,7 @@
 // and days of the month occur in it.
 import ./calendar { Day, dawn, dusk, positions_per_month, positions_per_year }
 import ./term { Pattern, Term }
-import ./window { Range, Window, all_months, only }
+import ./window { Range, Window, only }
 
 // The months and the days are bit sets, in which bit n stands for the number n.
 internal data Outline { span: Range, months: u32, days: u32 }
@@ -49,21 +49,27 @@ internal fn Outline.fits_months(self, months: Range) -> Bool {
 
 internal fn Outline.fits_days(self, days: Range) -> Bool { (@days & ~bits(days)) == 0 }
 
-// The shortest run of months that has all of the outline's, which may run over the new year.
-internal fn Outline.month_run(self) -> Range {
-  for length in 1..12 {
-    for first in 1..=12 {
-      run = Range { first, last: (first + length - 2) % 12 + 1 }
-      if @fits_months(run) { return run }
-    }
+// The runs of months that have all of the outline's, and start and end with one of them. Each
+// leaves out one of the gaps between those months, so it may run over the new year.
+internal fn Outline.month_runs(self) -> List<Range> {
+  var runs = List<Range>(), last = 31 - Int(@months.leading_zeros())
+  for first in 1..=12 {
+    if (@months & bits(only(first))) == 0 { continue }
+    if first != last % 12 + 1 { runs.push(Range { first, last }) }
+    last = first
   }
 
-  all_months
+  runs
 }
 
+// The month, if all of the outline's days have the same one.
+internal fn Outline.only_month(self) -> Int? { only_bit(@months) }
+
 // The day of the month, if all of the outline's days have the same one.
-internal fn Outline.only_day(self) -> Int? {
-  if @days.count_ones() == 1 { Int(@days.trailing_zeros()) } else { none }
+internal fn Outline.only_day(self) -> Int? { only_bit(@days) }
+
+fn only_bit(set: u32) -> Int? {
+  if set.count_ones() == 1 { Int(set.trailing_zeros()) } else { none }
 }
 
 fn month_bits(months: Range) -> u32 {

@@ -71,6 +71,13 @@ test "months with no year" {
     == "late March of an unknown year"
 }
 
+test "a run of months goes the way round the year that has fewer days" {
+  expect say(Date.one_of([Date(month: 3), Date(month: 9)]), max_names: 1)
+    == "September to March of an unknown year"
+  expect say(Date.one_of([Date(month: 1), Date(day: 31)]), max_names: 1)
+    == "May to March of an unknown year"
+}
+
 test "the caller's definitions decide" {
   var words = Vocabulary.new(:year_00)
   expect Style { words }.describe(years(1926, 1928)).text == "the 1920s"

@@ -1,6 +1,6 @@
 // Generated descriptions, and what each means, worked out without the package.
 import circa { Date, Day, Doubt, Field, Scale }
-import ./reader { Clause, Dialect, Meaning, Span, Ymd }
+import ./reader { Clause, Dialect, Fields, Meaning, Span, Ymd }
 
 // Samples lie around the turn of a century, or of the era, where most can go wrong.
 pub table World | year: Int {
@@ -63,7 +63,7 @@ pub fn days_in(span: Span) -> List<Ymd> {
   days
 }
 
-fn month_length(year: Int, month: Int) -> Int {
+pub fn month_length(year: Int, month: Int) -> Int {
   is_leap = year % 400 == 0 or (year % 4 == 0 and year % 100 != 0)
   [31, if is_leap { 29 } else { 28 }, 31, 30, 31, 30, 31, 31, 30, 31, 30, 31][month - 1]
 }
@@ -105,21 +105,31 @@ pub type Bounds =
 
 pub data Piece { bounds: Bounds, month: MonthNumber?, day: DayNumber?, mark: (Doubt, Field)? }
 
-pub fn Piece.allows(self, day: Ymd, world: World) -> Bool {
-  if (@month is some(month) and month != day.month)
-      or (@day is some(number) and number != day.day) {
-    return false
-  }
-
+// A span may end on a day that the month doesn't have, such as its 0th or its 32nd.
+fn Piece.span(self, world: World) -> Span {
   match @bounds {
-    :at(point) => point.span(world).has(day)
-    :between(a, b) => a.span(world).first <= day <= b.span(world).last
-    :before(point) => day < point.span(world).first
-    :after(point) => day > point.span(world).last
-    :not_before(point) => day >= point.span(world).first
-    :not_after(point) => day <= point.span(world).last
-    :open => true
+    :at(point) => point.span(world)
+    :between(a, b) => Span { first: a.span(world).first, last: b.span(world).last }
+    :before(point) => Span { ..reader.all_time, last: shifted(point.span(world).first, -1) }
+    :after(point) => Span { ..reader.all_time, first: shifted(point.span(world).last, 1) }
+    :not_before(point) => Span { ..reader.all_time, first: point.span(world).first }
+    :not_after(point) => Span { ..reader.all_time, last: point.span(world).last }
+    :open => reader.all_time
   }
+}
+
+fn shifted(day: Ymd, days: Int) -> Ymd { Ymd { ..day, day: day.day + days } }
+
+fn Piece.fields(self) -> Fields {
+  Fields { months: (@month else 1, @month else 12), days: (@day else 1, @day else 31) }
+}
+
+pub fn Piece.allows(self, day: Ymd, world: World) -> Bool {
+  @fields().has(day) and @span(world).has(day)
+}
+
+pub fn Piece.clause(self, world: World) -> Clause {
+  Clause { fields: [@fields()], spans: [@span(world)] }
 }
 
 pub fn Piece.points(self) -> List<Point> {

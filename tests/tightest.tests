@@ -1,7 +1,9 @@
 // Compares the search with one that tries every conventional phrase.
 import circa { Style }
+import ./conventional
+import ./day_set { DaySet }
 import ./reader { Dialect, Fields, Span, Ymd, days_of, months_of, years }
-import ./samples { DayNumber, MonthNumber, Piece, Point, Sample, days_in, dialect }
+import ./samples { DayNumber, MonthNumber, Piece, Point, Sample, World, days_in, dialect }
 
 type Made = of_days | of_months | of_years
 data Name { kind: Text, made: Made, span: Span }
@@ -117,4 +119,36 @@ test "no other conventional phrase is tighter" (
 
   wording = Style { words: language.vocabulary(), max_names }.describe(sample.date)
   expect wording.admitted.day_count() is some(size) and size <= fewest
+}
+
+// Expects the words of a date that's one run to admit as many days as its tightest cover does.
+fn check_one_run(pieces: [Piece], world: World, max_names: Int, is_tidy: Bool) {
+  sample = Sample.of(pieces, world) else return
+  language = dialect(is_tidy)
+  run = DaySet.of(sample.pieces.map(piece => piece.clause(world)), world)
+  fewest = conventional.covers_of(run, max_names, language).map(cover => cover.days.size()).min()
+
+  text = Style { words: language.vocabulary(), max_names }.describe(sample.date).text
+  expect DaySet.of(language.read(text), world).size() == fewest
+}
+
+test "one alternative gets its tightest cover" (
+  piece: Piece,
+  world: World,
+  max_names: OneToThree,
+  is_tidy: Bool,
+) {
+  check_one_run([piece], world, max_names, is_tidy)
+}
+
+test "so do several that share one name" (pieces: List<Piece>, world: World, is_tidy: Bool) {
+  check_one_run(pieces, world, 1, is_tidy)
+}
+
+test "and any two months with no year" {
+  pieces = [each(1..=12), each(1..=12)].map(month => {
+    Piece { bounds: :open, month, day: none, mark: none }
+  })
+
+  check_one_run(pieces, :modern, 1, true)
 }

@@ -1,0 +1,149 @@
+// README.md's definition of a conventional phrase, as a slow search that shares no code with the
+// package.
+import ./day_set { DaySet }
+import ./reader { Clause, Dialect, Fields, Span, Ymd, all_time, days_of, months_of, years }
+
+type Made = of_days | of_months | of_years
+data Name { kind: Text, made: Made, span: Span }
+
+// The years from first to last, counted from 0, of the decade or century that has the given year.
+// Its written numbers start at `offset` more than a multiple of its size, and it keeps to one era.
+fn part_around(year: Int, size: Int, offset: Int, first: Int, last: Int) -> Span {
+  if year >= 1 {
+    start = (year - offset) / size * size + offset
+    years(max(start + first, 1), start + last)
+  } else {
+    highest = (1 - year - offset) / size * size + offset + size - 1
+    years(1 - highest + first, min(1 - highest + last, 0))
+  }
+}
+
+fn names_with(day: Ymd, language: Dialect) -> List<Name> {
+  Ymd { year, month, .. } = day
+  offset = language.centuries_start_in
+  var names: List<Name> = [
+    Name { kind: "day", made: :of_days, span: Span { first: day, last: day } },
+    Name { kind: "month", made: :of_months, span: months_of(year, month, month) },
+    Name { kind: "year", made: :of_years, span: years(year, year) },
+    Name { kind: "decade", made: :of_years, span: part_around(year, 10, 0, 0, 9) },
+    Name { kind: "century", made: :of_years, span: part_around(year, 100, offset, 0, 99) },
+  ]
+
+  for each in language.meanings {
+    (first, last) = (each.first, each.last)
+    (made, spans): (Made, List<Span>) = match each.scale {
+      :part_of_month => (:of_days, [days_of(year, month, (first, last))])
+      :part_of_year | :season =>
+        (:of_months, [months_of(year - 1, first, last), months_of(year, first, last)])
+      :part_of_decade => (:of_years, [part_around(year, 10, 0, first, last)])
+      :part_of_century => (:of_years, [part_around(year, 100, offset, first - 1, last - 1)])
+    }
+
+    for span in spans { names.push(Name { kind: each.scale.name, made, span }) }
+  }
+
+  // The years 1 to 9 of each era have no decade.
+  names.filter(
+    name => name.span.has(day) and not (-8 <= year <= 9 and name.kind.ends_with("decade"))
+  )
+}
+
+// Every month, season, day and part of a month that a phrase may keep within a name.
+fn patterns_within(made: Made, day: Ymd, language: Dialect) -> List<Fields> {
+  month = (day.month, day.month)
+  number = (day.day, day.day)
+  var patterns: List<Fields> = [Fields {}]
+  if made != :of_days { patterns.push(Fields { days: number }) }
+  if made != :of_years { return patterns }
+
+  patterns.extend([Fields { months: month }, Fields { months: month, days: number }])
+  for each in language.meanings {
+    range = (each.first, each.last)
+    if each.scale == :part_of_month { patterns.push(Fields { months: month, days: range }) }
+    if each.scale == :season {
+      patterns.extend([Fields { months: range }, Fields { months: range, days: number }])
+    }
+  }
+
+  patterns
+}
+
+// What a phrase, or a part of one, admits, and how many names it takes.
+pub data Cover { days: DaySet, names: Int }
+
+// Every way to word a run of alternatives, but for those that add days to another and save no name.
+pub fn covers_of(run: DaySet, max_names: Int, language: Dialect) -> List<Cover> {
+  var all = named_covers(run, max_names, language)
+  if all.is_empty() { all = bounded_covers(run, language) }
+
+  var least = List<Cover>()
+  for (_, cover) in all.map(cover => (cover.days.size(), cover)).sorted_by(pair => pair.0) {
+    if not least.any(kept => kept.names <= cover.names and cover.days.has_all(kept.days)) {
+      least.push(cover)
+    }
+  }
+
+  least
+}
+
+fn named_covers(run: DaySet, max_names: Int, language: Dialect) -> List<Cover> {
+  Span { first, last } = run.span()
+  if first == all_time.first or last == all_time.last { return [] }
+
+  var covers = List<Cover>()
+  for made in Made.all {
+    patterns = patterns_within(made, first, language).filter(pattern => fits(run, pattern))
+    for a in names_with(first, language).filter(name => name.made == made) {
+      for b in names_with(last, language) {
+        if a != b and not (max_names > 1 and are_neighbors(a, b, run)) { continue }
+        for pattern in patterns {
+          days = DaySet.of([Clause { fields: [pattern], spans: [a.span, b.span] }], run.world)
+          covers.push(Cover { days, names: if a == b { 1 } else { 2 } })
+        }
+      }
+    }
+  }
+
+  covers
+}
+
+fn are_neighbors(a: Name, b: Name, run: DaySet) -> Bool {
+  if a.kind != b.kind or a.kind == "century" { return false }
+  both = DaySet.of([Clause { fields: [Fields {}], spans: [a.span, b.span] }], run.world)
+  both == DaySet.of([Clause { fields: [Fields {}], spans: [both.span()] }], run.world)
+}
+
+fn bounded_covers(run: DaySet, language: Dialect) -> List<Cover> {
+  day = run.ends()?.first else panic("a run has a day")
+  var patterns = patterns_within(:of_years, day, language)
+
+  // Months with no year that fit no season are given as a run.
+  seasons = language.meanings.filter(each => each.scale == :season)
+  if run.span() == all_time
+      and not seasons.any(season => fits(run, Fields { months: (season.first, season.last) })) {
+    for first in 1..=12 {
+      for last in 1..=12 {
+        patterns.push(Fields { months: (first, last) })
+        patterns.push(Fields { months: (first, last), days: (day.day, day.day) })
+      }
+    }
+  }
+
+  patterns.filter(pattern => fits(run, pattern)).map(pattern => {
+    Cover {
+      days: DaySet.of([Clause { fields: [pattern], spans: [run.span()] }], run.world),
+      names: 1,
+    }
+  })
+}
+
+fn fits(run: DaySet, pattern: Fields) -> Bool {
+  outside = ~u32((2 << pattern.days.1) - (1 << pattern.days.0))
+  for at, days in run.months {
+    if days == 0 { continue }
+    is_in_months = pattern.has(Ymd { year: 0, month: at % 12 + 1, day: pattern.days.0 })
+    if not is_in_months or (days & outside) != 0 { return false }
+  }
+
+  true
+}
