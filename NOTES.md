@@ -7,6 +7,11 @@
   only where no name covers the possibilities. Exact mode gives bounds wherever it needs them.
 - **Does "around 1850" allow 1849?** Here a mark of doubt never widens a date. It's carried into
   the words, and a caller who means "give or take five years" gives those bounds.
+- **May rule 6 give way to speed?** Where names overlap, the only way that we know to be sure of the
+  tightest phrase takes exponential time. With `max_names` of 3 or more, the search stops after
+  100,000 tries and gives the best phrase so far, whose extra time is still reported exactly. That
+  has been seen from 11 alternatives up, where they overlap heavily. Without the limit, a long list
+  could hang the caller.
 
 ## Rules that must always hold
 1. A phrase includes every date that my description allows.
@@ -21,6 +26,8 @@
 - Two whole centuries don't count as a pair of neighbors, so 1890 to 1960 is given by its bounds.
 - Of phrases that are equally tight, the one that spreads a doubt over the fewest days is chosen,
   then the one that repeats no month or day across years, and then the one with the fewest names.
+- A name that ends one run of alternatives and starts the next is written once, and counts twice
+  toward `max_names`. So "1850, 1851 or 1852" takes four names if it's two overlapping pairs.
 - When alternatives are merged, the merged phrase has the marks of all of them.
 - A doubt about a field is kept even if the phrase no longer states that field.
 - Months with no year that fit no season are given as a run: "March to May of an unknown year". It

@@ -10,31 +10,38 @@ import ./window { Range, Window, all_months, only }
 // A pattern in one stretch, or in two neighboring names of one kind. It admits size days.
 internal data Cover { pattern: Pattern, stretches: List<Stretch>, size: Int }
 
-// Returns the tightest cover with one name, and then the tightest with two if that's tighter still.
-// Where no names reach, it returns a cover with bounds, so the list is never empty.
-internal fn tightest_covers(
-  outline: Outline,
-  words: Vocabulary,
-  allows_pairs: Bool,
-) -> List<Cover> {
+// Returns the covers that are worth trying, tightest first. A looser one can make the tighter
+// phrase, if the days that it adds are admitted by another cover anyway. Where no names reach, it
+// returns covers with bounds, so the list is never empty.
+internal fn useful_covers(outline: Outline, words: Vocabulary, allows_pairs: Bool) -> List<Cover> {
   patterns = patterns_for(outline, words)
-  named = named_covers(outline, patterns, words)
-  single = tightest(named.filter(cover => cover.stretches.size == 1))
-  pair = if allows_pairs {
-    tightest(named.filter(cover => cover.stretches.size == 2))
-  } else {
-    none
+  var left = named_covers(outline, patterns, words)
+  left.retain(cover => allows_pairs or cover.names() == 1)
+  if left.is_empty() {
+    left = patterns.map(pattern => bounded_cover(outline, pattern))
   }
 
-  var covers = List<Cover>()
-  if single is some(one) { covers.push(one) }
-  if pair is some(two) and covers.all(one => two.rank() < one.rank()) { covers.push(two) }
-  if covers.is_empty() {
-    bounded = tightest(patterns.map(pattern => bounded_cover(outline, pattern)))
-    covers.push(bounded else panic("the plain pattern always fits"))
+  var useful = List<Cover>()
+  while left.find_min_by(cover => cover.rank()) is some(at) {
+    decreases left.size
+
+    best = left.remove(at)
+    left.retain(cover => not best.can_replace(cover))
+    useful.push(best)
   }
 
-  covers
+  useful
+}
+
+// Whether any phrase is at least as good with this cover in place of the other.
+fn Cover.can_replace(self, other: Cover) -> Bool {
+  if @names() > other.names() or (other.pattern.is_plain() and not @pattern.is_plain()) {
+    return false
+  }
+
+  if other.pattern.is_plain() and other.span().overlap(@span()) == @span() { return true }
+  theirs = other.windows()
+  @windows().sum(mine => theirs.sum(each => each.overlap(mine).count())) == @size
 }
 
 // Returns a cover that admits just the window's days, with names if any do. The window has to be
@@ -42,22 +49,28 @@ internal fn tightest_covers(
 internal fn exact_cover(days: Window, words: Vocabulary) -> Cover {
   outline = Outline.of(days)
   patterns = patterns_for(outline, words) + [Pattern { months: days.months, days: days.days }]
-  named = named_covers(outline, patterns, words).sorted_by(cover => cover.stretches.size)
-  tightest(named + patterns.map(pattern => bounded_cover(outline, pattern)))
+  named = named_covers(outline, patterns, words).sorted_by(cover => cover.names())
+  (named + patterns.map(pattern => bounded_cover(outline, pattern))).min_by(cover => cover.rank())
     else panic("the window's own pattern always fits")
 }
 
-fn tightest(covers: [Cover]) -> Cover? { covers.min_by(cover => cover.rank()) }
-
 // "March 1923" is better than "March of 1923", though they admit the same days.
 fn Cover.rank(self) -> (Int, Bool, Bool) { (@size, @pattern.has_days(), @pattern.has_months()) }
+
+// Bounds count as one name.
+internal fn Cover.names(self) -> Int { @stretches.size }
+
+internal fn Cover.span(self) -> Range { joint_span(@stretches) }
+
+// These don't overlap.
+internal fn Cover.windows(self) -> List<Window> { @pattern.windows(@span()) }
 
 internal fn Cover.terms(self, marks: Set<Mark>) -> List<Term> {
   @stretches.map(stretch => Term { pattern: @pattern, stretch, marks })
 }
 
 internal fn Cover.fits(self, outline: Outline) -> Bool {
-  span = joint_span(@stretches)
+  span = @span()
   span.has(outline.span.first)
     and span.has(outline.span.last)
     and outline.fits_months(@pattern.months)

@@ -1,14 +1,14 @@
 // Words a date with no extra days, however many terms that takes.
 import ./cover
 import ./date { Alternative, Date }
-import ./search
+import ./run
 import ./term { Term }
 import ./vocabulary { Vocabulary }
 import ./window { Range, Window, all_days, all_months }
 
 internal fn exact_terms(date: Date, words: Vocabulary) -> List<Term> {
   simple = date.alternatives.map(each => Alternative { ..each, window: simplified(each.window) })
-  joined(search.in_date_order(simple))
+  joined(run.in_date_order(simple))
     .flat_map(each => { cover.exact_cover(each.window, words).terms(each.marks) })
 }
 

@@ -1,103 +1,121 @@
 // Shares out a limited number of names among a date's alternatives. In date order, it splits them
 // into the runs whose covers admit the fewest days, so 1921, 1923 or 1987 with two names becomes
 // "the early 1920s, or sometime in 1987".
-import ./cover { Cover, tightest_covers }
-import ./date { Alternative, Date }
-import ./outline { Outline }
+//
+// Covers may overlap, so a phrase can admit fewer days than their sizes add up to. It never admits
+// fewer than their own days add up to. The best plan by the first sum is a good phrase, and the
+// best by the second says where a better one might still be found.
+import ./date { Date }
+import ./plans { Plans }
+import ./run { Cost, Lineup, Run }
 import ./term { Term }
 import ./vocabulary { Vocabulary }
+import ./window { Window }
 
-// The fields are in order of importance. Counting the doubted days keeps a doubt from spreading to
-// a sure alternative where that gains nothing.
-data Cost {
-  days: Int = 0,
-  doubted_days: Int = 0,
-  patterns: Int = 0,
-  names: Int = 0,
-  covers: Int = 0,
-}
+// The number of phrases grows exponentially with the number of names, so the search for a better
+// one gives up once it has looked at this many runs. With two names it always finishes.
+const max_tries = 100_000
 
-Cost is Ordered
-
-fn Cost.plus(self, cover: Cover, is_doubted: Bool) -> Cost {
-  Cost {
-    days: @days + cover.size,
-    doubted_days: @doubted_days + if is_doubted { cover.size } else { 0 },
-    patterns: @patterns + if cover.pattern.is_plain() { 0 } else { 1 },
-    names: @names + cover.stretches.size,
-    covers: @covers + 1,
-  }
-}
-
-// The best way found to word the first so many alternatives. Its cover is for the last `length`.
-data Plan { cost: Cost, length: Int, cover: Cover } where length >= 1
+// The runs among this many alternatives are kept for that search. All of them might fill memory.
+const max_remembered = 200
 
 internal fn conventional_terms(date: Date, words: Vocabulary, max_names: Int) -> List<Term> {
-  alternatives = in_date_order(date.alternatives)
-  outlines = alternatives.map(each => Outline.of(each.window))
-  count = alternatives.size
-
-  // plans[n] is for the first n alternatives, and is keyed by how many names a plan uses.
-  var plans = List.filled(count + 1, Map<Int, Plan>())
-  for start in 0..count {
-    var costs: List<Cost> = if start == 0 {
-      [Cost {}]
-    } else {
-      plans[start].map((_, plan) => plan.cost)
-    }
-
-    costs.retain(cost => cost.names < max_names)
-    if costs.is_empty() { continue }
-
-    // With one name left, the only run worth wording is the one that reaches the end.
-    has_spare_names = costs.any(cost => cost.names + 1 < max_names)
-    var outline = outlines[start], is_doubted = false, covers = List<Cover>()
-    for end in start + 1..=count {
-      outline = outline.joined(outlines[end - 1])
-      is_doubted = is_doubted or not alternatives[end - 1].marks.is_empty()
-      if end < count and not has_spare_names { continue }
-
-      // What was tightest for a shorter run still is, if it covers this one.
-      if covers.is_empty() or not covers.all(cover => cover.fits(outline)) {
-        covers = tightest_covers(outline, words, max_names > 1)
-      }
-
-      for cover in covers {
-        for so_far in costs {
-          cost = so_far.plus(cover, is_doubted)
-          if cost.names > max_names { continue }
-          if plans[end].get(cost.names) is some(rival) and rival.cost <= cost { continue }
-          plans[end][cost.names] = Plan { cost, length: end - start, cover }
-        }
-      }
-    }
+  lineup = Lineup.new(date, words, max_names > 1)
+  count = lineup.size()
+  var ceilings = Plans.new(), floors = Plans.new(), remembered = List<Frozen<List<Run>>>()
+  for end in 1..=count {
+    names = if end < count { max_names - 1 } else { max_names }
+    runs = if names == 0 { [] } else { lineup.runs_to(end, names) }
+    ceilings.add_row(runs, max_names, run => run.cover.size)
+    floors.add_row(runs, max_names, run => run.own_days)
+    if end <= max_remembered { remembered.push(Frozen.of(runs)) }
   }
 
-  terms_of_best(plans, alternatives)
-}
-
-// Follows the best complete plan back to the start.
-fn terms_of_best(plans: [Map<Int, Plan>], alternatives: [Alternative]) -> List<Term> {
-  best = plans[alternatives.size].values().min_by(plan => plan.cost)
-    else panic("one cover for all the alternatives is always a plan")
-
-  var runs = List<List<Term>>(), end = alternatives.size, names = best.cost.names
-  while end > 0 {
-    decreases end
-
-    plan = plans[end].get(names) else panic("a plan extends one that was kept")
-    runs.push(plan.cover.terms(date.marks_of(alternatives[end - plan.length..end])))
-    names -= plan.cover.stretches.size
-    end -= plan.length
+  planned = ceilings.runs(max_names)
+  if ceilings.cost(count, max_names) == floors.cost(count, max_names) {
+    return lineup.terms(planned.reversed())
   }
 
-  runs.reversed().flat_map(run => run)
+  var best = Ending { start: count }
+  for run in planned { best.prepend(run) }
+  var search = Search { lineup, max_names, floors, remembered, best }
+  search.try_before(Ending { start: count })
+  lineup.terms(search.best.runs.reversed())
 }
 
-// Alternatives with no year are ordered by their month and day.
-internal fn in_date_order(alternatives: [Alternative]) -> List<Alternative> {
-  alternatives.sorted_by(each => {
-    window = each.window
-    (window.span.first, window.span.last, window.months.first, window.days.first)
-  })
+// The runs of a phrase from the alternative at start onward, last first. Each day that they admit
+// is in just one of the windows, and is counted once.
+data Ending {
+  start: Int,
+  runs: List<Run> = [],
+  cost: Cost = Cost {},
+  admitted: List<Window> = [],
+  doubted: List<Window> = [],
+}
+
+fn Ending.prepend(edit self, run: Run) {
+  windows = run.cover.windows()
+  days = add_windows(edit @admitted, windows)
+  doubted_days = if run.is_doubted { add_windows(edit @doubted, windows) } else { 0 }
+  @cost = @cost.plus(Cost { ..run.cost(days), doubted_days })
+  @start = run.start
+  @runs.push(run)
+}
+
+// Returns how many of the days are new.
+fn add_windows(edit kept: List<Window>, added: [Window]) -> Int {
+  near = kept.filter(old_one => added.any(each => not each.span.overlap(old_one.span).is_empty()))
+  fresh = window.subtract(added, near)
+  kept.extend(fresh)
+  fresh.sum(each => each.count())
+}
+
+// The cost without the days that come before the ending's own time.
+fn Ending.settled_cost(self, lineup: Lineup) -> Cost {
+  Cost {
+    ..@cost,
+    days: @cost.days - @admitted.sum(days => lineup.count_before(@start, days)),
+    doubted_days: @cost.doubted_days - @doubted.sum(days => lineup.count_before(@start, days)),
+  }
+}
+
+type Search {
+  lineup: read Lineup,
+  max_names: Int,
+  floors: Plans,
+  remembered: List<Frozen<List<Run>>>,
+  best: Ending,
+  tries: Int = 0,
+}
+
+// Tries each phrase that has this ending and could be better than the best, likeliest first.
+fn Search.try_before(edit self, ending: Ending) {
+  if ending.cost >= @best.cost { return }
+  if ending.start == 0 {
+    @best = ending
+    return
+  }
+
+  names = @max_names - ending.cost.names
+  if names > 1 and @tries >= max_tries { return }
+  runs = @remembered.get(ending.start - 1) else Frozen.of(@lineup.runs_to(ending.start, names))
+  @tries += runs.size
+
+  settled = ending.settled_cost(@lineup)
+  var hopes = List<(Cost, Int)>()
+  for at, run in runs {
+    before = @floors.cost(run.start, names - run.cover.names()) else continue
+    least = before.plus(run.cost(run.own_days)).plus(settled)
+    if least < @best.cost { hopes.push((least, at)) }
+  }
+
+  for (least, at) in hopes.sorted() {
+    if least >= @best.cost { break }
+    var longer = copy ending
+    longer.prepend(runs[at])
+
+    // allow(may-not-terminate): each call has fewer alternatives left, and max_tries runs out
+    // within 450 levels.
+    @try_before(longer)
+  }
 }

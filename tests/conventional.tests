@@ -2,6 +2,52 @@
 // package.
 import ./day_set { DaySet }
 import ./reader { Clause, Dialect, Fields, Span, Ymd, all_time, days_of, months_of, years }
+import ./samples { Sample }
+
+pub data Alternative { days: DaySet, is_doubted: Bool, month: Int?, day: Int? }
+
+pub fn alternatives_of(sample: Sample) -> List<Alternative> {
+  sample.pieces.map(piece => {
+    days = DaySet.of([piece.clause(sample.world)], sample.world)
+    Alternative { days, is_doubted: piece.mark is not none, month: piece.month, day: piece.day }
+  })
+}
+
+pub data Phrase { days: DaySet, doubted: DaySet }
+
+// Tries every way to split the alternatives into runs, and to word each run.
+pub fn phrases(alternatives: [Alternative], max_names: Int, language: Dialect) -> List<Phrase> {
+  in_order = alternatives.sorted_by(each => {
+    Span { first, last } = each.days.span()
+    (first, last, each.month else 1, each.day else 1)
+  })
+
+  // found[n] has the phrases for the first n alternatives, with the names that each takes.
+  nothing = DaySet.of([], in_order[0].days.world)
+  var found = List.filled(in_order.size + 1, List<(Phrase, Int)>())
+  found[0].push((Phrase { days: nothing, doubted: nothing }, 0))
+  for start in 0..in_order.size {
+    earlier = found[start].filter(((_, names)) => names < max_names)
+    if earlier.is_empty() { continue }
+
+    var run = copy nothing
+    for end in start + 1..=in_order.size {
+      run = run.union(in_order[end - 1].days)
+      is_doubted = in_order[start..end].any(each => each.is_doubted)
+      for cover in covers_of(run, max_names, language) {
+        for (phrase, names) in earlier {
+          if names + cover.names > max_names { continue }
+          doubted = if is_doubted { phrase.doubted.union(cover.days) } else { phrase.doubted }
+          found[end].push(
+            (Phrase { days: phrase.days.union(cover.days), doubted }, names + cover.names)
+          )
+        }
+      }
+    }
+  }
+
+  found[in_order.size].map(((phrase, _)) => phrase)
+}
 
 type Made = of_days | of_months | of_years
 data Name { kind: Text, made: Made, span: Span }
@@ -68,11 +114,11 @@ fn patterns_within(made: Made, day: Ymd, language: Dialect) -> List<Fields> {
   patterns
 }
 
-// What a phrase, or a part of one, admits, and how many names it takes.
-pub data Cover { days: DaySet, names: Int }
+// What the words for one run admit, and how many names they take.
+data Cover { days: DaySet, names: Int }
 
 // Every way to word a run of alternatives, but for those that add days to another and save no name.
-pub fn covers_of(run: DaySet, max_names: Int, language: Dialect) -> List<Cover> {
+fn covers_of(run: DaySet, max_names: Int, language: Dialect) -> List<Cover> {
   var all = named_covers(run, max_names, language)
   if all.is_empty() { all = bounded_covers(run, language) }
 

@@ -129,6 +129,32 @@ test "too many alternatives are grouped where that adds least" {
     == "March of an unknown year in the 1920s"
 }
 
+test "days that two names both admit count once" {
+  overlapping = Date.one_of([years(1850, 1851), years(1851, 1852)])
+  wording = Style { words: Vocabulary.thirds(), max_names: 4 }.describe(overlapping)
+  expect wording.text == "1850, 1851 or 1852" and wording.admitted.day_count() == 1096
+
+  // Each run is charged for the name that they share.
+  expect say(overlapping, max_names: 3) == "the early 1850s"
+}
+
+test "overlaps are found among a hundred other alternatives" {
+  others = any_year(List.filled_by(100, at => 1700 + 3 * at + if at < 45 { 0 } else { 30 }))
+  date = Date.one_of([years(1850, 1851), others, years(1851, 1852)])
+  expect Style { words: Vocabulary.thirds(), max_names: 104 }.describe(date).extra is none
+}
+
+test "a doubt doesn't spread to the sure alternative around it" {
+  expect say(Date.one_of([years(1920, 1929), Date(1923).marked(:uncertain)]))
+    == "the 1920s, or possibly 1923"
+}
+
+test "nor to one beside doubted alternatives that overlap" {
+  doubted = Date.one_of([years(1850, 1851), years(1851, 1852)]).marked(:uncertain)
+  expect say(Date.one_of([doubted, Date(1853)]), max_names: 5)
+    == "possibly 1850, 1851 or 1852, or 1853"
+}
+
 test "a month that only some alternatives have isn't stated of the others" {
   expect say(Date.one_of([Date(1921, 3), Date(1922, 3), Date(1923)]), max_names: 1)
     == "the early 1920s"

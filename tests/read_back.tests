@@ -1,7 +1,7 @@
 // The rules, checked against what the words of a phrase say.
 import circa { Date, Mode, Style }
 import ./reader { month_names }
-import ./samples { Piece, Sample, World, dialect, expect_marks_kept, real_day }
+import ./samples { Piece, Sample, World, crowded_pieces, dialect, expect_marks_kept, real_day }
 
 type FewNames = Int where 1 <= it <= 4
 
@@ -61,6 +61,13 @@ test "the same holds of plain ranges and lists" (
 
   sample = Sample.of(pieces, world) else return
   check_words(sample, is_tidy, mode, max_names)
+}
+
+// There are far too many ways to word these for the search to try them all.
+test "and of a phrase whose search was cut short" {
+  set_time_limit(120s)
+  sample = Sample.of(crowded_pieces(40, 0), :modern) else panic("most pieces have days")
+  check_words(sample, true, :conventional, 12)
 }
 
 test "a month or a day appears only if the description has one" (

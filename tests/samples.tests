@@ -1,5 +1,6 @@
 // Generated descriptions, and what each means, worked out without the package.
 import circa { Date, Day, Doubt, Field, Scale }
+import random
 import ./reader { Clause, Dialect, Fields, Meaning, Span, Ymd }
 
 // Samples lie around the turn of a century, or of the era, where most can go wrong.
@@ -154,6 +155,57 @@ pub fn Piece.date(self, world: World) -> Date {
   date = bounded.narrowed_to(Date(month: @month, day: @day))
   if @mark is some((doubt, field)) { date.marked(doubt, field) } else { date }
 }
+
+// Generated pieces seldom come close to each other. These fall within a few years, and often share
+// a month or a day, so that the names for them overlap.
+pub fn crowded_pieces(count: Int, seed: u64) -> List<Piece> {
+  var rng = random.new(seed)
+  years = 1 + rng.below(8)
+  first_year = rng.below(24 - years) - 11
+  is_coarse = rng.below(3) == 0
+  has_no_year = rng.below(5) == 0
+  doubt_odds = rng.below(3)
+
+  var pieces = List<Piece>()
+  for _ in 0..count {
+    a = crowded_point(edit rng, first_year, years, is_coarse)
+    b = crowded_point(edit rng, first_year, years, is_coarse)
+    bounds: Bounds = match rng.below(20) {
+      _ if has_no_year => :open
+      0 => :before(a)
+      1 => :after(a)
+      2..=8 => :at(a)
+      else => if a.span(:modern).first <= b.span(:modern).first {
+        :between(a, b)
+      } else {
+        :between(b, a)
+      }
+    }
+
+    odds = if has_no_year { 8 } else if is_coarse { 1 } else { 2 }
+    pieces.push(Piece {
+      bounds,
+      month: if rng.below(10) < odds { crowded_month(edit rng) } else { none },
+      day: if rng.below(12) < odds { crowded_day(edit rng) } else { none },
+      mark: if rng.below(3) < doubt_odds { (:uncertain, :whole) } else { none },
+    })
+  }
+
+  pieces
+}
+
+fn crowded_point(edit rng: random.Rng, first_year: Int, years: Int, is_coarse: Bool) -> Point {
+  offset = first_year + rng.below(years)
+  (month, day) = (crowded_month(edit rng), crowded_day(edit rng))
+  match if is_coarse { 0 } else { rng.below(3) } {
+    0 => Point { offset, within: none }
+    1 => Point { offset, within: (month, none) }
+    else => Point { offset, within: (month, day) }
+  }
+}
+
+fn crowded_month(edit rng: random.Rng) -> MonthNumber { [1, 2, 3, 3, 5, 6, 9, 12][rng.below(8)] }
+fn crowded_day(edit rng: random.Rng) -> DayNumber { [1, 5, 5, 15, 28, 31][rng.below(6)] }
 
 pub data Sample { pieces: List<Piece>, date: Date, world: World }
 

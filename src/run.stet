@@ -1,0 +1,125 @@
+// Runs of neighboring alternatives, and what it costs to word one with each of its covers.
+import ./cover { Cover, useful_covers }
+import ./date { Alternative, Date }
+import ./outline { Outline }
+import ./term { Term }
+import ./vocabulary { Vocabulary }
+import ./window { Range, Window, all_time, only }
+
+// The fields are in order of importance. Counting the doubted days keeps a doubt from spreading to
+// a sure alternative where that gains nothing.
+internal data Cost {
+  days: Int = 0,
+  doubted_days: Int = 0,
+  patterns: Int = 0,
+  names: Int = 0,
+  covers: Int = 0,
+}
+
+pub Cost is Ordered
+
+internal fn Cost.plus(self, other: Cost) -> Cost {
+  Cost {
+    days: @days + other.days,
+    doubted_days: @doubted_days + other.doubted_days,
+    patterns: @patterns + other.patterns,
+    names: @names + other.names,
+    covers: @covers + other.covers,
+  }
+}
+
+// The alternatives from start up to end, with one way to word them. A run's own time lasts from its
+// first day until the next run's, so no day is counted in two runs' own_days.
+internal data Run { start: Int, end: Int, is_doubted: Bool, cover: Frozen<Cover>, own_days: Int }
+  where 0 <= start < end
+
+// What the run adds to a phrase, if that's so many days.
+internal fn Run.cost(self, days: Int) -> Cost {
+  Cost {
+    days,
+    doubted_days: if @is_doubted { days } else { 0 },
+    patterns: if @cover.pattern.is_plain() { 0 } else { 1 },
+    names: @cover.names(),
+    covers: 1,
+  }
+}
+
+// A date's alternatives, in date order.
+internal type Lineup {
+  alternatives: List<Alternative>,
+  outlines: List<Outline>,
+  words: read Vocabulary,
+  allows_pairs: Bool,
+  has_years: Bool,
+}
+
+internal fn Lineup.new(date: Date, words: Vocabulary, allows_pairs: Bool) -> Lineup {
+  alternatives = in_date_order(date.alternatives)
+  outlines = alternatives.map(each => Outline.of(each.window))
+  has_years = outlines.any(outline => outline.span != all_time)
+  Lineup { alternatives, outlines, words, allows_pairs, has_years }
+}
+
+internal fn Lineup.size(self) -> Int { @alternatives.size }
+
+// How many of the days come before the own time of a run that starts with this alternative. If no
+// alternative has a year, they all start together, so it's each year that's shared out.
+internal fn Lineup.count_before(self, at: Int, days: Window) -> Int {
+  if at == 0 { return 0 }
+  if at == @size() { return days.count() }
+
+  next = @alternatives[at].window
+  if @has_years {
+    return days.overlap(Window { span: below(next.span) }).count()
+  }
+
+  same_month = Window { months: only(next.months.first), days: below(next.days) }
+  days.overlap(Window { months: below(next.months) }).count() + days.overlap(same_month).count()
+}
+
+fn below(range: Range) -> Range { Range { first: 0, last: range.first - 1 } }
+
+// The runs that may come last when the alternatives up to end have so many names, longest first.
+internal fn Lineup.runs_to(self, end: Int, names: Int) -> List<Run> {
+  var runs = List<Run>(), covers = List<Frozen<Cover>>()
+  var outline = @outlines[end - 1], is_doubted = false
+  for start in reverse 0..end {
+    outline = outline.joined(@outlines[start])
+    is_doubted = is_doubted or not @alternatives[start].marks.is_empty()
+
+    // With one name, the only run worth wording is the one that reaches the beginning.
+    if start > 0 and names == 1 { continue }
+
+    // The covers that were useful for a shorter run still are, if they all fit this one.
+    if covers.is_empty() or not covers.all(cover => cover.fits(outline)) {
+      covers.clear()
+      for cover in take useful_covers(outline, @words, @allows_pairs) {
+        covers.push(Frozen.of(cover))
+      }
+    }
+
+    for cover in reverse covers {
+      own_days = cover.windows().sum(days => @count_before(end, days) - @count_before(start, days))
+      runs.push(Run { start, end, is_doubted, cover, own_days })
+    }
+  }
+
+  runs.reverse()
+  runs
+}
+
+// Where one run ends with the name that the next starts with, the name is given once.
+internal fn Lineup.terms(self, runs: [Run]) -> List<Term> {
+  var terms =
+    runs.flat_map(run => run.cover.terms(date.marks_of(@alternatives[run.start..run.end])))
+  terms.dedup()
+  terms
+}
+
+// Alternatives with no year are ordered by their month and day.
+internal fn in_date_order(alternatives: [Alternative]) -> List<Alternative> {
+  alternatives.sorted_by(each => {
+    window = each.window
+    (window.span.first, window.span.last, window.months.first, window.days.first)
+  })
+}
