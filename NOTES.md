@@ -19,7 +19,7 @@
 3. Every mark of doubt that I gave is still in the phrase, however much it's shortened.
 4. In exact mode, the phrase admits no date that my description doesn't.
 5. The extra time that's reported is just what the phrase admits and my description doesn't.
-6. No other conventional phrase that covers my date is tighter.
+6. No other conventional phrase that covers my date or my period is tighter.
 7. A date that's certainly earlier than another sorts before it.
 
 ## Other rules that a user would notice
@@ -33,6 +33,7 @@
 - Months with no year that fit no season are given as a run: "March to May of an unknown year". It
   goes the way round the year that has fewer days, so March and September are "September to March".
 - A period may start and end on the same day.
+- Each end of a period keeps the phrase that it would have alone, unless another pair adds less time.
 - One end of a period can rule out some of the other's days. If the wording relies on that, the
   narrowed end takes on the other's marks of doubt. An alternative that's ruled out is dropped.
 - A decade that opens a century is "the 1900s decade", so that it isn't read as the century. The

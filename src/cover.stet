@@ -39,7 +39,7 @@ fn Cover.can_replace(self, other: Cover) -> Bool {
     return false
   }
 
-  if other.pattern.is_plain() and other.span().overlap(@span()) == @span() { return true }
+  if other.pattern.is_plain() and other.span().has_all(@span()) { return true }
   theirs = other.windows()
   @windows().sum(mine => theirs.sum(each => each.overlap(mine).count())) == @size
 }
@@ -70,9 +70,7 @@ internal fn Cover.terms(self, marks: Set<Mark>) -> List<Term> {
 }
 
 internal fn Cover.fits(self, outline: Outline) -> Bool {
-  span = @span()
-  span.has(outline.span.first)
-    and span.has(outline.span.last)
+  @span().has_all(outline.span)
     and outline.fits_months(@pattern.months)
     and outline.fits_days(@pattern.days)
 }

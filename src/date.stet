@@ -242,12 +242,12 @@ pub fn Date.latest(self) -> Day? {
 
 // How many days the date may be, or none if there's no end to them.
 pub fn Date.day_count(self) -> Int? {
-  if @earliest() is none or @latest() is none { none } else { @count_to_horizon() }
+  if @earliest() is none or @latest() is none { none } else { @count_in(window.all_time) }
 }
 
 // Alternatives may overlap, but the gaps between them don't, so it's those that are counted.
-internal fn Date.count_to_horizon(self) -> Int {
-  whole = Window { span: @span() }
+internal fn Date.count_in(self, range: Range) -> Int {
+  whole = Window { span: @span().overlap(range) }
   whole.count() - window.subtract([whole], @windows()).sum(gap => gap.count())
 }
 

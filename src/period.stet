@@ -34,34 +34,20 @@ pub fn Style.describe_period(self, start: Date, end: Date) -> PeriodWording fail
 
   starts = no_later_than(start, end)
   ends = no_earlier_than(end, start)
-
-  var choices = List<Choice>()
-  to_phrases = @phrases_for_end(end, ends)
-  for from in @phrases_for_end(start, starts) {
-    for to in to_phrases {
-      choices.push(Choice {
-        from,
-        to,
-        extra_starts: no_later_than(from.admitted, to.admitted).without(starts),
-        extra_ends: no_earlier_than(to.admitted, from.admitted).without(ends),
-      })
-    }
-  }
-
-  Choice { from, to, extra_starts, extra_ends } =
-    choices.min_by(choice => choice.extra_size()) else panic("each end has a phrase")
+  (from, to) =
+    @phrases_for_ends(End { given: start, possible: starts }, End { given: end, possible: ends })
   PeriodWording {
     text: english.period(from.terms, to.terms, @words),
     key: key.of_period(starts, ends),
     start: EndWording {
       text: english.phrase(from.terms, @words),
       admitted: from.admitted,
-      extra: extra_starts,
+      extra: no_later_than(from.admitted, to.admitted).without(starts),
     },
     end: EndWording {
       text: english.phrase(to.terms, @words),
       admitted: to.admitted,
-      extra: extra_ends,
+      extra: no_earlier_than(to.admitted, from.admitted).without(ends),
     },
   }
 }
@@ -70,31 +56,23 @@ spec fn is_period(start: Date, end: Date, first: Day, last: Day) -> Bool {
   start.allows(first) and end.allows(last) and first.position() <= last.position()
 }
 
-data Choice { from: Phrase, to: Phrase, extra_starts: Date?, extra_ends: Date? }
-
-fn Choice.extra_size(self) -> Int { size_of(@extra_starts) + size_of(@extra_ends) }
-
-fn size_of(extra: Date?) -> Int {
-  if extra is some(days) { days.count_to_horizon() } else { 0 }
-}
-
-// An end can be worded as it was given, or by just the days that the other end leaves possible. The
-// first wins a tie, as "from 1923 to 5 March 1923" says all that there is to say. But it's not
-// offered if it would list an alternative that the other end rules out.
-fn Style.phrases_for_end(self, given: Date, possible: Date) -> List<Phrase> {
-  narrow = @phrase_for(possible)
-  if possible.alternatives.size < given.alternatives.size {
-    [narrow]
-  } else {
-    [@phrase_for(given), narrow]
+fn Style.phrases_for_ends(self, start: End, end: End) -> (Phrase, Phrase) {
+  if @mode == :exact {
+    return (
+      @phrase_for(start.date(start.lost_an_alternative())),
+      @phrase_for(end.date(end.lost_an_alternative())),
+    )
   }
+
+  (from, to) = pairing.tightest_pair(start, end, @words, @max_names)
+  (checked(from.terms, start.date(from.is_narrowed)), checked(to.terms, end.date(to.is_narrowed)))
 }
 
 // What's ruled out by a doubtful end is only doubtfully ruled out, so these pass its marks on.
 fn no_later_than(start: Date, end: Date) -> Date fails DateError {
-  start.narrowed_to(end.marking(Range { first: dawn, last: end.span().last }))
+  start.narrowed_to(end.marking(pairing.until(end)))
 }
 
 fn no_earlier_than(end: Date, start: Date) -> Date fails DateError {
-  end.narrowed_to(start.marking(Range { first: start.span().first, last: dusk }))
+  end.narrowed_to(start.marking(pairing.since(start)))
 }

@@ -54,7 +54,7 @@ internal fn Plans.runs(self, max_names: Int) -> List<Run> {
     decreases end
 
     run = @cheapest(end, names)?.last else panic("a plan extends one that was kept")
-    names -= run.cover.names()
+    names -= run.names()
     end -= run.end - run.start
     runs.push(run)
   }

@@ -28,18 +28,38 @@ internal fn Cost.plus(self, other: Cost) -> Cost {
   }
 }
 
+// A phrase may admit only days that are allowed, and is charged only for those that are counted.
+internal data Scope { allowed: Range = all_time, counted: Range = all_time }
+
+// A cover, with the days that it's charged for.
+internal data Offer { cover: Cover, windows: List<Window>, size: Int, is_allowed: Bool }
+
+fn Offer.new(take cover: Cover, scope: Scope) -> Offer {
+  whole = cover.windows()
+  is_allowed = scope.allowed == all_time
+    or window.trim_all(whole).all(each => scope.allowed.has_all(each.span))
+  if scope.counted.has_all(cover.span()) {
+    return Offer { windows: whole, size: cover.size, is_allowed, cover }
+  }
+
+  windows = whole.map(each => each.overlap(Window { span: scope.counted }))
+  Offer { cover, size: windows.sum(each => each.count()), windows, is_allowed }
+}
+
 // The alternatives from start up to end, with one way to word them. A run's own time lasts from its
 // first day until the next run's, so no day is counted in two runs' own_days.
-internal data Run { start: Int, end: Int, is_doubted: Bool, cover: Frozen<Cover>, own_days: Int }
+internal data Run { start: Int, end: Int, is_doubted: Bool, offer: Frozen<Offer>, own_days: Int }
   where 0 <= start < end
+
+internal fn Run.names(self) -> Int { @offer.cover.names() }
 
 // What the run adds to a phrase, if that's so many days.
 internal fn Run.cost(self, days: Int) -> Cost {
   Cost {
     days,
     doubted_days: if @is_doubted { days } else { 0 },
-    patterns: if @cover.pattern.is_plain() { 0 } else { 1 },
-    names: @cover.names(),
+    patterns: if @offer.cover.pattern.is_plain() { 0 } else { 1 },
+    names: @names(),
     covers: 1,
   }
 }
@@ -50,14 +70,15 @@ internal type Lineup {
   outlines: List<Outline>,
   words: read Vocabulary,
   allows_pairs: Bool,
+  scope: Scope,
   has_years: Bool,
 }
 
-internal fn Lineup.new(date: Date, words: Vocabulary, allows_pairs: Bool) -> Lineup {
+internal fn Lineup.new(date: Date, words: Vocabulary, allows_pairs: Bool, scope: Scope) -> Lineup {
   alternatives = in_date_order(date.alternatives)
   outlines = alternatives.map(each => Outline.of(each.window))
   has_years = outlines.any(outline => outline.span != all_time)
-  Lineup { alternatives, outlines, words, allows_pairs, has_years }
+  Lineup { alternatives, outlines, words, allows_pairs, scope, has_years }
 }
 
 internal fn Lineup.size(self) -> Int { @alternatives.size }
@@ -81,7 +102,7 @@ fn below(range: Range) -> Range { Range { first: 0, last: range.first - 1 } }
 
 // The runs that may come last when the alternatives up to end have so many names, longest first.
 internal fn Lineup.runs_to(self, end: Int, names: Int) -> List<Run> {
-  var runs = List<Run>(), covers = List<Frozen<Cover>>()
+  var runs = List<Run>(), offers = List<Frozen<Offer>>()
   var outline = @outlines[end - 1], is_doubted = false
   for start in reverse 0..end {
     outline = outline.joined(@outlines[start])
@@ -91,16 +112,17 @@ internal fn Lineup.runs_to(self, end: Int, names: Int) -> List<Run> {
     if start > 0 and names == 1 { continue }
 
     // The covers that were useful for a shorter run still are, if they all fit this one.
-    if covers.is_empty() or not covers.all(cover => cover.fits(outline)) {
-      covers.clear()
+    if offers.is_empty() or not offers.all(offer => offer.cover.fits(outline)) {
+      offers.clear()
       for cover in take useful_covers(outline, @words, @allows_pairs) {
-        covers.push(Frozen.of(cover))
+        offers.push(Frozen.of(Offer.new(cover, @scope)))
       }
     }
 
-    for cover in reverse covers {
-      own_days = cover.windows().sum(days => @count_before(end, days) - @count_before(start, days))
-      runs.push(Run { start, end, is_doubted, cover, own_days })
+    for offer in reverse offers {
+      if not offer.is_allowed { continue }
+      own_days = offer.windows.sum(days => @count_before(end, days) - @count_before(start, days))
+      runs.push(Run { start, end, is_doubted, offer, own_days })
     }
   }
 
@@ -111,7 +133,7 @@ internal fn Lineup.runs_to(self, end: Int, names: Int) -> List<Run> {
 // Where one run ends with the name that the next starts with, the name is given once.
 internal fn Lineup.terms(self, runs: [Run]) -> List<Term> {
   var terms =
-    runs.flat_map(run => run.cover.terms(date.marks_of(@alternatives[run.start..run.end])))
+    runs.flat_map(run => run.offer.cover.terms(date.marks_of(@alternatives[run.start..run.end])))
   terms.dedup()
   terms
 }

@@ -7,7 +7,7 @@
 // best by the second says where a better one might still be found.
 import ./date { Date }
 import ./plans { Plans }
-import ./run { Cost, Lineup, Run }
+import ./run { Cost, Lineup, Run, Scope }
 import ./term { Term }
 import ./vocabulary { Vocabulary }
 import ./window { Window }
@@ -20,21 +20,31 @@ const max_tries = 100_000
 const max_remembered = 200
 
 internal fn conventional_terms(date: Date, words: Vocabulary, max_names: Int) -> List<Term> {
-  lineup = Lineup.new(date, words, max_names > 1)
+  terms_in_scope(date, words, max_names, Scope {})
+    else panic("one cover for all the alternatives is always a plan")
+}
+
+// Returns none if every phrase admits a day that the scope doesn't allow.
+internal fn terms_in_scope(
+  date: Date,
+  words: Vocabulary,
+  max_names: Int,
+  scope: Scope,
+) -> List<Term>? {
+  lineup = Lineup.new(date, words, max_names > 1, scope)
   count = lineup.size()
   var ceilings = Plans.new(), floors = Plans.new(), remembered = List<Frozen<List<Run>>>()
   for end in 1..=count {
     names = if end < count { max_names - 1 } else { max_names }
     runs = if names == 0 { [] } else { lineup.runs_to(end, names) }
-    ceilings.add_row(runs, max_names, run => run.cover.size)
+    ceilings.add_row(runs, max_names, run => run.offer.size)
     floors.add_row(runs, max_names, run => run.own_days)
     if end <= max_remembered { remembered.push(Frozen.of(runs)) }
   }
 
+  ceiling = try ceilings.cost(count, max_names)
   planned = ceilings.runs(max_names)
-  if ceilings.cost(count, max_names) == floors.cost(count, max_names) {
-    return lineup.terms(planned.reversed())
-  }
+  if floors.cost(count, max_names) == ceiling { return lineup.terms(planned.reversed()) }
 
   var best = Ending { start: count }
   for run in planned { best.prepend(run) }
@@ -54,7 +64,7 @@ data Ending {
 }
 
 fn Ending.prepend(edit self, run: Run) {
-  windows = run.cover.windows()
+  windows = run.offer.windows
   days = add_windows(edit @admitted, windows)
   doubted_days = if run.is_doubted { add_windows(edit @doubted, windows) } else { 0 }
   @cost = @cost.plus(Cost { ..run.cost(days), doubted_days })
@@ -104,7 +114,7 @@ fn Search.try_before(edit self, ending: Ending) {
   settled = ending.settled_cost(@lineup)
   var hopes = List<(Cost, Int)>()
   for at, run in runs {
-    before = @floors.cost(run.start, names - run.cover.names()) else continue
+    before = @floors.cost(run.start, names - run.names()) else continue
     least = before.plus(run.cost(run.own_days)).plus(settled)
     if least < @best.cost { hopes.push((least, at)) }
   }

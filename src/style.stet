@@ -6,6 +6,7 @@ import ./date { Date, DateError, Doubt, Field, is_in }
 import ./english
 import ./exact
 import ./key
+import ./pairing { End }
 import ./search
 import ./term { Term }
 import ./vocabulary { Vocabulary }

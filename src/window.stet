@@ -11,6 +11,7 @@ pub const all_days = Range { first: 1, last: 31 }
 pub fn only(value: Int) -> Range { Range { first: value, last: value } }
 
 pub fn Range.has(self, value: Int) -> Bool { @first <= value <= @last }
+pub fn Range.has_all(self, other: Range) -> Bool { @has(other.first) and @has(other.last) }
 pub fn Range.is_empty(self) -> Bool { @last < @first }
 pub fn Range.is_single(self) -> Bool { @first == @last }
 

@@ -66,6 +66,19 @@ pub fn DaySet.union(self, other: DaySet) -> DaySet {
   DaySet { ..self, months: List.filled_by(@months.size, at => @months[at] | other.months[at]) }
 }
 
+pub fn DaySet.within(self, span: Span) -> DaySet {
+  var months = copy @months
+  for at, row in rows[Int(@world)] {
+    if span.first.year < row.year < span.last.year { continue }
+    for month in 1..=12 {
+      edit days = months[12 * at + month - 1]
+      if days != 0 { days &= bits(span, row.year, month, (1, 31)) }
+    }
+  }
+
+  DaySet { ..self, months }
+}
+
 pub fn DaySet.has_all(self, other: DaySet) -> Bool {
   for at, days in other.months {
     if (days & ~@months[at]) != 0 { return false }

@@ -46,6 +46,16 @@ test "a start that would come after the end isn't extra time" {
   expect wording.start.extra is some(extra) and style.describe(extra).text == "1920"
 }
 
+test "a wider name is chosen if the other end rules out all that it adds" {
+  expect say(years(1934, 1945), Date(1945)) == "from the mid-20th century to 1945"
+  expect say(Date(1955), years(1955, 1966)) == "from 1955 to the mid-20th century"
+  expect say(years(1934, 1945), Date(1970)) == "from the 1930s or 1940s to 1970"
+}
+
+test "but not where that gains nothing" {
+  expect say(years(1927, 1928), Date(1928)) == "from 1927 or 1928 to 1928"
+}
+
 test "periods sort among dates" {
   keys = [
     style.describe_period(Date.not_after(Date(1900)), Date(1950)).key,

@@ -1,0 +1,85 @@
+// Compares a period's wording with every pair of conventional phrases for its ends.
+import circa { Date, Style }
+import ./conventional { Alternative, alternatives_of }
+import ./day_set { DaySet }
+import ./reader { Dialect, Span, all_time }
+import ./samples { Piece, Sample, World, crowded_pieces, dialect }
+
+fn until(end: DaySet) -> Span { Span { ..all_time, last: end.span().last } }
+fn since(start: DaySet) -> Span { Span { ..all_time, first: start.span().first } }
+
+// The days on which a period can start, and those on which it can end, added up.
+fn size_of(start: DaySet, end: DaySet) -> Int {
+  start.within(until(end)).size() + end.within(since(start)).size()
+}
+
+// An end may be worded by the days that are possible, or as it was given if that lists no
+// alternative that's ruled out.
+fn wordings(
+  given: [Alternative],
+  possible: Span,
+  max_names: Int,
+  language: Dialect,
+) -> List<DaySet> {
+  narrowed = given
+    .map(each => Alternative { ..each, days: each.days.within(possible) })
+    .filter(each => each.days.size() > 0)
+  var phrases = conventional.phrases(narrowed, max_names, language)
+  if narrowed.size == given.size {
+    phrases.append(conventional.phrases(given, max_names, language))
+  }
+
+  Set.of(phrases.map(phrase => phrase.days)).keys()
+}
+
+fn days_of(sample: Sample) -> DaySet {
+  DaySet.of(sample.pieces.map(piece => piece.clause(sample.world)), sample.world)
+}
+
+fn extra_size(extra: Date?) -> Int? {
+  if extra is some(days) { days.day_count() } else { 0 }
+}
+
+fn check_tightest(a: [Piece], b: [Piece], world: World, max_names: Int, is_tidy: Bool) {
+  start = Sample.of(a, world) else return
+  end = Sample.of(b, world) else return
+  (start_days, end_days) = (days_of(start), days_of(end))
+  if end_days.span().last < start_days.span().first { return }
+
+  language = dialect(is_tidy)
+  froms = wordings(alternatives_of(start), until(end_days), max_names, language)
+  tos = wordings(alternatives_of(end), since(start_days), max_names, language)
+  fewest = froms.flat_map(from => tos.map(to => size_of(from, to))).min()
+
+  wording = Style { words: language.vocabulary(), max_names }.describe_period(start.date, end.date)
+  (from, to) = language.read_period(wording.text)
+  size = size_of(DaySet.of(from, world), DaySet.of(to, world))
+  expect size == fewest
+  if extra_size(wording.start.extra) is some(early)
+      and extra_size(wording.end.extra) is some(late) {
+    expect early + late == size - size_of(start_days, end_days)
+  }
+}
+
+type OneOrTwo = Int where 1 <= it <= 2
+type OneToThree = Int where 1 <= it <= 3
+
+test "no other pair of conventional phrases is tighter" (
+  a: [Piece; 2],
+  b: [Piece; 2],
+  sizes: (OneOrTwo, OneOrTwo),
+  world: World,
+  max_names: OneToThree,
+  is_tidy: Bool,
+) {
+  check_tightest(a[..sizes.0], b[..sizes.1], world, max_names, is_tidy)
+}
+
+test "nor is one where the ends crowd together" {
+  set_time_limit(120s)
+  seed = each(0..600)
+  count = 1 + seed % 3
+  pieces = crowded_pieces(count + 1 + seed / 3 % 3, u64(seed))
+  world = World.all[seed / 9 % 2]
+  check_tightest(pieces[..count], pieces[count..], world, 1 + seed / 36 % 3, seed / 18 % 2 == 0)
+}
