@@ -3,7 +3,7 @@
 import ./calendar { dawn, dusk }
 import ./date { Date }
 import ./run { Scope }
-import ./search
+import ./search { Searcher }
 import ./term { Term }
 import ./vocabulary { Vocabulary }
 import ./window { Range }
@@ -24,7 +24,7 @@ internal data Draft { terms: List<Term>, is_narrowed: Bool, admitted: Date }
 
 // The end as it was given comes first, and so wins a tie, as "from 1923 to 5 March 1923" says all
 // that there is to say.
-fn End.drafts(self, words: Vocabulary, max_names: Int, scope: Scope) -> List<Draft> {
+fn End.drafts(self, edit searcher: Searcher, scope: Scope) -> List<Draft> {
   choices: List<Bool> = if @lost_an_alternative() {
     [true]
   } else if @possible.span() == @given.span() {
@@ -34,14 +34,14 @@ fn End.drafts(self, words: Vocabulary, max_names: Int, scope: Scope) -> List<Dra
   }
 
   choices.filter_map(is_narrowed => {
-    terms = try search.terms_in_scope(@date(is_narrowed), words, max_names, scope)
+    terms = try searcher.terms(@date(is_narrowed), scope)
     Draft { admitted: term.admitted_by(terms), terms, is_narrowed }
   })
 }
 
 // Returns the draft that's charged for the fewest days, and how many those are.
-fn End.tightest(self, words: Vocabulary, max_names: Int, scope: Scope) -> (Draft, Int)? {
-  @drafts(words, max_names, scope)
+fn End.tightest(self, edit searcher: Searcher, scope: Scope) -> (Draft, Int)? {
+  @drafts(edit searcher, scope)
     .map(draft => (draft, draft.admitted.count_in(scope.counted)))
     .min_by(((_, days)) => days)
 }
@@ -67,8 +67,9 @@ internal fn tightest_pair(
   words: Vocabulary,
   max_names: Int,
 ) -> (Draft, Draft) {
-  tos = end.drafts(words, max_names, Scope {})
-  var best = start.drafts(words, max_names, Scope {})
+  var searcher = Searcher { words, max_names }
+  tos = end.drafts(edit searcher, Scope {})
+  var best = start.drafts(edit searcher, Scope {})
       .flat_map(from => tos.map(to => Pair.new(from, to)))
       .min_by(pair => pair.size())
     else panic("each end has a phrase")
@@ -80,8 +81,8 @@ internal fn tightest_pair(
 
   // allow(may-not-terminate): scopes are replaced only by ones that count more days or allow fewer.
   while scopes.pop() is some((early, late)) {
-    (from, charged_starts) = start.tightest(words, max_names, early) else continue
-    (to, charged_ends) = end.tightest(words, max_names, late) else continue
+    (from, charged_starts) = start.tightest(edit searcher, early) else continue
+    (to, charged_ends) = end.tightest(edit searcher, late) else continue
     if charged_starts + charged_ends >= best.size() { continue }
 
     // If one end reaches further than the other was charged for, then either the best pair doesn't

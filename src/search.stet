@@ -16,22 +16,21 @@ import ./window { Window }
 // one gives up once it has looked at this many runs. With two names it always finishes.
 const max_tries = 100_000
 
+// The searches for one date or period share the tries.
+internal data Searcher { words: read Vocabulary, max_names: Int, tries: Int = 0 }
+
 // The runs among this many alternatives are kept for that search. All of them might fill memory.
 const max_remembered = 200
 
 internal fn conventional_terms(date: Date, words: Vocabulary, max_names: Int) -> List<Term> {
-  terms_in_scope(date, words, max_names, Scope {})
-    else panic("one cover for all the alternatives is always a plan")
+  var searcher = Searcher { words, max_names }
+  searcher.terms(date, Scope {}) else panic("one cover for all the alternatives is always a plan")
 }
 
 // Returns none if every phrase admits a day that the scope doesn't allow.
-internal fn terms_in_scope(
-  date: Date,
-  words: Vocabulary,
-  max_names: Int,
-  scope: Scope,
-) -> List<Term>? {
-  lineup = Lineup.new(date, words, max_names > 1, scope)
+internal fn Searcher.terms(edit self, date: Date, scope: Scope) -> List<Term>? {
+  max_names = @max_names
+  lineup = Lineup.new(date, @words, max_names > 1, scope)
   count = lineup.size()
   var ceilings = Plans.new(), floors = Plans.new(), remembered = List<Frozen<List<Run>>>()
   for end in 1..=count {
@@ -48,8 +47,9 @@ internal fn terms_in_scope(
 
   var best = Ending { start: count }
   for run in planned { best.prepend(run) }
-  var search = Search { lineup, max_names, floors, remembered, best }
+  var search = Search { lineup, max_names, floors, remembered, best, tries: @tries }
   search.try_before(Ending { start: count })
+  @tries = search.tries
   lineup.terms(search.best.runs.reversed())
 }
 
@@ -95,7 +95,7 @@ type Search {
   floors: Plans,
   remembered: List<Frozen<List<Run>>>,
   best: Ending,
-  tries: Int = 0,
+  tries: Int,
 }
 
 // Tries each phrase that has this ending and could be better than the best, likeliest first.
@@ -106,8 +106,10 @@ fn Search.try_before(edit self, ending: Ending) {
     return
   }
 
+  // The first choice and the last are made whatever the limit, and with two names there are no
+  // others.
   names = @max_names - ending.cost.names
-  if names > 1 and @tries >= max_tries { return }
+  if @tries >= max_tries and names > 1 and not ending.runs.is_empty() { return }
   runs = @remembered.get(ending.start - 1) else Frozen.of(@lineup.runs_to(ending.start, names))
   @tries += runs.size
 
