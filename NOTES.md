@@ -7,6 +7,11 @@
   only where no name covers the possibilities. Exact mode gives bounds wherever it needs them.
 - **Does "around 1850" allow 1849?** Here a mark of doubt never widens a date. It's carried into
   the words, and a caller who means "give or take five years" gives those bounds.
+- **Does "6 December 1923 or later" state a month that wasn't known?** It's the wording for after
+  "the 5th of an unknown month in 1923". Here that keeps rule 2: a limit says where the possibilities
+  end, and not when the date was, and no other limit would keep rules 1 and 4. The same goes for a
+  limit that comes from merged alternatives or from a period's other end. If the limits leave just
+  one month or day, it counts as known, so that date narrowed to 1923 is in "December 1923".
 - **May rule 6 give way to speed?** Where names overlap, the only way that we know to be sure of the
   tightest phrase takes exponential time. With `max_names` of 3 or more, the search stops after
   100,000 tries and gives the best phrase so far, whose extra time is still reported exactly. That

@@ -4,12 +4,12 @@ import ./day_set { DaySet }
 import ./reader { Clause, Dialect, Fields, Span, Ymd, all_time, days_of, months_of, years }
 import ./samples { Sample }
 
-pub data Alternative { days: DaySet, is_doubted: Bool, month: Int?, day: Int? }
+pub data Alternative { days: DaySet, is_doubted: Bool, fields: Fields }
 
 pub fn alternatives_of(sample: Sample) -> List<Alternative> {
   sample.pieces.map(piece => {
     days = DaySet.of([piece.clause(sample.world)], sample.world)
-    Alternative { days, is_doubted: piece.mark is not none, month: piece.month, day: piece.day }
+    Alternative { days, is_doubted: piece.mark is not none, fields: piece.fields() }
   })
 }
 
@@ -19,7 +19,7 @@ pub data Phrase { days: DaySet, doubted: DaySet }
 pub fn phrases(alternatives: [Alternative], max_names: Int, language: Dialect) -> List<Phrase> {
   in_order = alternatives.sorted_by(each => {
     Span { first, last } = each.days.span()
-    (first, last, each.month else 1, each.day else 1)
+    (first, last, each.fields.months.0, each.fields.days.0)
   })
 
   // found[n] has the phrases for the first n alternatives, with the names that each takes.

@@ -1,6 +1,6 @@
 // Sets of days as plain bits, so that a model can join and count them without the package.
 import ./reader { Clause, Span, Ymd }
-import ./samples { World, month_length }
+import ./samples { Sample, World, month_length }
 
 // The names around a sample stay within this many years of its world's.
 const reach = 101
@@ -53,6 +53,10 @@ pub fn DaySet.of(clauses: [Clause], world: World) -> DaySet {
   }
 
   DaySet { world, months }
+}
+
+pub fn of_sample(sample: Sample) -> DaySet {
+  DaySet.of(sample.pieces.map(piece => piece.clause(sample.world)), sample.world)
 }
 
 fn bits(span: Span, year: Int, month: Int, days: (Int, Int)) -> u32 {

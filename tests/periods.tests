@@ -111,6 +111,7 @@ test "the words admit every possible period, and just the extra time that's repo
 
   expect not starts.is_empty()
   (from, to) = language.read_period(wording.text)
+  expect language.read(wording.start.text) == from and language.read(wording.end.text) == to
   (said_starts, said_ends) =
     possible(days.filter(day => admits(from, day)), days.filter(day => admits(to, day)))
   expect said_starts.has_all(starts) and said_ends.has_all(ends)

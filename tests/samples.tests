@@ -80,20 +80,18 @@ pub type Offset = Int where -11 <= it <= 11
 pub type MonthNumber = Int where 1 <= it <= 12
 pub type DayNumber = Int where 1 <= it <= 31
 
-// A year, a month or a day.
-pub data Point { offset: Offset, within: (MonthNumber, DayNumber?)? }
+// A year, a month, a day, or a day of an unknown month.
+pub data Point { offset: Offset, month: MonthNumber? = none, day: DayNumber? = none }
 
 fn Point.span(self, world: World) -> Span {
   year = world.year + @offset
-  match @within {
-    none => reader.years(year, year)
-    some((month, none)) => reader.months_of(year, month, month)
-    some((month, some(day))) => reader.days_of(year, month, (day, day))
+  Span {
+    first: Ymd { year, month: @month else 1, day: @day else 1 },
+    last: Ymd { year, month: @month else 12, day: @day else 31 },
   }
 }
 
-fn Point.date(self, world: World) -> Date { Date(world.year + @offset, @within?.0, @day()) }
-fn Point.day(self) -> Int? { try (try @within).1 }
+fn Point.date(self, world: World) -> Date { Date(world.year + @offset, @month, @day) }
 
 pub type Bounds =
   | at(Point)
@@ -121,8 +119,15 @@ fn Piece.span(self, world: World) -> Span {
 
 fn shifted(day: Ymd, days: Int) -> Ymd { Ymd { ..day, day: day.day + days } }
 
-fn Piece.fields(self) -> Fields {
-  Fields { months: (@month else 1, @month else 12), days: (@day else 1, @day else 31) }
+// A point's own fields hold only if the piece is at it. A bound has no say in them.
+pub fn Piece.fields(self) -> Fields {
+  point = if @bounds is :at(at) { at } else { Point { offset: 0 } }
+  Fields { months: both(@month, point.month, 12), days: both(@day, point.day, 31) }
+}
+
+fn both(a: Int?, b: Int?, most: Int) -> (Int, Int) {
+  if a is some(one) and b is some(other) and one != other { return (0, 0) }
+  (a else b else 1, a else b else most)
 }
 
 pub fn Piece.allows(self, day: Ymd, world: World) -> Bool {
@@ -197,10 +202,11 @@ pub fn crowded_pieces(count: Int, seed: u64) -> List<Piece> {
 fn crowded_point(edit rng: random.Rng, first_year: Int, years: Int, is_coarse: Bool) -> Point {
   offset = first_year + rng.below(years)
   (month, day) = (crowded_month(edit rng), crowded_day(edit rng))
-  match if is_coarse { 0 } else { rng.below(3) } {
-    0 => Point { offset, within: none }
-    1 => Point { offset, within: (month, none) }
-    else => Point { offset, within: (month, day) }
+  match if is_coarse { 0 } else { rng.below(7) } {
+    0 | 1 => Point { offset }
+    2 | 3 => Point { offset, month }
+    4 | 5 => Point { offset, month, day }
+    else => Point { offset, day }
   }
 }
 
@@ -252,6 +258,5 @@ pub fn Piece.coarsened(self, knows_months: Bool) -> Piece {
 }
 
 fn Point.coarsened(self, knows_months: Bool) -> Point {
-  if knows_months and @within is some((month, _)) { return Point { ..self, within: (month, none) } }
-  Point { ..self, within: none }
+  Point { offset: @offset, month: if knows_months { @month } else { none } }
 }

@@ -62,10 +62,7 @@ test "nor is one where the alternatives crowd together" {
 }
 
 fn years(first: Int, last: Int) -> Piece {
-  bounds = samples.Bounds.between(
-    Point { offset: first, within: none },
-    Point { offset: last, within: none },
-  )
+  bounds = samples.Bounds.between(Point { offset: first }, Point { offset: last })
   Piece { bounds, month: none, day: none, mark: none }
 }
 

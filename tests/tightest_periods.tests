@@ -32,10 +32,6 @@ fn wordings(
   Set.of(phrases.map(phrase => phrase.days)).keys()
 }
 
-fn days_of(sample: Sample) -> DaySet {
-  DaySet.of(sample.pieces.map(piece => piece.clause(sample.world)), sample.world)
-}
-
 fn extra_size(extra: Date?) -> Int? {
   if extra is some(days) { days.day_count() } else { 0 }
 }
@@ -43,7 +39,7 @@ fn extra_size(extra: Date?) -> Int? {
 fn check_tightest(a: [Piece], b: [Piece], world: World, max_names: Int, is_tidy: Bool) {
   start = Sample.of(a, world) else return
   end = Sample.of(b, world) else return
-  (start_days, end_days) = (days_of(start), days_of(end))
+  (start_days, end_days) = (day_set.of_sample(start), day_set.of_sample(end))
   if end_days.span().last < start_days.span().first { return }
 
   language = dialect(is_tidy)
