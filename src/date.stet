@@ -29,7 +29,8 @@ pub data Mark { doubt: Doubt, field: Field }
 internal data Alternative { window: Window, marks: Set<Mark> }
   where dawn <= window.span.first <= window.span.last <= dusk
 
-pub type Date { internal alternatives: List<Alternative> } where alternatives.size > 0
+pub type Date { internal readonly alternatives: List<Alternative> } where alternatives.size > 0
+  claim every each in @alternatives { each.window.is_trimmed() }
 
 // A date with the fields that are known, as in Date(1923, 3) or Date(month: 3, day: 5).
 pub fn Date.new(year: Int? = none, month: Int? = none, day: Int? = none) -> Date fails DateError {
@@ -94,6 +95,8 @@ pub fn Date.between(first: Date, last: Date) -> Date fails DateError {
     }
   }
 
+  claim if succeeds { result.has_marks_of(first) and result.has_marks_of(last) }
+
   Date.not_before(first).narrowed_to(Date.not_after(last))
 }
 
@@ -103,6 +106,8 @@ pub fn Date.not_before(bound: Date) -> Date fails DateError {
     bound.earliest() is some(edge)
       and every day: Day { result.allows(day) == (day.position() >= edge.position()) }
   }
+
+  claim if succeeds { result.has_marks_of(bound) }
 
   first = bound.earliest() else fail DateError.bound_has_no_year
   bound.marking(Range { first: first.position(), last: dusk })
@@ -115,6 +120,8 @@ pub fn Date.not_after(bound: Date) -> Date fails DateError {
       and every day: Day { result.allows(day) == (day.position() <= edge.position()) }
   }
 
+  claim if succeeds { result.has_marks_of(bound) }
+
   last = bound.latest() else fail DateError.bound_has_no_year
   bound.marking(Range { first: dawn, last: last.position() })
 }
@@ -125,6 +132,8 @@ pub fn Date.after(bound: Date) -> Date fails DateError {
     bound.latest() is some(edge)
       and every day: Day { result.allows(day) == (day.position() > edge.position()) }
   }
+
+  claim if succeeds { result.has_marks_of(bound) }
 
   last = bound.latest() else fail DateError.bound_has_no_year
   bound.marking(Range { first: last.position() + 1, last: dusk })
@@ -137,12 +146,23 @@ pub fn Date.before(bound: Date) -> Date fails DateError {
       and every day: Day { result.allows(day) == (day.position() < edge.position()) }
   }
 
+  claim if succeeds { result.has_marks_of(bound) }
+
   first = bound.earliest() else fail DateError.bound_has_no_year
   bound.marking(Range { first: dawn, last: first.position() - 1 })
 }
 
+// Whether each day of this date has every mark that's on any day of the other.
+pub spec fn Date.has_marks_of(self, other: Date) -> Bool {
+  every day: Day, source: Day, doubt: Doubt, field: Field {
+    if @allows(day) and other.is_marked(source, doubt, field) { @is_marked(day, doubt, field) }
+  }
+}
+
 // A span that's worked out from a doubtful bound is as doubtful as the bound.
 internal fn Date.marking(self, span: Range) -> Date fails DateError {
+  claim if succeeds { result.has_marks_of(self) }
+
   of_window(Window { span }, @all_marks()) else fail DateError.contradiction
 }
 
@@ -165,6 +185,16 @@ pub fn Date.narrowed_to(self, other: Date) -> Date fails DateError {
   }
 
   alternatives = @alternatives.flat_map(mine => mine.overlaps(other))
+  prove every mine in @alternatives {
+    every day: Day, mark: Mark {
+      if mine.window.has(day)
+          and other.allows(day)
+          and (mine.marks.has(mark) or has_mark(other.alternatives, day, mark)) {
+        has_mark(alternatives, day, mark)
+      }
+    }
+  }
+
   if alternatives.is_empty() { fail DateError.contradiction }
   Date { alternatives }
 }
@@ -181,6 +211,8 @@ fn Alternative.overlaps(self, other: Date) -> List<Alternative> {
       has_mark(result, day, mark)
     }
   }
+
+  claim every both in result { both.window.is_trimmed() }
 
   other.alternatives.filter_map(theirs => {
     Alternative {
@@ -218,8 +250,9 @@ pub fn Date.is_marked(self, day: Day, doubt: Doubt, field: Field = :whole) -> Bo
 
 // Returns none if there's no limit to how early the date may be.
 pub fn Date.earliest(self) -> Day? {
+  claim (result is none) == @alternatives.any(each => each.window.span.first == dawn)
   claim if result is some(limit) {
-    every day: Day {
+    @allows(limit) and every day: Day {
       if @allows(day) { limit.position() <= day.position() }
     }
   }
@@ -230,8 +263,9 @@ pub fn Date.earliest(self) -> Day? {
 
 // Returns none if there's no limit to how late the date may be.
 pub fn Date.latest(self) -> Day? {
+  claim (result is none) == @alternatives.any(each => each.window.span.last == dusk)
   claim if result is some(limit) {
-    every day: Day {
+    @allows(limit) and every day: Day {
       if @allows(day) { day.position() <= limit.position() }
     }
   }
@@ -286,6 +320,9 @@ internal fn Date.stands_for(self, other: Date) -> Bool {
 
 internal fn Date.span(self) -> Range {
   claim dawn <= result.first <= result.last <= dusk
+  claim every each in @alternatives { result.has_all(each.window.span) }
+  claim @alternatives.any(each => each.window.span.first == result.first)
+  claim @alternatives.any(each => each.window.span.last == result.last)
   claim every day: Day {
     if @allows(day) { result.has(day.position()) }
   }
@@ -308,9 +345,20 @@ internal fn Date.windows(self) -> List<Window> {
 internal fn Date.all_marks(self) -> Set<Mark> { marks_of(@alternatives) }
 
 internal fn marks_of(alternatives: [Alternative]) -> Set<Mark> {
+  claim every mark: Mark {
+    result.has(mark) == alternatives.any(each => each.marks.has(mark))
+  }
+
   var marks = Set<Mark>()
   for each in alternatives { marks.add_all(each.marks) }
   marks
+}
+
+// Some window has to have a day.
+internal fn of_windows(untrimmed: [(Window, Set<Mark>)]) -> Date {
+  alternatives =
+    untrimmed.filter_map(((window, marks)) => Alternative { window: try window.trimmed(), marks })
+  Date { alternatives }
 }
 
 fn of_window(untrimmed: Window, marks: Set<Mark>) -> Date? {

@@ -1,8 +1,8 @@
 // A phrase before it's put into words is a list of terms, any of which may hold the date.
 import ./calendar { Day, dawn, dusk }
-import ./date { Alternative, Date, Mark }
+import ./date { Date, Mark }
 import ./name { Name }
-import ./window { Range, Window, all_days, all_months, trim_all }
+import ./window { Range, Window, all_days, all_months }
 
 // The months, and the days of them, that a term keeps in every year of its stretch. The months run
 // over the new year if the last is less than the first.
@@ -45,12 +45,5 @@ internal fn Term.windows(self) -> List<Window> { @pattern.windows(@stretch.span(
 
 // The same days as a date, with each term's marks.
 internal fn admitted_by(terms: [Term]) -> Date {
-  var alternatives = List<Alternative>()
-  for term in terms {
-    for window in trim_all(term.windows()) {
-      alternatives.push(Alternative { window, marks: term.marks })
-    }
-  }
-
-  Date { alternatives }
+  date.of_windows(terms.flat_map(term => term.windows().map(window => (window, term.marks))))
 }

@@ -80,10 +80,22 @@ pub fn Window.last_day(self) -> Day? {
   none
 }
 
+// Each end of the span is open, or is one of the window's days.
+pub spec fn Window.is_trimmed(self) -> Bool {
+  opaque
+  (@span.first == dawn or @has_position(@span.first))
+    and (@span.last == dusk or @has_position(@span.last))
+}
+
+pub spec fn Window.has_position(self, position: Int) -> Bool {
+  dawn <= position <= dusk and calendar.day_at(position) is some(day) and @has(day)
+}
+
 // Returns the same days, in a span that starts and ends on one of them, or none if there aren't
 // any. An open end stays open.
 pub fn Window.trimmed(self) -> Window? {
   claim every day: Day { @has(day) == (result is some(kept) and kept.has(day)) }
+  claim if result is some(kept) { kept.is_trimmed() }
 
   first = try @first_day()
   last = try @last_day()
@@ -144,6 +156,8 @@ pub fn subtract(windows: [Window], holes: [Window]) -> List<Window> {
     any_has(result, day) == (any_has(windows, day) and not any_has(holes, day))
   }
 
+  claim every each in result { each.is_trimmed() }
+
   var left = trim_all(windows)
   for hole in holes { left = cut_out(left, hole) }
 
@@ -152,6 +166,7 @@ pub fn subtract(windows: [Window], holes: [Window]) -> List<Window> {
 
 pub fn trim_all(windows: [Window]) -> List<Window> {
   claim every day: Day { any_has(result, day) == any_has(windows, day) }
+  claim every each in result { each.is_trimmed() }
 
   var kept = List<Window>()
   for window in windows {
@@ -165,6 +180,8 @@ fn cut_out(windows: [Window], hole: Window) -> List<Window> {
   claim every day: Day {
     any_has(result, day) == (any_has(windows, day) and not hole.has(day))
   }
+
+  claim if windows.all(each => each.is_trimmed()) { result.all(each => each.is_trimmed()) }
 
   var left = List<Window>()
   for window in windows {
