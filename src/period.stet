@@ -32,10 +32,48 @@ pub fn Style.describe_period(self, start: Date, end: Date) -> PeriodWording fail
     }
   }
 
+  claim if start.earliest() is some(first)
+      and end.latest() is some(last)
+      and last.position() < first.position() {
+    fails
+  }
+
+  // Each end keeps its marks, and takes on the other's if it leaves out a day on that one's word.
+  claim if succeeds {
+    every day: Day {
+      if can_start(start, end, day) { keeps_marks(result.start.admitted, start, end, day) }
+    }
+  }
+
+  claim if succeeds {
+    every day: Day {
+      if can_end(start, end, day) { keeps_marks(result.end.admitted, end, start, day) }
+    }
+  }
+
+  // An end's extra time is where the words let it fall and the description doesn't.
+  claim if succeeds {
+    every day: Day {
+      is_in(result.start.extra, day)
+        == (can_start(result.start.admitted, result.end.admitted, day)
+          and not can_start(start, end, day))
+    }
+  }
+
+  claim if succeeds {
+    every day: Day {
+      is_in(result.end.extra, day)
+        == (can_end(result.start.admitted, result.end.admitted, day)
+          and not can_end(start, end, day))
+    }
+  }
+
   starts = no_later_than(start, end)
   ends = no_earlier_than(end, start)
   (from, to) =
     @phrases_for_ends(End { given: start, possible: starts }, End { given: end, possible: ends })
+  proof either_keeps_marks(from.admitted, start, starts, end)
+  proof either_keeps_marks(to.admitted, end, ends, start)
   PeriodWording {
     text: english.period(from.terms, to.terms, @words),
     key: key.of_period(starts, ends),
@@ -56,7 +94,56 @@ spec fn is_period(start: Date, end: Date, first: Day, last: Day) -> Bool {
   start.allows(first) and end.allows(last) and first.position() <= last.position()
 }
 
+// An end's latest day is one that it allows, so some period does start on such a day.
+spec fn can_start(start: Date, end: Date, day: Day) -> Bool {
+  start.allows(day) and not (end.latest() is some(last) and last.position() < day.position())
+}
+
+spec fn can_end(start: Date, end: Date, day: Day) -> Bool {
+  end.allows(day) and not (start.earliest() is some(first) and day.position() < first.position())
+}
+
+spec fn keeps_marks(admitted: Date, given: Date, other_end: Date, day: Day) -> Bool {
+  every doubt: Doubt, field: Field {
+    if given.is_marked(day, doubt, field) { admitted.is_marked(day, doubt, field) }
+  }
+    and every left_out: Day, source: Day, doubt: Doubt, field: Field {
+      if given.allows(left_out)
+          and not admitted.allows(left_out)
+          and other_end.is_marked(source, doubt, field) {
+        admitted.is_marked(day, doubt, field)
+      }
+    }
+}
+
+spec fn includes(admitted: Date, date: Date) -> Bool {
+  every day: Day {
+    if date.allows(day) { admitted.allows(day) }
+  }
+    and every day: Day, doubt: Doubt, field: Field {
+      if date.is_marked(day, doubt, field) { admitted.is_marked(day, doubt, field) }
+    }
+}
+
+// Either way of wording an end keeps its marks.
+proof fn either_keeps_marks(admitted: Date, given: Date, possible: Date, other_end: Date) {
+  require includes(admitted, given) or includes(admitted, possible)
+  require possible.has_marks_of(other_end)
+  require every day: Day, doubt: Doubt, field: Field {
+    if possible.allows(day) and given.is_marked(day, doubt, field) {
+      possible.is_marked(day, doubt, field)
+    }
+  }
+
+  claim every day: Day {
+    if possible.allows(day) { keeps_marks(admitted, given, other_end, day) }
+  }
+}
+
 fn Style.phrases_for_ends(self, start: End, end: End) -> (Phrase, Phrase) {
+  claim includes(result.0.admitted, start.given) or includes(result.0.admitted, start.possible)
+  claim includes(result.1.admitted, end.given) or includes(result.1.admitted, end.possible)
+
   if @mode == :exact {
     return (
       @phrase_for(start.date(start.lost_an_alternative())),
@@ -70,9 +157,36 @@ fn Style.phrases_for_ends(self, start: End, end: End) -> (Phrase, Phrase) {
 
 // What's ruled out by a doubtful end is only doubtfully ruled out, so these pass its marks on.
 fn no_later_than(start: Date, end: Date) -> Date fails DateError {
+  claim every day: Day {
+    (succeeds and result.allows(day)) == can_start(start, end, day)
+  }
+
+  claim if succeeds { start.span().first <= end.span().last }
+  claim if succeeds { result.has_marks_of(end) }
+  claim if succeeds {
+    every day: Day, doubt: Doubt, field: Field {
+      if result.allows(day) and start.is_marked(day, doubt, field) {
+        result.is_marked(day, doubt, field)
+      }
+    }
+  }
+
   start.narrowed_to(end.marking(pairing.until(end)))
 }
 
 fn no_earlier_than(end: Date, start: Date) -> Date fails DateError {
+  claim every day: Day {
+    (succeeds and result.allows(day)) == can_end(start, end, day)
+  }
+
+  claim if succeeds { result.has_marks_of(start) }
+  claim if succeeds {
+    every day: Day, doubt: Doubt, field: Field {
+      if result.allows(day) and end.is_marked(day, doubt, field) {
+        result.is_marked(day, doubt, field)
+      }
+    }
+  }
+
   end.narrowed_to(start.marking(pairing.since(start)))
 }
