@@ -25,7 +25,7 @@
 4. In exact mode, the phrase admits no date that my description doesn't.
 5. The extra time that's reported is just what the phrase admits and my description doesn't.
 6. No other conventional phrase that covers my date or my period is tighter.
-7. A date that's certainly earlier than another sorts before it.
+7. A date or a period that's certainly earlier than another sorts before it.
 
 ## Other rules that a user would notice
 - Two whole centuries don't count as a pair of neighbors, so 1890 to 1960 is given by its bounds.

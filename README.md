@@ -72,13 +72,18 @@ Definitions may overlap or leave gaps. A word that ends in a hyphen joins what f
 ## What you get
 `style.describe(date)` returns:
 - `text`, the phrase.
-- `key`, an Int that sorts by earliest day, with the wider date first and dates with no year last.
-  It needs all 64 bits, and is the same in every style.
+- `key`, an Int to sort by. It needs all 64 bits, and is the same in every style.
 - `admitted`, a Date of all that the phrase admits.
 - `extra`, a Date of what the phrase admits and your description doesn't, or none.
 
 `style.describe_period(start, end)` returns a `text` and a `key`, which sorts among those of dates,
 and a `start` and an `end` that each have their own `text`, `admitted` and `extra`.
+
+**Keys** sort by earliest day, and then the wider first, so 1923 comes before January 1923. A date
+with no earliest day goes just after its latest one, so "1922 or earlier" comes after 31 December
+1922 and before 1923. Dates with neither, such as those with no year, come last, by month and day.
+A period sorts like a date from its earliest start to its latest end. If it has no earliest start,
+it goes just after its latest possible start, or last if it has none of those either.
 
 **A conventional phrase** joins at most `max_names` names with "or", which is 2 unless you set it in
 the Style. A name is a day, month, year, decade or century, or one of your words for a part of one,

@@ -161,7 +161,7 @@ pub spec fn Date.has_marks_of(self, other: Date) -> Bool {
 
 // A span that's worked out from a doubtful bound is as doubtful as the bound.
 internal fn Date.marking(self, span: Range) -> Date fails DateError {
-  claim if succeeds { result.has_marks_of(self) }
+  claim if succeeds { result.has_marks_of(self) and span.has_all(result.span()) }
 
   of_window(Window { span }, @all_marks()) else fail DateError.contradiction
 }
@@ -182,6 +182,10 @@ pub fn Date.narrowed_to(self, other: Date) -> Date fails DateError {
         result.is_marked(day, doubt, field)
       }
     }
+  }
+
+  claim if succeeds {
+    @span().has_all(result.span()) and other.span().has_all(result.span())
   }
 
   alternatives = @alternatives.flat_map(mine => mine.overlaps(other))
@@ -213,6 +217,9 @@ fn Alternative.overlaps(self, other: Date) -> List<Alternative> {
   }
 
   claim every both in result { both.window.is_trimmed() }
+  claim every both in result {
+    @window.span.has_all(both.window.span) and other.span().has_all(both.window.span)
+  }
 
   other.alternatives.filter_map(theirs => {
     Alternative {

@@ -9,6 +9,8 @@ const ties = dusk + 2
 // Dates sort by their earliest day, and then the wider first, so 1923 comes before January 1923.
 // "1922 or earlier" comes just before 1923. Dates with no year come last, by month and day.
 internal fn of_date(date: Date) -> Int {
+  claim is_placed(result, date.span(), date.span())
+
   Range { first, last } = date.span()
   if first > dawn { return of_span(first, last) }
   if last < dusk { return (last + 1) * ties }
@@ -22,6 +24,16 @@ internal fn of_date(date: Date) -> Int {
 internal fn of_period(start: Date, end: Date) -> Int {
   first = start.span().first
   if first > dawn { of_span(first, end.span().last) } else { of_date(start) }
+}
+
+// All that the laws in order.stet need to know of a key. A date is its own start and end.
+pub spec fn is_placed(key: Int, start: Range, end: Range) -> Bool {
+  last_start = min(start.last, end.last)
+  if start.first > dawn {
+    start.first <= last_start and start.first * ties < key < (start.first + 1) * ties
+  } else {
+    last_start == dusk or key <= (last_start + 1) * ties
+  }
 }
 
 fn of_span(first: Position, last: Position) -> Int { first * ties + 1 + dusk - last }

@@ -68,6 +68,8 @@ pub fn Style.describe_period(self, start: Date, end: Date) -> PeriodWording fail
     }
   }
 
+  claim if succeeds { key.is_placed(result.key, start.span(), end.span()) }
+
   starts = no_later_than(start, end)
   ends = no_earlier_than(end, start)
   (from, to) =
@@ -161,7 +163,11 @@ fn no_later_than(start: Date, end: Date) -> Date fails DateError {
     (succeeds and result.allows(day)) == can_start(start, end, day)
   }
 
-  claim if succeeds { start.span().first <= end.span().last }
+  claim if succeeds {
+    start.span().has_all(result.span()) and result.span().last <= end.span().last
+  }
+
+  claim if succeeds and start.span().first > dawn { result.span().first == start.span().first }
   claim if succeeds { result.has_marks_of(end) }
   claim if succeeds {
     every day: Day, doubt: Doubt, field: Field {
@@ -171,7 +177,14 @@ fn no_later_than(start: Date, end: Date) -> Date fails DateError {
     }
   }
 
-  start.narrowed_to(end.marking(pairing.until(end)))
+  starts = start.narrowed_to(end.marking(pairing.until(end)))
+  prove if start.span().first > dawn {
+    start.earliest() is some(first)
+      and first.position() == start.span().first
+      and starts.allows(first)
+  }
+
+  starts
 }
 
 fn no_earlier_than(end: Date, start: Date) -> Date fails DateError {

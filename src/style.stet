@@ -1,5 +1,5 @@
 // Words a date. The search only proposes a phrase, and a proved check decides whether it's used.
-part period
+part period, order
 
 import ./calendar { Day, dawn, dusk }
 import ./date { Date, DateError, Doubt, Field, is_in }
@@ -54,6 +54,7 @@ pub fn Style.describe(self, date: Date) -> Wording {
 
   claim if @mode == :exact { result.extra is none }
   claim result.key == key.of_date(date)
+  claim key.is_placed(result.key, date.span(), date.span())
 
   Phrase { terms, admitted, extra } = @phrase_for(date)
   Wording { text: english.phrase(terms, @words), key: key.of_date(date), admitted, extra }

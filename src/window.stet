@@ -95,7 +95,7 @@ pub spec fn Window.has_position(self, position: Int) -> Bool {
 // any. An open end stays open.
 pub fn Window.trimmed(self) -> Window? {
   claim every day: Day { @has(day) == (result is some(kept) and kept.has(day)) }
-  claim if result is some(kept) { kept.is_trimmed() }
+  claim if result is some(kept) { kept.is_trimmed() and @span.has_all(kept.span) }
 
   first = try @first_day()
   last = try @last_day()
