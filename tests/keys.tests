@@ -32,6 +32,7 @@ test "a key doesn't depend on the style or on doubts" {
   date = Date.between(Date(1921), Date(1925, 6))
   exact = Style { words: Vocabulary.new(:year_00), mode: :exact }
   expect exact.describe(date.marked(:uncertain)).key == key(date)
+  expect exact.describe_period(Date(1921).marked(:uncertain), Date(1925, 6)).key == key(date)
 }
 
 test "a date that's certainly earlier sorts first" (a: Piece, b: Piece, world: World) {

@@ -1,6 +1,6 @@
 import circa { Date, Mode, Style, Vocabulary }
 import ./reader { Clause, Ymd }
-import ./samples { Piece, Sample, World, dialect, expect_marks_kept, real_day }
+import ./samples { Piece, Sample, World, crowded_pieces, dialect, expect_marks_kept, real_day }
 
 const style = Style { words: Vocabulary.thirds() }
 
@@ -83,27 +83,25 @@ fn possible(starts: [Ymd], ends: [Ymd]) -> (Set<Ymd>, Set<Ymd>) {
   )
 }
 
-type OneOrTwo = Int where 1 <= it <= 2
+// An end has the other's marks only if the other rules out some of its days.
+fn expect_no_new_marks(clauses: [Clause], own: Sample, other: Sample, is_cut: Bool) {
+  sources = if is_cut { own.pieces + other.pieces } else { own.pieces }
+  expect clauses.all(clause => clause.marks.all(mark => sources.any(piece => piece.mark == mark)))
+}
 
-test "the words admit every possible period, and just the extra time that's reported" (
-  a: [Piece; 2],
-  b: [Piece; 2],
-  sizes: (OneOrTwo, OneOrTwo),
-  world: World,
-  is_tidy: Bool,
-  mode: Mode,
-) {
-  start = Sample.of(a[..sizes.0], world) else return
-  end = Sample.of(b[..sizes.1], world) else return
+fn check_words(a: [Piece], b: [Piece], world: World, is_tidy: Bool, mode: Mode, max_names: Int) {
+  start = Sample.of(a, world) else return
+  end = Sample.of(b, world) else return
 
   // The far years stand in for an open end.
   inner = world.days()
   days =
     samples.days_in(reader.years(-4000, -4000)) + inner + samples.days_in(reader.years(4000, 4000))
-  (starts, ends) =
-    possible(days.filter(day => start.allows(day)), days.filter(day => end.allows(day)))
+  given_starts = days.filter(day => start.allows(day))
+  given_ends = days.filter(day => end.allows(day))
+  (starts, ends) = possible(given_starts, given_ends)
   language = dialect(is_tidy)
-  chosen = Style { words: language.vocabulary(), mode }
+  chosen = Style { words: language.vocabulary(), mode, max_names }
   wording = chosen.describe_period(start.date, end.date) catch e {
     expect e == :contradiction and starts.is_empty()
     return
@@ -116,6 +114,12 @@ test "the words admit every possible period, and just the extra time that's repo
     possible(days.filter(day => admits(from, day)), days.filter(day => admits(to, day)))
   expect said_starts.has_all(starts) and said_ends.has_all(ends)
   expect mode != :exact or (said_starts == starts and said_ends == ends)
+  expect_no_new_marks(from, start, end, starts.size < given_starts.size)
+  expect_no_new_marks(to, end, start, ends.size < given_ends.size)
+  if mode == :conventional {
+    expect [from, to].all(clauses => clauses.sum(clause => clause.spans.size) <= max_names)
+  }
+
   for day in inner {
     expect has(wording.start.admitted, day) == admits(from, day)
     expect has(wording.end.admitted, day) == admits(to, day)
@@ -124,4 +128,28 @@ test "the words admit every possible period, and just the extra time that's repo
     if starts.has(day) { expect_marks_kept(start, from, day) }
     if ends.has(day) { expect_marks_kept(end, to, day) }
   }
+}
+
+type OneOrTwo = Int where 1 <= it <= 2
+type OneToFour = Int where 1 <= it <= 4
+
+test "the words admit every possible period, and just the extra time that's reported" (
+  a: [Piece; 2],
+  b: [Piece; 2],
+  sizes: (OneOrTwo, OneOrTwo),
+  world: World,
+  is_tidy: Bool,
+  mode: Mode,
+  max_names: OneToFour,
+) {
+  check_words(a[..sizes.0], b[..sizes.1], world, is_tidy, mode, max_names)
+}
+
+test "the same holds where the ends crowd together" {
+  set_time_limit(120s)
+  seed = each(0..96)
+  pieces = crowded_pieces(2 + seed % 3 * 2, u64(seed))
+  (world, is_tidy, mode) = (World.all[seed / 3 % 2], seed / 6 % 2 == 0, Mode.all[seed / 12 % 2])
+  half = pieces.size / 2
+  check_words(pieces[..half], pieces[half..], world, is_tidy, mode, 1 + seed / 24 % 4)
 }

@@ -63,6 +63,13 @@ test "the same holds of plain ranges and lists" (
   check_words(sample, is_tidy, mode, max_names)
 }
 
+test "and of alternatives that crowd together" {
+  set_time_limit(120s)
+  seed = each(0..96)
+  sample = Sample.of(crowded_pieces(2 + seed % 3, u64(seed)), World.all[seed / 3 % 2]) else return
+  check_words(sample, seed / 6 % 2 == 0, Mode.all[seed / 12 % 2], 2 + seed / 24 % 4)
+}
+
 // There are far too many ways to word these for the search to try them all.
 test "and of a phrase whose search was cut short" {
   set_time_limit(120s)
