@@ -105,6 +105,8 @@ spec fn can_end(start: Date, end: Date, day: Day) -> Bool {
   end.allows(day) and not (start.earliest() is some(first) and day.position() < first.position())
 }
 
+// The day has its own marks. If the wording leaves out a day that was given, it has the other
+// end's.
 spec fn keeps_marks(admitted: Date, given: Date, other_end: Date, day: Day) -> Bool {
   every doubt: Doubt, field: Field {
     if given.is_marked(day, doubt, field) { admitted.is_marked(day, doubt, field) }
@@ -127,6 +129,12 @@ spec fn includes(admitted: Date, date: Date) -> Bool {
     }
 }
 
+spec fn adds_nothing(admitted: Date, end: End) -> Bool {
+  every day: Day {
+    if admitted.allows(day) { end.given.allows(day) or end.possible.allows(day) }
+  }
+}
+
 // Either way of wording an end keeps its marks.
 proof fn either_keeps_marks(admitted: Date, given: Date, possible: Date, other_end: Date) {
   require includes(admitted, given) or includes(admitted, possible)
@@ -145,6 +153,8 @@ proof fn either_keeps_marks(admitted: Date, given: Date, possible: Date, other_e
 fn Style.phrases_for_ends(self, start: End, end: End) -> (Phrase, Phrase) {
   claim includes(result.0.admitted, start.given) or includes(result.0.admitted, start.possible)
   claim includes(result.1.admitted, end.given) or includes(result.1.admitted, end.possible)
+  claim if @mode == :exact { adds_nothing(result.0.admitted, start) }
+  claim if @mode == :exact { adds_nothing(result.1.admitted, end) }
 
   if @mode == :exact {
     return (

@@ -16,11 +16,11 @@ import ./window { Window }
 // one gives up once it has looked at this many runs. With two names it always finishes.
 const max_tries = 100_000
 
-// The searches for one date or period share the tries.
-internal data Searcher { words: read Vocabulary, max_names: Int, tries: Int = 0 }
-
 // The runs among this many alternatives are kept for that search. All of them might fill memory.
 const max_remembered = 200
+
+// The searches for one date or period share the tries.
+internal data Searcher { words: read Vocabulary, max_names: Int, tries: Int = 0 }
 
 internal fn conventional_terms(date: Date, words: Vocabulary, max_names: Int) -> List<Term> {
   var searcher = Searcher { words, max_names }
