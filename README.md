@@ -89,32 +89,55 @@ it goes just after its latest possible start, or last if it has none of those ei
 the Style. A name is a day, month, year, decade or century, or one of your words for a part of one,
 and it keeps a month, season or day that all of its dates share. Each run of alternatives, in date
 order, gets one name or two neighbors of the same kind. Of all such phrases, the one that admits the
-fewest days is chosen. Where no name reaches, the phrase gives bounds: "between 1890 and 1960".
+fewest days is chosen, and a day that two names admit counts once. Where no name reaches a run, the
+phrase gives bounds: "between 1890 and 1960".
+
+**A period's two phrases** are chosen together, so that its ends' extra days add up to the fewest.
+A start isn't extra if it would come after every end, so a period that starts between 1934 and 1945
+and ends in 1945 is "from the mid-20th century to 1945".
 
 **An exact phrase** is the conventional one if that adds nothing. Otherwise it uses as many names
 and bounds as it needs.
 
-A date takes about 6 µs to word. Time grows with the square of its alternatives, to about a second
+A date takes about 10 µs to word. Time grows with the square of its alternatives, to about a second
 for 5,000. It's much slower with a large `max_names`: 1,000 alternatives, all listed, take 9 s.
 
+With `max_names` of 3 or more, the search for the tightest phrase stops after 100,000 tries, which
+can take up to a second or so. That has been seen from 11 alternatives up, where they overlap
+heavily. The phrase may then be looser than it could be, and every other rule still holds. With the
+default of 2, the search always finishes.
+
 ## What's proved
-These hold of `admitted`, `extra` and `key`, for every call that returns.
+These hold of `admitted`, `extra` and `key`, for every call that returns. No proof reaches the text.
 - A Date allows just the days that its fields, alternatives and narrowing say, and `marked`, `one_of`
-  and `narrowed_to` lose no mark. A bound cuts at the `earliest()` or `latest()` of the date it's given.
+  and `narrowed_to` lose no mark from a day that they keep.
+- `earliest()` and `latest()`, where there are any, are the first and last days that a date allows.
+  A bound cuts at one of them, and gives every day all the marks of the date that it's made from.
 - A date's extra time is exactly what its phrase admits and its description doesn't.
-- A date whose `latest()` is before another's `earliest()` has the smaller key.
-- A period isn't refused if some start and end fit it.
+- The extra time of a period's end is exactly the days on which the two phrases let it fall and the
+  description doesn't.
+- A period isn't refused if some start and end fit it, and is refused if its end's `latest()` is
+  before its start's `earliest()`.
+- Of any two dates or periods, in any styles, the one with the earlier earliest day has the smaller
+  key. So does one that has certainly started, or ended, before the other's earliest day.
 
 **Checked on every call,** by a check that's proved right. The call panics if it fails.
 - A phrase admits every day that a date allows, and every start and end that a period allows.
-- Each day of a date keeps its marks of doubt.
+- Each day of a date, and each possible start and end of a period, keeps its marks of doubt. An end
+  whose phrase leaves out a day that it was given has the other end's marks too.
 - An exact phrase admits no other date or period.
 
-**Only tested.**
-- That the English says what `admitted` does, with every mark. An independent reader parses
-  generated phrases back, and compares them with their descriptions day by day.
-- That no month or day appears unless the description had one.
-- That the phrase is the tightest, against a search of every conventional phrase for bounded dates.
-- That the checks above never panic.
-- That `earliest()` and `latest()` are days the date allows, and that a bound passes on its marks.
-- Day counts, and a period's key, marks and extra time.
+**Only tested.** Generated dates lie around 1900 and around 1 BC, and use two vocabularies.
+- That the English says what `admitted` does, with every mark and no new one. An independent reader
+  parses generated phrases back, and compares them with their descriptions day by day.
+- That no unknown month or day is stated as fact. Each clause of a date or a period has to be true of
+  a whole alternative, and to name only months and days that come from what was known of it, or
+  limits that are worked out from those.
+- That the phrase is the tightest, against a search of every conventional phrase. That covers dates
+  of up to six alternatives and periods of up to three at each end, including those with an open
+  end, with no year, or that no name reaches. The rules for ties are tested in the same way as far
+  as a date's doubted days, and beyond that by examples.
+- The rest of the order of keys: the wider first, what goes just before "1922 or earlier", and dates
+  with no year.
+- That the checks above never panic, and that a period's search comes to an end.
+- Day counts.
