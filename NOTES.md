@@ -8,10 +8,14 @@
 - **Does "around 1850" allow 1849?** Here a mark of doubt never widens a date. It's carried into
   the words, and a caller who means "give or take five years" gives those bounds.
 - **Does "6 December 1923 or later" state a month that wasn't known?** It's the wording for after
-  "the 5th of an unknown month in 1923". Here that keeps rule 2: a limit says where the possibilities
-  end, and not when the date was, and no other limit would keep rules 1 and 4. The same goes for a
-  limit that comes from merged alternatives or from a period's other end. If the limits leave just
-  one month or day, it counts as known, so that date narrowed to 1923 is in "December 1923".
+  "the 5th of an unknown month in 1923". Here that keeps rule 2: a limit says where the
+  possibilities end, and not when the date was, and no other limit would keep rules 1 and 4. The
+  same goes for a limit that comes from merged alternatives or from a period's other end. If the
+  limits leave just one month or day, it counts as known, so that date narrowed to 1923 is in
+  "December 1923".
+- **When is a period tighter?** Here it's when its two ends have fewer extra days between them. That
+  can choose a wider name for one end, as in "from the mid-20th century to 1945", if the other end
+  rules out what the name adds.
 - **May rule 6 give way to speed?** Where names overlap, the only way that we know to be sure of the
   tightest phrase takes exponential time. With `max_names` of 3 or more, the search stops after
   100,000 tries and gives the best phrase so far, whose extra time is still reported exactly. That
@@ -31,6 +35,7 @@
 - Two whole centuries don't count as a pair of neighbors, so 1890 to 1960 is given by its bounds.
 - Of phrases that are equally tight, the one that spreads a doubt over the fewest days is chosen,
   then the one that repeats no month or day across years, and then the one with the fewest names.
+- Phrases with an open end or no year are compared by their days in about a million years each way.
 - A name that ends one run of alternatives and starts the next is written once, and counts twice
   toward `max_names`. So "1850, 1851 or 1852" takes four names if it's two overlapping pairs.
 - When alternatives are merged, the merged phrase has the marks of all of them.
@@ -38,7 +43,8 @@
 - Months with no year that fit no season are given as a run: "March to May of an unknown year". It
   goes the way round the year that has fewer days, so March and September are "September to March".
 - A period may start and end on the same day.
-- Each end of a period keeps the phrase that it would have alone, unless another pair adds less time.
+- Each end of a period keeps the phrase that it would have alone, unless another pair adds less
+  time.
 - One end of a period can rule out some of the other's days. If the wording relies on that, the
   narrowed end takes on the other's marks of doubt. An alternative that's ruled out is dropped.
 - A decade that opens a century is "the 1900s decade", so that it isn't read as the century. The

@@ -109,8 +109,8 @@ default of 2, the search always finishes.
 
 ## What's proved
 These hold of `admitted`, `extra` and `key`, for every call that returns. No proof reaches the text.
-- A Date allows just the days that its fields, alternatives and narrowing say, and `marked`, `one_of`
-  and `narrowed_to` lose no mark from a day that they keep.
+- A Date allows just the days that its fields, alternatives and narrowing say, and `marked`,
+  `one_of` and `narrowed_to` lose no mark from a day that they keep.
 - `earliest()` and `latest()`, where there are any, are the first and last days that a date allows.
   A bound cuts at one of them, and gives every day all the marks of the date that it's made from.
 - A date's extra time is exactly what its phrase admits and its description doesn't.
@@ -130,8 +130,8 @@ These hold of `admitted`, `extra` and `key`, for every call that returns. No pro
 **Only tested.** Generated dates lie around 1900 and around 1 BC, and use two vocabularies.
 - That the English says what `admitted` does, with every mark and no new one. An independent reader
   parses generated phrases back, and compares them with their descriptions day by day.
-- That no unknown month or day is stated as fact. Each clause of a date or a period has to be true of
-  a whole alternative, and to name only months and days that come from what was known of it, or
+- That no unknown month or day is stated as fact. Each clause of a date or a period has to be true
+  of a whole alternative, and to name only months and days that come from what was known of it, or
   limits that are worked out from those.
 - That the phrase is the tightest, against a search of every conventional phrase. That covers dates
   of up to six alternatives and periods of up to three at each end, including those with an open
