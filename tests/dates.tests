@@ -144,6 +144,15 @@ test "overlaps are found among a hundred other alternatives" {
   expect Style { words: Vocabulary.thirds(), max_names: 104 }.describe(date).extra is none
 }
 
+test "a date can be narrowed by many sources whose alternatives overlap" {
+  var date = Date.unknown()
+  for source in 0..20 {
+    date = date.narrowed_to(Date.one_of([years(1900 + source, 1929), years(1920, 1950 - source)]))
+  }
+
+  expect say(date) == "the early 20th century"
+}
+
 test "a doubt doesn't spread to the sure alternative around it" {
   expect say(Date.one_of([years(1920, 1929), Date(1923).marked(:uncertain)]))
     == "the 1920s, or possibly 1923"
