@@ -48,3 +48,23 @@ test "a bound's doubt passes to the date" {
     Mark { doubt: :inferred, field: :year },
   ])
 }
+
+type Year = Int where 1921 <= it <= 1923
+data Guess { years: (Year, Year), is_doubted: Bool }
+
+fn Guess.date(self) -> Date {
+  (a, b) = @years
+  date = Date.between(Date(min(a, b)), Date(max(a, b)))
+  if @is_doubted { date.marked(:uncertain) } else { date }
+}
+
+// Three years make six ranges, and each is doubted or not.
+test "however often a date is narrowed, it grows no larger than what there is to say" (
+  sources: List<[Guess; 3]>,
+) {
+  var date = Date.unknown()
+  for guesses in sources {
+    date = date.narrowed_to(Date.one_of(guesses.map(guess => guess.date()))) catch _ { return }
+    expect date.alternatives.size <= 12
+  }
+}
