@@ -184,6 +184,45 @@ pub fn Date.narrowed_to(self, other: Date) -> Date fails DateError {
     }
   }
 
+  // Overlapping alternatives give the same pairs many times over, and would multiply at each call.
+  Date { alternatives: distinct(@crossed_with(other).alternatives) }
+}
+
+// Keeps the first of each, in order.
+fn distinct(alternatives: [Alternative]) -> List<Alternative> {
+  claim every each in alternatives { result.has(each) }
+  claim every each in result { alternatives.has(each) }
+
+  var kept = List<Alternative>(), places = Map<Window, List<Int>>()
+  for each in alternatives {
+    edit same_days = places.get_or_insert(each.window, [])
+    if not same_days.any(at => kept[at] == each) {
+      same_days.push(kept.size)
+      kept.push(each)
+    }
+  }
+
+  kept
+}
+
+// An alternative for each pair of theirs that overlap, even if another pair gives the same.
+internal fn Date.crossed_with(self, other: Date) -> Date fails DateError {
+  claim if succeeds {
+    every day: Day { result.allows(day) == (@allows(day) and other.allows(day)) }
+  } else {
+    every day: Day { not (@allows(day) and other.allows(day)) }
+  }
+
+  claim if succeeds {
+    every day: Day, doubt: Doubt, field: Field {
+      if @allows(day)
+          and other.allows(day)
+          and (@is_marked(day, doubt, field) or other.is_marked(day, doubt, field)) {
+        result.is_marked(day, doubt, field)
+      }
+    }
+  }
+
   claim if succeeds {
     @span().has_all(result.span()) and other.span().has_all(result.span())
   }

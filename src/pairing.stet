@@ -15,7 +15,8 @@ internal fn End.date(self, is_narrowed: Bool) -> read Date {
   if is_narrowed { @possible } else { @given }
 }
 
-// If so it has to be narrowed, or it would list an alternative that the other end rules out.
+// If so it has to be narrowed, or it would list an alternative that the other end rules out. The
+// possible days come from crossed_with, which keeps every alternative that has any left.
 internal fn End.lost_an_alternative(self) -> Bool {
   @possible.alternatives.size < @given.alternatives.size
 }

@@ -187,7 +187,7 @@ fn no_later_than(start: Date, end: Date) -> Date fails DateError {
     }
   }
 
-  starts = start.narrowed_to(end.marking(pairing.until(end)))
+  starts = start.crossed_with(end.marking(pairing.until(end)))
   prove if start.span().first > dawn {
     start.earliest() is some(first)
       and first.position() == start.span().first
@@ -211,5 +211,5 @@ fn no_earlier_than(end: Date, start: Date) -> Date fails DateError {
     }
   }
 
-  end.narrowed_to(start.marking(pairing.since(start)))
+  end.crossed_with(start.marking(pairing.since(start)))
 }
