@@ -209,3 +209,19 @@ test "extra time with no end can be put into words too" {
   expect wording.text == "April of an unknown year" and extra.day_count() is none
   expect exactly(extra) == "1 to 2 April, 4 to 7 April or 9 to 30 April of an unknown year"
 }
+
+// Days with no year, days with no month and ranges of years all cross each other.
+test "a list of dates of several kinds is worded in good time, however many names it may have" {
+  set_time_limit(30s)
+  date = Date.one_of(List.filled_by(36, at => {
+    (year, month, day) = (1800 + at * 37 % 150, 1 + at * 5 % 11, 1 + at * 11 % 28)
+    match at % 4 {
+      0 => Date(month: month, day: day)
+      1 => Date(year, day: day)
+      2 => years(year, year + at % 11)
+      else => Date(month: month, day: day).narrowed_to(years(year, year + at % 23))
+    }
+  }))
+
+  expect Style { words: Vocabulary.thirds(), max_names: 100 }.describe(date).extra is not none
+}
