@@ -1,0 +1,43 @@
+// The search has to give up in good time, whatever it's given. These runs take a few seconds at
+// most, and a fraction of a second in a built program, so it's the time limit that's tested.
+import circa { Date, Mode, Style, Vocabulary }
+import random
+
+fn years(first: Int, count: Int) -> Date { Date.between(Date(first), Date(first + count)) }
+
+// Each field may be known, bounded or missing, so the names for these cross each other.
+fn scattered_date(edit rng: random.Rng) -> Date {
+  (year, month, day) = (1800 + rng.below(200), 1 + rng.below(12), 1 + rng.below(28))
+  date = match rng.below(6) {
+    0 => Date(year, month, day)
+    1 => Date(month: month, day: day)
+    2 => Date(year, day: day)
+    3 => years(year, rng.below(12))
+    4 => Date(month: month).narrowed_to(years(year, rng.below(30)))
+    else => Date(month: month, day: day).narrowed_to(years(year, rng.below(30)))
+  }
+
+  if rng.below(4) == 0 { date.marked(:uncertain) } else { date }
+}
+
+fn scattered_list(count: Int, edit rng: random.Rng) -> Date {
+  var dates = List<Date>()
+  for _ in 0..count { dates.push(scattered_date(edit rng)) }
+  Date.one_of(dates)
+}
+
+test "a date or a period with dozens of alternatives is worded in good time" {
+  set_time_limit(30s)
+  seed = each(0..12)
+  var rng = random.new(u64(seed))
+  count = 20 + 15 * (seed % 3)
+  style = Style { words: Vocabulary.thirds(), mode: Mode.all[seed / 3 % 2], max_names: 2 * count }
+  date = scattered_list(count, edit rng)
+  text = if seed < 6 {
+    style.describe(date).text
+  } else {
+    style.describe_period(date, scattered_list(count, edit rng)).text
+  }
+
+  expect not text.is_empty()
+}
