@@ -64,18 +64,24 @@ data Ending {
 }
 
 fn Ending.prepend(edit self, run: Run) {
-  windows = run.offer.windows
-  days = add_windows(edit @admitted, windows)
-  doubted_days = if run.is_doubted { add_windows(edit @doubted, windows) } else { 0 }
+  days = add_new_days(edit @admitted, run, @runs)
+  doubted_days = if run.is_doubted {
+    add_new_days(edit @doubted, run, @runs.filter(each => each.is_doubted))
+  } else {
+    0
+  }
+
   @cost = @cost.plus(Cost { ..run.cost(days), doubted_days })
   @start = run.start
   @runs.push(run)
 }
 
-// Returns how many of the days are new.
-fn add_windows(edit kept: List<Window>, added: [Window]) -> Int {
-  near = kept.filter(old_one => added.any(each => not each.span.overlap(old_one.span).is_empty()))
-  fresh = window.subtract(added, near)
+// Adds the run's days that no other run has, and returns how many they are. The others' own windows
+// are taken away, since those that are kept have been cut into many more pieces.
+fn add_new_days(edit kept: List<Window>, run: Run, others: [Run]) -> Int {
+  span = run.offer.cover.span()
+  near = others.filter(other => not other.offer.cover.span().overlap(span).is_empty())
+  fresh = window.subtract(run.offer.windows, near.flat_map(other => other.offer.windows))
   kept.extend(fresh)
   fresh.sum(each => each.count())
 }

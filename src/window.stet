@@ -1,5 +1,5 @@
 // Sets of days that have a simple shape. Descriptions and phrases are both unions of these.
-import ./calendar { Day, Position, dawn, dusk }
+import ./calendar { Day, Position, dawn, dusk, position_of }
 
 // Both ends are included. It's empty if last is less than first.
 pub data Range { first: Int, last: Int }
@@ -58,11 +58,31 @@ pub fn Window.first_day(self) -> Day? {
 
   if not @has_possible_fields() { return none }
   span = @span.overlap(all_time)
-  for position in span.first..span.last + 1 {
+  var position = span.first
+  while position <= span.last {
+    decreases span.last - position
+
     if calendar.day_at(position) is some(found) and @has(found) { return found }
+    position = @next_to_try(position)
   }
 
   none
+}
+
+// Skips forward over the months and days that the window leaves out.
+fn Window.next_to_try(self, position: Position) -> Int {
+  claim result > position
+  claim every day: Day {
+    if @has(day) and day.position() > position { day.position() >= result }
+  }
+
+  year = calendar.year_at(position)
+  month = calendar.month_at(position)
+  day_of_month = calendar.day_of_month_at(position)
+  if month < @months.first { return position_of(year, @months.first, 1) }
+  if month > @months.last { return position_of(year + 1, 1, 1) }
+  if day_of_month < @days.first { return position_of(year, month, @days.first) }
+  if day_of_month > @days.last { position_of(year, month + 1, 1) } else { position + 1 }
 }
 
 pub fn Window.last_day(self) -> Day? {
@@ -73,11 +93,31 @@ pub fn Window.last_day(self) -> Day? {
 
   if not @has_possible_fields() { return none }
   span = @span.overlap(all_time)
-  for position in reverse span.first..span.last + 1 {
+  var position = span.last
+  while position >= span.first {
+    decreases position - span.first
+
     if calendar.day_at(position) is some(found) and @has(found) { return found }
+    position = @previous_to_try(position)
   }
 
   none
+}
+
+// Skips backward over the months and days that the window leaves out.
+fn Window.previous_to_try(self, position: Position) -> Int {
+  claim result < position
+  claim every day: Day {
+    if @has(day) and day.position() < position { day.position() <= result }
+  }
+
+  year = calendar.year_at(position)
+  month = calendar.month_at(position)
+  day_of_month = calendar.day_of_month_at(position)
+  if month > @months.last { return position_of(year, @months.last, 31) }
+  if month < @months.first { return position_of(year - 1, 12, 31) }
+  if day_of_month > @days.last { return position_of(year, month, @days.last) }
+  if day_of_month < @days.first { position_of(year, month - 1, 31) } else { position - 1 }
 }
 
 // Each end of the span is open, or is one of the window's days.
@@ -135,7 +175,7 @@ fn Window.count_in(self, year: Int) -> Int {
 
 // The days of a month that are in the window, given that the month is one of its months.
 pub fn Window.days_in(self, year: Int, month: Int) -> Range {
-  before = calendar.position_of(year, month, 0)
+  before = position_of(year, month, 0)
   in_span = Range { first: @span.first - before, last: @span.last - before }
   @days.overlap(in_span).overlap(Range { first: 1, last: calendar.month_length(year, month) })
 }
