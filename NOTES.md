@@ -17,10 +17,11 @@
   can choose a wider name for one end, as in "from the mid-20th century to 1945", if the other end
   rules out what the name adds.
 - **May rule 6 give way to speed?** Where names overlap, the only way that we know to be sure of the
-  tightest phrase takes exponential time. With `max_names` of 3 or more, the search stops after
-  100,000 tries and gives the best phrase so far, whose extra time is still reported exactly. That
-  has been seen from 11 alternatives up, where they overlap heavily. Without the limit, a long list
-  could hang the caller.
+  tightest phrase takes exponential time. With `max_names` of 3 or more, the search stops after a
+  fixed amount of work and gives the best phrase so far, whose extra time is still reported exactly.
+  That has been seen from about ten alternatives up, where they overlap heavily. Of 336 lists of 6
+  to 40, a far longer search did better on two, with up to 7% less extra time. Without the limit, a
+  long list could hang the caller.
 
 ## Rules that must always hold
 1. A phrase includes every date that my description allows.

@@ -102,10 +102,10 @@ and bounds as it needs.
 A date takes about 10 µs to word. Time grows with the square of its alternatives, to about a second
 for 5,000. It's much slower with a large `max_names`: 1,000 alternatives, all listed, take 9 s.
 
-With `max_names` of 3 or more, the search for the tightest phrase stops after 100,000 tries, which
-can take up to a second or so. That has been seen from 11 alternatives up, where they overlap
-heavily. The phrase may then be looser than it could be, and every other rule still holds. With the
-default of 2, the search always finishes.
+With `max_names` of 3 or more, the search for the tightest phrase stops after a fixed amount of
+work, which takes up to a second or so. That has been seen from about ten alternatives up, where
+they overlap heavily. The phrase may then be looser than it could be, and every other rule still
+holds. With the default of 2, the search always finishes.
 
 ## What's proved
 These hold of `admitted`, `extra` and `key`, for every call that returns. No proof reaches the text.
@@ -141,3 +141,5 @@ These hold of `admitted`, `extra` and `key`, for every call that returns. No pro
   with no year.
 - That the checks above never panic, and that a period's search comes to an end.
 - Day counts.
+- That long lists are worded in good time, and that narrowing a date again and again doesn't swell
+  it.

@@ -16,11 +16,19 @@ import ./window { Window }
 // one gives up once it has looked at this many runs. With two names it always finishes.
 const max_tries = 100_000
 
+// It also gives up once the phrases that it has tried have this many windows among them. Names that
+// cross, such as a day of the month and a year, cut each other into hundreds, which slows each try.
+const max_windows = 1_000_000
+
+internal data Effort { tries: Int = 0, windows: Int = 0 }
+
+fn Effort.is_spent(self) -> Bool { @tries >= max_tries or @windows >= max_windows }
+
 // The runs among this many alternatives are kept for that search. All of them might fill memory.
 const max_remembered = 200
 
-// The searches for one date or period share the tries.
-internal data Searcher { words: read Vocabulary, max_names: Int, tries: Int = 0 }
+// The searches for one date or period share those limits.
+internal data Searcher { words: read Vocabulary, max_names: Int, effort: Effort = Effort {} }
 
 internal fn conventional_terms(date: Date, words: Vocabulary, max_names: Int) -> List<Term> {
   var searcher = Searcher { words, max_names }
@@ -47,9 +55,9 @@ internal fn Searcher.terms(edit self, date: Date, scope: Scope) -> List<Term>? {
 
   var best = Ending { start: count }
   for run in planned { best.prepend(run) }
-  var search = Search { lineup, max_names, floors, remembered, best, tries: @tries }
+  var search = Search { lineup, max_names, floors, remembered, best, effort: @effort }
   search.try_before(Ending { start: count })
-  @tries = search.tries
+  @effort = search.effort
   lineup.terms(search.best.runs.reversed())
 }
 
@@ -101,7 +109,7 @@ type Search {
   floors: Plans,
   remembered: List<Frozen<List<Run>>>,
   best: Ending,
-  tries: Int,
+  effort: Effort,
 }
 
 // Tries each phrase that has this ending and could be better than the best, likeliest first.
@@ -112,12 +120,13 @@ fn Search.try_before(edit self, ending: Ending) {
     return
   }
 
-  // The first choice and the last are made whatever the limit, and with two names there are no
+  // The first choice and the last are made whatever the limits, and with two names there are no
   // others.
   names = @max_names - ending.cost.names
-  if @tries >= max_tries and names > 1 and not ending.runs.is_empty() { return }
+  may_give_up = names > 1 and not ending.runs.is_empty()
+  if may_give_up and @effort.is_spent() { return }
   runs = @remembered.get(ending.start - 1) else Frozen.of(@lineup.runs_to(ending.start, names))
-  @tries += runs.size
+  @effort.tries += runs.size
 
   settled = ending.settled_cost(@lineup)
   var hopes = List<(Cost, Int)>()
@@ -128,9 +137,10 @@ fn Search.try_before(edit self, ending: Ending) {
   }
 
   for (least, at) in hopes.sorted() {
-    if least >= @best.cost { break }
+    if least >= @best.cost or (may_give_up and @effort.is_spent()) { break }
     var longer = copy ending
     longer.prepend(runs[at])
+    @effort.windows += longer.admitted.size + longer.doubted.size
 
     // allow(may-not-terminate): each call has fewer alternatives left, and max_tries runs out
     // within 450 levels.
