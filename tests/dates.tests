@@ -164,6 +164,12 @@ test "nor to one beside doubted alternatives that overlap" {
     == "possibly 1850, 1851 or 1852, or 1853"
 }
 
+test "nor to a neighbor that has a different doubt" {
+  neighbors = Date.one_of([Date(1923).marked(:uncertain), Date(1924).marked(:approximate)])
+  expect say(neighbors) == "possibly 1923, or around 1924"
+  expect exactly(neighbors) == "possibly 1923, or around 1924"
+}
+
 test "a month that only some alternatives have isn't stated of the others" {
   expect say(Date.one_of([Date(1921, 3), Date(1922, 3), Date(1923)]), max_names: 1)
     == "the early 1920s"
