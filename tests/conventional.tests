@@ -1,19 +1,27 @@
 // README.md's definition of a conventional phrase, as a slow search that shares no code with the
 // package.
+import circa { Doubt, Field }
 import ./day_set { DaySet }
 import ./reader { Clause, Dialect, Fields, Span, Ymd, all_time, days_of, months_of, years }
 import ./samples { Sample }
 
-pub data Alternative { days: DaySet, is_doubted: Bool, fields: Fields }
+pub data Alternative { days: DaySet, mark: (Doubt, Field)?, fields: Fields }
 
 pub fn alternatives_of(sample: Sample) -> List<Alternative> {
   sample.pieces.map(piece => {
     days = DaySet.of([piece.clause(sample.world)], sample.world)
-    Alternative { days, is_doubted: piece.mark is not none, fields: piece.fields() }
+    Alternative { days, mark: piece.mark, fields: piece.fields() }
   })
 }
 
-pub data Phrase { days: DaySet, doubted: DaySet }
+// The days that a phrase admits, and those that it gives each mark.
+pub data Phrase { days: DaySet, marked: Map<(Doubt, Field), DaySet> }
+
+fn Phrase.with_run(self, days: DaySet, marks: [(Doubt, Field)]) -> Phrase {
+  var marked = copy @marked
+  for mark in marks { marked[mark] = days.union(@marked.get(mark) else days) }
+  Phrase { days: @days.union(days), marked }
+}
 
 // Tries every way to split the alternatives into runs, and to word each run.
 pub fn phrases(alternatives: [Alternative], max_names: Int, language: Dialect) -> List<Phrase> {
@@ -25,7 +33,7 @@ pub fn phrases(alternatives: [Alternative], max_names: Int, language: Dialect) -
   // found[n] has the phrases for the first n alternatives, with the names that each takes.
   nothing = DaySet.of([], in_order[0].days.world)
   var found = List.filled(in_order.size + 1, List<(Phrase, Int)>())
-  found[0].push((Phrase { days: nothing, doubted: nothing }, 0))
+  found[0].push((Phrase { days: nothing, marked: Map() }, 0))
   for start in 0..in_order.size {
     earlier = found[start].filter(((_, names)) => names < max_names)
     if earlier.is_empty() { continue }
@@ -33,14 +41,11 @@ pub fn phrases(alternatives: [Alternative], max_names: Int, language: Dialect) -
     var run = copy nothing
     for end in start + 1..=in_order.size {
       run = run.union(in_order[end - 1].days)
-      is_doubted = in_order[start..end].any(each => each.is_doubted)
+      marks = in_order[start..end].filter_map(each => each.mark)
       for cover in covers_of(run, max_names, language) {
         for (phrase, names) in earlier {
           if names + cover.names > max_names { continue }
-          doubted = if is_doubted { phrase.doubted.union(cover.days) } else { phrase.doubted }
-          found[end].push(
-            (Phrase { days: phrase.days.union(cover.days), doubted }, names + cover.names)
-          )
+          found[end].push((phrase.with_run(cover.days, marks), names + cover.names))
         }
       }
     }

@@ -1,20 +1,26 @@
 // Compares the search with one that tries every conventional phrase.
-import circa { Style }
+import circa { Doubt, Field, Style }
+import random
 import ./conventional { alternatives_of }
 import ./day_set { DaySet }
 import ./samples { Piece, Point, Sample, World, crowded_pieces, dialect }
 
-// Expects the words to admit the fewest days that any phrase does, and then to doubt the fewest.
+// Expects the words to admit the fewest days that any phrase does, and then to doubt the fewest. A
+// day counts once for each of its marks.
 fn check_tightest(pieces: [Piece], world: World, max_names: Int, is_tidy: Bool) {
   sample = Sample.of(pieces, world) else return
   language = dialect(is_tidy)
   phrases = conventional.phrases(alternatives_of(sample), max_names, language)
-  fewest = phrases.map(phrase => (phrase.days.size(), phrase.doubted.size())).min()
+  fewest = phrases
+    .map(phrase => (phrase.days.size(), phrase.marked.values().sum(days => days.size())))
+    .min()
 
   wording = Style { words: language.vocabulary(), max_names }.describe(sample.date)
   clauses = language.read(wording.text)
   size = DaySet.of(clauses, world).size()
-  doubted = DaySet.of(clauses.filter(clause => not clause.marks.is_empty()), world).size()
+  marks = Set.of(clauses.flat_map(clause => clause.marks)).keys()
+  doubted =
+    marks.sum(mark => DaySet.of(clauses.filter(clause => clause.marks.has(mark)), world).size())
   expect fewest == (size, doubted)
   if wording.admitted.day_count() is some(count) { expect count == size }
 }
@@ -59,6 +65,20 @@ test "nor is one where the alternatives crowd together" {
   seed = each(0..600)
   pieces = crowded_pieces(2 + seed % 5, u64(seed))
   check_tightest(pieces, World.all[seed / 5 % 2], 2 + seed / 20 % 6, seed / 10 % 2 == 0)
+}
+
+test "nor where they have different doubts" {
+  set_time_limit(120s)
+  seed = each(0..200)
+  marks: List<(Doubt, Field)?> = [
+    (:uncertain, :whole),
+    (:approximate, :whole),
+    (:uncertain, :day),
+    none,
+  ]
+  var pieces = crowded_pieces(2 + seed % 4, u64(seed)), rng = random.new(u64(seed))
+  for edit piece in pieces { piece.mark = marks[rng.below(marks.size)] }
+  check_tightest(pieces, World.all[seed / 4 % 2], 2 + seed / 16 % 5, seed / 8 % 2 == 0)
 }
 
 fn years(first: Int, last: Int) -> Piece {
