@@ -34,8 +34,9 @@
 
 ## Other rules that a user would notice
 - Two whole centuries don't count as a pair of neighbors, so 1890 to 1960 is given by its bounds.
-- Of phrases that are equally tight, the one that spreads a doubt over the fewest days is chosen,
-  then the one that repeats no month or day across years, and then the one with the fewest names.
+- Of phrases that are equally tight, the one that spreads doubts over the fewest days is chosen,
+  counting a day once for each mark. Then comes the one that repeats no month or day across years,
+  and then the one with the fewest names.
 - Phrases with an open end or no year are compared by their days in about a million years each way.
 - A name that ends one run of alternatives and starts the next is written once, and counts twice
   toward `max_names`. So "1850, 1851 or 1852" takes four names if it's two overlapping pairs.

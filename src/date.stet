@@ -388,15 +388,13 @@ internal fn Date.windows(self) -> List<Window> {
   @alternatives.map(each => each.window)
 }
 
-internal fn Date.all_marks(self) -> Set<Mark> { marks_of(@alternatives) }
-
-internal fn marks_of(alternatives: [Alternative]) -> Set<Mark> {
+internal fn Date.all_marks(self) -> Set<Mark> {
   claim every mark: Mark {
-    result.has(mark) == alternatives.any(each => each.marks.has(mark))
+    result.has(mark) == @alternatives.any(each => each.marks.has(mark))
   }
 
   var marks = Set<Mark>()
-  for each in alternatives { marks.add_all(each.marks) }
+  for each in @alternatives { marks.add_all(each.marks) }
   marks
 }
 

@@ -1,13 +1,13 @@
 // Runs of neighboring alternatives, and what it costs to word one with each of its covers.
 import ./cover { Cover, useful_covers }
-import ./date { Alternative, Date }
+import ./date { Alternative, Date, Mark }
 import ./outline { Outline }
 import ./term { Term }
 import ./vocabulary { Vocabulary }
 import ./window { Range, Window, all_time, only }
 
-// The fields are in order of importance. Counting the doubted days keeps a doubt from spreading to
-// a sure alternative where that gains nothing.
+// The fields are in order of importance. A doubted day counts once for each of its marks, which
+// keeps a doubt from spreading to another alternative where that gains nothing.
 internal data Cost {
   days: Int = 0,
   doubted_days: Int = 0,
@@ -48,8 +48,13 @@ fn Offer.new(take cover: Cover, scope: Scope) -> Offer {
 
 // The alternatives from start up to end, with one way to word them. A run's own time lasts from its
 // first day until the next run's, so no day is counted in two runs' own_days.
-internal data Run { start: Int, end: Int, is_doubted: Bool, offer: Frozen<Offer>, own_days: Int }
-  where 0 <= start < end
+internal data Run {
+  start: Int,
+  end: Int,
+  marks: Frozen<Set<Mark>>,
+  offer: Frozen<Offer>,
+  own_days: Int,
+} where 0 <= start < end
 
 internal fn Run.names(self) -> Int { @offer.cover.names() }
 
@@ -57,7 +62,7 @@ internal fn Run.names(self) -> Int { @offer.cover.names() }
 internal fn Run.cost(self, days: Int) -> Cost {
   Cost {
     days,
-    doubted_days: if @is_doubted { days } else { 0 },
+    doubted_days: days * @marks.size,
     patterns: if @offer.cover.pattern.is_plain() { 0 } else { 1 },
     names: @names(),
     covers: 1,
@@ -103,10 +108,11 @@ fn below(range: Range) -> Range { Range { first: 0, last: range.first - 1 } }
 // The runs that may come last when the alternatives up to end have so many names, longest first.
 internal fn Lineup.runs_to(self, end: Int, names: Int) -> List<Run> {
   var runs = List<Run>(), offers = List<Frozen<Offer>>()
-  var outline = @outlines[end - 1], is_doubted = false
+  var outline = @outlines[end - 1], marks = Frozen.of(Set<Mark>())
   for start in reverse 0..end {
     outline = outline.joined(@outlines[start])
-    is_doubted = is_doubted or not @alternatives[start].marks.is_empty()
+    added = @alternatives[start].marks
+    if not marks.has_all(added) { marks = Frozen.of(marks.union(added)) }
 
     // With one name, the only run worth wording is the one that reaches the beginning.
     if start > 0 and names == 1 { continue }
@@ -122,7 +128,7 @@ internal fn Lineup.runs_to(self, end: Int, names: Int) -> List<Run> {
     for offer in reverse offers {
       if not offer.is_allowed { continue }
       own_days = offer.windows.sum(days => @count_before(end, days) - @count_before(start, days))
-      runs.push(Run { start, end, is_doubted, offer, own_days })
+      runs.push(Run { start, end, marks, offer, own_days })
     }
   }
 
@@ -131,9 +137,8 @@ internal fn Lineup.runs_to(self, end: Int, names: Int) -> List<Run> {
 }
 
 // Where one run ends with the name that the next starts with, the name is given once.
-internal fn Lineup.terms(self, runs: [Run]) -> List<Term> {
-  var terms =
-    runs.flat_map(run => run.offer.cover.terms(date.marks_of(@alternatives[run.start..run.end])))
+internal fn terms_of(runs: [Run]) -> List<Term> {
+  var terms = runs.flat_map(run => run.offer.cover.terms(run.marks))
   terms.dedup()
   terms
 }

@@ -7,7 +7,7 @@
 // best by the second says where a better one might still be found.
 import ./date { Date }
 import ./plans { Plans }
-import ./run { Cost, Lineup, Run, Scope }
+import ./run { Cost, Lineup, Run, Scope, terms_of }
 import ./term { Term }
 import ./vocabulary { Vocabulary }
 import ./window { Window }
@@ -51,18 +51,18 @@ internal fn Searcher.terms(edit self, date: Date, scope: Scope) -> List<Term>? {
 
   ceiling = try ceilings.cost(count, max_names)
   planned = ceilings.runs(max_names)
-  if floors.cost(count, max_names) == ceiling { return lineup.terms(planned.reversed()) }
+  if floors.cost(count, max_names) == ceiling { return terms_of(planned.reversed()) }
 
   var best = Ending { start: count }
   for run in planned { best.prepend(run) }
   var search = Search { lineup, max_names, floors, remembered, best, effort: @effort }
   search.try_before(Ending { start: count })
   @effort = search.effort
-  lineup.terms(search.best.runs.reversed())
+  terms_of(search.best.runs.reversed())
 }
 
 // The runs of a phrase from the alternative at start onward, last first. Each day that they admit
-// is in just one of the windows, and is counted once.
+// is in just one of the admitted windows, and in one of the doubted ones for each of its marks.
 data Ending {
   start: Int,
   runs: List<Run> = [],
@@ -73,10 +73,9 @@ data Ending {
 
 fn Ending.prepend(edit self, run: Run) {
   days = add_new_days(edit @admitted, run, @runs)
-  doubted_days = if run.is_doubted {
-    add_new_days(edit @doubted, run, @runs.filter(each => each.is_doubted))
-  } else {
-    0
+  var doubted_days = 0
+  for mark in run.marks {
+    doubted_days += add_new_days(edit @doubted, run, @runs.filter(each => each.marks.has(mark)))
   }
 
   @cost = @cost.plus(Cost { ..run.cost(days), doubted_days })
