@@ -71,6 +71,17 @@ test "months with no year" {
     == "late March of an unknown year"
 }
 
+fn any_month(months: [Int]) -> Date { Date.one_of(months.map(month => Date(month: month))) }
+
+test "two months that touch are listed only if there are names to spare" {
+  expect say(any_month([3, 4, 9, 10]))
+    == "March to April or September to October of an unknown year"
+  expect say(any_month([3, 4]), max_names: 1) == "March to April of an unknown year"
+  expect say(any_month([3, 4])) == "March or April of an unknown year"
+  expect say(any_month([12, 1, 6]), max_names: 3) == "January, June or December of an unknown year"
+  expect say(any_month([3, 4, 9]), max_names: 3) == "March, April or September of an unknown year"
+}
+
 test "a run of months goes the way round the year that has fewer days" {
   expect say(Date.one_of([Date(month: 3), Date(month: 9)]), max_names: 1)
     == "September to March of an unknown year"
