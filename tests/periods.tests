@@ -117,7 +117,7 @@ fn check_words(a: [Piece], b: [Piece], world: World, is_tidy: Bool, mode: Mode, 
   expect_no_new_marks(from, start, end, starts.size < given_starts.size)
   expect_no_new_marks(to, end, start, ends.size < given_ends.size)
   if mode == :conventional {
-    expect [from, to].all(clauses => clauses.sum(clause => clause.spans.size) <= max_names)
+    expect [from, to].all(clauses => clauses.sum(clause => clause.names()) <= max_names)
   }
 
   for day in inner {

@@ -24,7 +24,7 @@ fn check_words(sample: Sample, is_tidy: Bool, mode: Mode, max_names: Int) {
   expect clauses.all(
     clause => clause.marks.all(mark => sample.pieces.any(piece => piece.mark == mark))
   )
-  if mode == :conventional { expect clauses.sum(clause => clause.spans.size) <= max_names }
+  if mode == :conventional { expect clauses.sum(clause => clause.names()) <= max_names }
 
   // Extra time comes in shapes that no caller builds, and has to be worded as faithfully.
   extra = wording.extra else return
@@ -68,6 +68,17 @@ test "and of alternatives that crowd together" {
   seed = each(0..96)
   sample = Sample.of(crowded_pieces(2 + seed % 3, u64(seed)), World.all[seed / 3 % 2]) else return
   check_words(sample, seed / 6 % 2 == 0, Mode.all[seed / 12 % 2], 2 + seed / 24 % 4)
+}
+
+test "and of any months with no year" (
+  months: List<samples.MonthNumber>,
+  day: samples.DayNumber?,
+  is_tidy: Bool,
+  max_names: FewNames,
+) {
+  pieces = months.map(month => Piece { bounds: :open, month, day, mark: none })
+  sample = Sample.of(pieces, :modern) else return
+  check_words(sample, is_tidy, :conventional, max_names)
 }
 
 // There are far too many ways to word these for the search to try them all.

@@ -38,6 +38,9 @@ pub fn Clause.has(self, day: Ymd) -> Bool {
   @spans.any(span => span.has(day)) and @fields.any(fields => fields.has(day))
 }
 
+// How many choices the clause joins with "or", whether they're stretches of time or months.
+pub fn Clause.names(self) -> Int { @spans.size * @fields.size }
+
 pub const month_names: List<Text> = [
   "January", "February", "March", "April", "May", "June",
   "July", "August", "September", "October", "November", "December",
