@@ -3,7 +3,7 @@ import ./calendar
 import ./date { Doubt, Field, Mark }
 import ./name { Era, Name }
 import ./term { Pattern, Stretch, Term }
-import ./vocabulary { Scale, Vocabulary, without_hyphen }
+import ./vocabulary { Vocabulary, without_hyphen }
 import ./window { Range }
 
 const month_names: List<Text> = [
@@ -150,25 +150,20 @@ fn day_in_year(pattern: Pattern, has_years: Bool, words: Vocabulary) -> Text {
 
   last = min(days.last, calendar.longest_month_length(pattern.months.first))
   if days.first == last { return "{last} {months}" }
-  if word_for(days, :part_of_month, words) is some(word) { return spell([word, months]) }
+  if words.word_for(days, :part_of_month) is some(word) { return spell([word, months]) }
   "{days.first} to {last} {months}"
 }
 
 fn months_text(pattern: Pattern, has_years: Bool, words: Vocabulary) -> Text {
   Range { first, last } = pattern.months
   if first == last { return month_name(first) }
-  if word_for(pattern.months, :season, words) is some(word) {
+  if words.word_for(pattern.months, :season) is some(word) {
     // A pattern keeps to calendar years, which "winter of 1923" wouldn't be taken to do.
     season = without_hyphen(word)
     return if pattern.is_over_new_year() and has_years { "the {season} months" } else { season }
   }
 
-  link = if last == first % 12 + 1 { "or" } else { "to" }
-  "{month_name(first)} {link} {month_name(last)}"
-}
-
-fn word_for(range: Range, scale: Scale, words: Vocabulary) -> Text? {
-  words.definitions.first_where(each => each.scale == scale and each.range == range)?.word
+  "{month_name(first)} to {month_name(last)}"
 }
 
 fn ordinal_days(days: Range) -> Text {

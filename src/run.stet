@@ -2,7 +2,7 @@
 import ./cover { Cover, useful_covers }
 import ./date { Alternative, Date, Mark }
 import ./outline { Outline }
-import ./term { Term }
+import ./term { Pattern, Term }
 import ./vocabulary { Vocabulary }
 import ./window { Range, Window, all_time, only }
 
@@ -137,10 +137,25 @@ internal fn Lineup.runs_to(self, end: Int, names: Int) -> List<Run> {
 }
 
 // Where one run ends with the name that the next starts with, the name is given once.
-internal fn terms_of(runs: [Run]) -> List<Term> {
+internal fn Lineup.terms(self, runs: [Run], max_names: Int) -> List<Term> {
   var terms = runs.flat_map(run => run.offer.cover.terms(run.marks))
   terms.dedup()
-  terms
+
+  listed = terms.flat_map(term => month_by_month(term, @words))
+  if listed.size <= max_names { listed } else { terms }
+}
+
+// "March or April" reads better than "March to April", but takes another name.
+fn month_by_month(term: Term, words: Vocabulary) -> List<Term> {
+  months = term.pattern.months
+  if months.last != months.first % 12 + 1 or words.word_for(months, :season) is not none {
+    return [term]
+  }
+
+  [months.first, months.last].map(month => Term {
+    ..term,
+    pattern: Pattern { ..term.pattern, months: only(month) },
+  })
 }
 
 // Alternatives with no year are ordered by their month and day.

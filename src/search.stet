@@ -7,7 +7,7 @@
 // best by the second says where a better one might still be found.
 import ./date { Date }
 import ./plans { Plans }
-import ./run { Cost, Lineup, Run, Scope, terms_of }
+import ./run { Cost, Lineup, Run, Scope }
 import ./term { Term }
 import ./vocabulary { Vocabulary }
 import ./window { Window }
@@ -51,14 +51,14 @@ internal fn Searcher.terms(edit self, date: Date, scope: Scope) -> List<Term>? {
 
   ceiling = try ceilings.cost(count, max_names)
   planned = ceilings.runs(max_names)
-  if floors.cost(count, max_names) == ceiling { return terms_of(planned.reversed()) }
+  if floors.cost(count, max_names) == ceiling { return lineup.terms(planned.reversed(), max_names) }
 
   var best = Ending { start: count }
   for run in planned { best.prepend(run) }
   var search = Search { lineup, max_names, floors, remembered, best, effort: @effort }
   search.try_before(Ending { start: count })
   @effort = search.effort
-  terms_of(search.best.runs.reversed())
+  lineup.terms(search.best.runs.reversed(), max_names)
 }
 
 // The runs of a phrase from the alternative at start onward, last first. Each day that they admit

@@ -73,6 +73,10 @@ pub fn Vocabulary.define(edit self, word: Str, scale: Scale, first: Int, last: I
   @definitions.push(Definition { word: trimmed, scale, range: Range { first, last } })
 }
 
+internal fn Vocabulary.word_for(self, range: Range, scale: Scale) -> Text? {
+  @definitions.first_where(each => each.scale == scale and each.range == range)?.word
+}
+
 fn Definition.reads_like(self, word: Str, scale: Scale) -> Bool {
   is_same_place = @scale == scale or (goes_before_a_year(@scale) and goes_before_a_year(scale))
   is_same_place and without_hyphen(@word) == without_hyphen(word)

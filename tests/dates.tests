@@ -80,6 +80,10 @@ test "two months that touch are listed only if there are names to spare" {
   expect say(any_month([3, 4])) == "March or April of an unknown year"
   expect say(any_month([12, 1, 6]), max_names: 3) == "January, June or December of an unknown year"
   expect say(any_month([3, 4, 9]), max_names: 3) == "March, April or September of an unknown year"
+
+  // With no winter to fit them, these make a run over the new year.
+  expect Style { words: Vocabulary.thirds() }.describe(any_month([1, 12])).text
+    == "December or January of an unknown year"
 }
 
 test "a run of months goes the way round the year that has fewer days" {
