@@ -102,6 +102,14 @@ test "the caller's definitions decide" {
   expect Style { words }.describe(years(1900, 1949)).text == "the first half of the 20th century"
 }
 
+test "a definition of several words keeps what it's a part of" {
+  var words = Vocabulary.new()
+  words.define("first quarter of the", :part_of_century, 1, 25)
+  words.define("second quarter of the", :part_of_century, 26, 50)
+  expect Style { words }.describe(years(1905, 1945)).text
+    == "the first quarter of the 20th century or second quarter of the 20th century"
+}
+
 test "the extra time is what the wording adds" {
   style = Style { words: Vocabulary.thirds() }
   extra = style.describe(years(1921, 1929)).extra else panic("1920 is extra")
