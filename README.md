@@ -67,7 +67,9 @@ either of them `:year_00`.
 | `:part_of_decade` | years 0 to 9 | 0–3, 4–6, 7–9 |
 | `:part_of_century` | years 1 to 100 | 1–33, 34–66, 67–100 |
 
-Definitions may overlap or leave gaps. A word that ends in a hyphen joins what follows it.
+Definitions may overlap or leave gaps. A word that ends in a hyphen joins what follows it. A
+definition may have several words. A decade or a century gets "the" in front, so define "first half
+of the" to get "the first half of the 20th century".
 
 ## What you get
 `style.describe(date)` returns:

@@ -172,10 +172,12 @@ fn ordinal_days(days: Range) -> Text {
 }
 
 // Spells each name, leaving off the ending that it shares with the next if that's of the same kind.
+// A definition of several words, such as "first half of the", can't do without its ending.
 fn shortened(names: [Name]) -> List<Text> {
   List.filled_by(names.size, at => {
     var mine = pieces(names[at])
-    if names.get(at + 1) is some(next) and next.kind == names[at].kind {
+    is_long = names[at].word is some(word) and word.has(' ')
+    if not is_long and names.get(at + 1) is some(next) and next.kind == names[at].kind {
       var theirs = pieces(next)
       while mine.size > 1 and mine.last() == theirs.last() {
         _ = mine.pop()
