@@ -13,3 +13,10 @@ test "a word can't have two meanings in the same place" {
   expect words.define("mid", :part_of_decade, 3, 7) fails :defined_twice("mid")
   expect words.define("late", :season, 10, 12) fails :defined_twice("late")
 }
+
+test "a space that's pasted in with a word is no part of it" {
+  space = each("\u{a0}", "\u{2009}", "\u{3000}")
+  var words = Vocabulary.thirds()
+  expect words.define(space, :part_of_decade, 1, 2) fails :blank_word
+  expect words.define("late{space}", :part_of_decade, 5, 9) fails :defined_twice("late")
+}
