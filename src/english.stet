@@ -176,7 +176,7 @@ fn ordinal_days(days: Range) -> Text {
 fn shortened(names: [Name]) -> List<Text> {
   List.filled_by(names.size, at => {
     var mine = pieces(names[at])
-    is_long = names[at].word is some(word) and word.has(' ')
+    is_long = names[at].word is some(word) and word.chars.any(letter => letter.is_space())
     if not is_long and names.get(at + 1) is some(next) and next.kind == names[at].kind {
       var theirs = pieces(next)
       while mine.size > 1 and mine.last() == theirs.last() {

@@ -1,4 +1,5 @@
 // The caller's definitions of words such as early, late and summer.
+import unicode
 import ./window { Range }
 
 // What a word divides up, and the numbers that its definition may use. The years of a decade or a
@@ -60,7 +61,7 @@ pub fn Vocabulary.define(edit self, word: Str, scale: Scale, first: Int, last: I
     fails VocabularyError {
   claim if fails { identical(self, old self) }
 
-  trimmed = word.trim()
+  trimmed = unicode.trim(word)
   if without_hyphen(trimmed).is_empty() { fail :blank_word }
 
   numbers = Range { first: scale.least, last: scale.most }
