@@ -112,7 +112,7 @@ internal fn Lineup.runs_to(self, end: Int, names: Int) -> List<Run> {
   for start in reverse 0..end {
     outline = outline.joined(@outlines[start])
     added = @alternatives[start].marks
-    if not marks.has_all(added) { marks = Frozen.of(marks.union(added)) }
+    if not marks.has_all(added) { marks.edit_value(all => all.add_all(added)) }
 
     // With one name, the only run worth wording is the one that reaches the beginning.
     if start > 0 and names == 1 { continue }
