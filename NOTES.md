@@ -5,8 +5,19 @@
   1920s", so if it counted, no phrase would be shortened. Here a conventional phrase is made of
   names: days, months, years, decades, centuries and the caller's parts of them. It gives bounds
   only where no name covers the possibilities. Exact mode gives bounds wherever it needs them.
+  So more names can be looser: 1899 to 1902 is "between 1899 and 1902" with one name, and "the late
+  1890s or early 1900s decade" with two.
+- **Should the phrase depend on how the same days were described?** Here it does. A name covers
+  whole alternatives that are next to each other in date order, and rule 6 is about those phrases
+  alone. So "before 1900 or any March" is "1899 or earlier, or March of an unknown year", but with
+  1850 as a third alternative it's "an unknown date". And 1850–51 or 1851–52 takes four names to be
+  "1850, 1851 or 1852", where the three years listed take three. Letting a name cover any days at
+  all would be tighter, and would need a slower search.
 - **Does "around 1850" allow 1849?** Here a mark of doubt never widens a date. It's carried into
-  the words, and a caller who means "give or take five years" gives those bounds.
+  the words, and a caller who means "give or take five years" gives those bounds. So a period from
+  1851 to around 1850 is refused.
+- **Should a bound that's open on its own side be accepted?** Here between "before 1850" and 1900
+  fails with `:bound_has_no_year`. It could be "1900 or earlier".
 - **Does "6 December 1923 or later" state a month that wasn't known?** It's the wording for after
   "the 5th of an unknown month in 1923". Here that keeps rule 2: a limit says where the
   possibilities end, and not when the date was, and no other limit would keep rules 1 and 4. The

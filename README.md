@@ -46,7 +46,8 @@ demo/main.stet is a longer example, which sorts and labels a box of photos.
 
 There are also `Date.not_after` and `Date.after`. A mark is `:uncertain`, `:approximate` or
 `:inferred`, and is on the whole date or on its `:year`, `:month` or `:day`. It never widens the
-date. A description that no day fits fails with a `DateError`, as does a bound with no year.
+date. A description that no day fits fails with a `DateError`, as does a bound with no year, or
+with no limit on the side that's needed.
 
 Ask a date about itself with `allows(day)`, `is_marked(day, doubt, field)`, `earliest()`, `latest()`
 and `day_count()`. The last three are none where there's no limit. `Day.of(1923, 3, 5)` makes a day.
@@ -92,7 +93,8 @@ the Style. A name is a day, month, year, decade or century, or one of your words
 and it keeps a month, season or day that all of its dates share. Each run of alternatives, in date
 order, gets one name or two neighbors of the same kind. Of all such phrases, the one that admits the
 fewest days is chosen, and a day that two names admit counts once. Where no name reaches a run, the
-phrase gives bounds: "between 1890 and 1960".
+phrase gives bounds: "between 1890 and 1960". An alternative is never split or taken out of its
+order, so the same days can get a looser phrase if they're described in another way.
 
 **A period's two phrases** are chosen together, so that its ends' extra days add up to the fewest.
 A start isn't extra if it would come after every end, so a period that starts between 1934 and 1945
@@ -102,7 +104,8 @@ and ends in 1945 is "from the mid-20th century to 1945".
 and bounds as it needs.
 
 A date takes about 10 µs to word. Time grows with the square of its alternatives, to about a second
-for 5,000. It's much slower with a large `max_names`: 1,000 alternatives, all listed, take 9 s.
+for 5,000. It's much slower with a `max_names` of 3 or more: 2,000 alternatives with three names, or
+1,000 that are all listed, take up to 9 s.
 
 With `max_names` of 3 or more, the search for the tightest phrase stops after a fixed amount of
 work, which takes up to a second or so. That has been seen from about ten alternatives up, where
@@ -130,8 +133,10 @@ These hold of `admitted`, `extra` and `key`, for every call that returns. No pro
 - An exact phrase admits no other date or period.
 
 **Only tested.** Generated dates lie around 1900 and around 1 BC, and use two vocabularies.
-- That the English says what `admitted` does, with every mark and no new one. An independent reader
-  parses generated phrases back, and compares them with their descriptions day by day.
+- That the English admits the days that `admitted` does, keeps every mark, has none that you didn't
+  give, and keeps to `max_names`. An independent reader parses generated phrases back, and compares
+  them with their descriptions day by day. It knows only definitions of one word.
+- That a bound which some day fits isn't refused.
 - That no unknown month or day is stated as fact. Each clause of a date or a period has to be true
   of a whole alternative, and to name only months and days that come from what was known of it, or
   limits that are worked out from those.
