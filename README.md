@@ -46,8 +46,12 @@ demo/main.stet is a longer example, which sorts and labels a box of photos.
 
 There are also `Date.not_after` and `Date.after`. A mark is `:uncertain`, `:approximate` or
 `:inferred`, and is on the whole date or on its `:year`, `:month` or `:day`. It never widens the
-date. A description that no day fits fails with a `DateError`, as does a bound with no year, or
-with no limit on the side that's needed.
+date. A description that no day fits fails with a `DateError`, as does a bound with no limit on
+either side, such as March of an unknown year.
+
+For `between`, `not_before` and `not_after`, a bound that's open on the side that's needed sets no
+limit, and still passes on its marks. So between "before 1850" and 1900 is "1900 or earlier".
+`before` and `after` refuse such a bound.
 
 Ask a date about itself with `allows(day)`, `is_marked(day, doubt, field)`, `earliest()`, `latest()`
 and `day_count()`. The last three are none where there's no limit. `Day.of(1923, 3, 5)` makes a day.
@@ -117,7 +121,10 @@ These hold of `admitted`, `extra` and `key`, for every call that returns. No pro
 - A Date allows just the days that its fields, alternatives and narrowing say, and `marked`,
   `one_of` and `narrowed_to` lose no mark from a day that they keep.
 - `earliest()` and `latest()`, where there are any, are the first and last days that a date allows.
-  A bound cuts at one of them, and gives every day all the marks of the date that it's made from.
+  A bound cuts at one of them, or nowhere if it has none on that side, and gives every day all the
+  marks of the date that it's made from.
+- `between`, `not_before` and `not_after` are refused just when a bound has no limit on either side,
+  or no day fits.
 - A date's extra time is exactly what its phrase admits and its description doesn't.
 - The extra time of a period's end is exactly the days on which the two phrases let it fall and the
   description doesn't.
@@ -136,7 +143,7 @@ These hold of `admitted`, `extra` and `key`, for every call that returns. No pro
 - That the English admits the days that `admitted` does, keeps every mark, has none that you didn't
   give, and keeps to `max_names`. An independent reader parses generated phrases back, and compares
   them with their descriptions day by day. It knows only definitions of one word.
-- That a bound which some day fits isn't refused.
+- That `before` and `after` accept a bound that has the limit they need.
 - That no unknown month or day is stated as fact. Each clause of a date or a period has to be true
   of a whole alternative, and to name only months and days that come from what was known of it, or
   limits that are worked out from those.

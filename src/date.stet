@@ -84,46 +84,63 @@ pub fn Date.one_of(dates: [Date]) -> Date fails DateError {
   Date { alternatives: dates.flat_map(date => date.alternatives) }
 }
 
-// From the earliest day that first may be to the latest that last may be, including both.
+// From the earliest day that first may be to the latest that last may be, including both. If first
+// has no earliest day, or last has no latest, there's no limit on that side.
 pub fn Date.between(first: Date, last: Date) -> Date fails DateError {
   claim if succeeds {
     every day: Day {
-      result.allows(day)
-        == (first.earliest() is some(from)
-          and last.latest() is some(to)
-          and from.position() <= day.position() <= to.position())
+      result.allows(day) == (first.may_be_by(day) and last.may_be_from(day))
     }
   }
+
+  claim succeeds
+    == (first.has_a_limit()
+      and last.has_a_limit()
+      and any day: Day { first.may_be_by(day) and last.may_be_from(day) })
 
   claim if succeeds { result.has_marks_of(first) and result.has_marks_of(last) }
 
   Date.not_before(first).narrowed_to(Date.not_after(last))
 }
 
-// On or after the earliest day that the bound may be. Not before 1923 includes all of 1923.
+// On or after the earliest day that the bound may be. Not before 1923 includes all of 1923. A bound
+// that has only a latest day rules out nothing.
 pub fn Date.not_before(bound: Date) -> Date fails DateError {
+  claim succeeds == bound.has_a_limit()
   claim if succeeds {
-    bound.earliest() is some(edge)
-      and every day: Day { result.allows(day) == (day.position() >= edge.position()) }
+    every day: Day { result.allows(day) == bound.may_be_by(day) }
   }
 
   claim if succeeds { result.has_marks_of(bound) }
 
-  first = bound.earliest() else fail DateError.bound_has_no_year
-  bound.marking(Range { first: first.position(), last: dusk })
+  if bound.span() == window.all_time { fail DateError.bound_has_no_year }
+  bound.marking(Range { first: bound.span().first, last: dusk })
 }
 
-// On or before the latest day that the bound may be.
+// On or before the latest day that the bound may be. A bound that has only an earliest day rules
+// out nothing.
 pub fn Date.not_after(bound: Date) -> Date fails DateError {
+  claim succeeds == bound.has_a_limit()
   claim if succeeds {
-    bound.latest() is some(edge)
-      and every day: Day { result.allows(day) == (day.position() <= edge.position()) }
+    every day: Day { result.allows(day) == bound.may_be_from(day) }
   }
 
   claim if succeeds { result.has_marks_of(bound) }
 
-  last = bound.latest() else fail DateError.bound_has_no_year
-  bound.marking(Range { first: dawn, last: last.position() })
+  if bound.span() == window.all_time { fail DateError.bound_has_no_year }
+  bound.marking(Range { first: dawn, last: bound.span().last })
+}
+
+pub spec fn Date.has_a_limit(self) -> Bool { @earliest() is not none or @latest() is not none }
+
+// Whether the day is no earlier than the date's earliest, if it has one.
+pub spec fn Date.may_be_by(self, day: Day) -> Bool {
+  not (@earliest() is some(edge) and day.position() < edge.position())
+}
+
+// Whether the day is no later than the date's latest, if it has one.
+pub spec fn Date.may_be_from(self, day: Day) -> Bool {
+  not (@latest() is some(edge) and edge.position() < day.position())
 }
 
 // Later than every day that the bound may be. After 1923 starts on 1 January 1924.

@@ -31,6 +31,23 @@ test "bounds that can't be met, or that bound nothing, are refused" {
   expect Date.one_of([]) fails :no_alternatives
 }
 
+test "a bound that's open on its own side rules out no day, and keeps its doubts" {
+  early = Date.before(Date(1850)).marked(:uncertain)
+  late = Date.after(Date(1900)).marked(:uncertain)
+  date = each(Date.not_before(early), Date.not_after(late), Date.between(early, late))
+  expect Date.unknown().without(date) is none and date.is_marked(on(1875, 1, 1), :uncertain)
+}
+
+test "but not one with no limit on either side, and not for before or after" {
+  (early, late) = (Date.before(Date(1850)), Date.after(Date(1900)))
+  endless = each(Date(month: 3), Date.unknown(), Date.one_of([early, late]))
+  expect Date.between(endless, Date(1900)) fails :bound_has_no_year
+  expect Date.between(Date(1900), endless) fails :bound_has_no_year
+  expect Date.before(early) fails :bound_has_no_year
+  expect Date.after(late) fails :bound_has_no_year
+  expect Date.between(late, early) fails :contradiction
+}
+
 test "overlapping alternatives are counted once" {
   expect Date.one_of([Date(1923, 3), Date(1925), Date(1923)]).day_count() == 730
 }

@@ -52,6 +52,16 @@ test "bounds are given where no name reaches, and no finer than they were known"
   expect say(Date.before(Date(1923, 3))) == "February 1923 or earlier"
 }
 
+test "a bound that's open on its own side sets no limit" {
+  style = Style { words: Vocabulary.thirds() }
+  birth = Date.before(Date(1850))
+  wording = style.describe(Date.between(birth, Date(1900)))
+  expect wording.text == "1900 or earlier" and wording.extra is none
+  expect say(Date.between(birth.marked(:uncertain), Date(1900))) == "possibly 1900 or earlier"
+  expect say(Date.between(Date(1850), Date.after(Date(1900)))) == "1850 or later"
+  expect say(Date.not_before(birth)) == "an unknown date"
+}
+
 test "a known month or day outlasts the shortening of the year" {
   march = Date(month: 3)
   expect say(march.narrowed_to(years(1927, 1929))) == "March of an unknown year in the late 1920s"
