@@ -13,7 +13,15 @@ pub data EndWording {
   extra: Date?,
 }
 
-pub data PeriodWording { text: Text, key: Int, start: EndWording, end: EndWording }
+pub data PeriodWording {
+  text: Text,
+  key: Int,
+  start: EndWording,
+  end: EndWording,
+
+  // False if the search stopped early, so that another pair of phrases may add less time.
+  is_surely_tightest: Bool,
+}
 
 // Fails with :contradiction if the period would have to end before it starts.
 pub fn Style.describe_period(self, start: Date, end: Date) -> PeriodWording fails DateError {
@@ -89,6 +97,7 @@ pub fn Style.describe_period(self, start: Date, end: Date) -> PeriodWording fail
       admitted: to.admitted,
       extra: no_earlier_than(to.admitted, from.admitted).without(ends),
     },
+    is_surely_tightest: true,
   }
 }
 

@@ -37,6 +37,9 @@ pub data Wording {
 
   // The days that the text admits and the description doesn't, or none if the text is exact.
   extra: Date?,
+
+  // False if the search stopped early, so that another conventional phrase may add less time.
+  is_surely_tightest: Bool,
 }
 
 pub fn Style.describe(self, date: Date) -> Wording {
@@ -57,7 +60,7 @@ pub fn Style.describe(self, date: Date) -> Wording {
   claim key.is_placed(result.key, date.span(), date.span())
 
   Phrase { terms, admitted, extra } = @phrase_for(date)
-  Wording { text: english.phrase(terms, @words), key: key.of_date(date), admitted, extra }
+  Wording { text: english.phrase(terms, @words), key: key.of_date(date), admitted, extra, is_surely_tightest: true }
 }
 
 data Phrase { terms: List<Term>, admitted: Date, extra: Date? }
