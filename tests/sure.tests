@@ -1,5 +1,6 @@
 // An answer says whether its phrase is sure to be the tightest.
 import circa { Date, Style, Vocabulary }
+import random
 
 fn with_names(max_names: Int) -> Style { Style { words: Vocabulary.thirds(), max_names } }
 
@@ -50,4 +51,42 @@ test "and where the search finishes, with or without extra time" {
 
   rounded = with_names(5).describe(any_range(overlapping[..5]))
   expect rounded.extra is not none and rounded.is_surely_tightest
+}
+
+// The days that a date's answer admits, or a period's two ends, and whether it's sure.
+fn answer(dates: [Date], max_names: Int) -> (Int, Bool) {
+  style = with_names(max_names)
+  if dates is [start, end] {
+    period = style.describe_period(start, end)
+    return (size(period.start.admitted) + size(period.end.admitted), period.is_surely_tightest)
+  }
+
+  wording = style.describe(dates[0])
+  (size(wording.admitted), wording.is_surely_tightest)
+}
+
+// These lists are too long for the model. But from two names up, a phrase with fewer names is still
+// allowed with more.
+test "no phrase with fewer names is tighter than one that's sure" {
+  set_time_limit(120s)
+  seed = each(0..24)
+  var rng = random.new(u64(seed)), ranges = List<(Int, Int)>()
+  for _ in 0..20 {
+    first = 1800 + rng.below(100)
+    ranges.push((first, first + rng.below(11)))
+  }
+
+  list = any_range(ranges)
+  dates: List<Date> = match seed % 3 {
+    0 => [list]
+    1 => [list, Date(1950)]
+    else => [Date(1750), list]
+  }
+
+  var fewest = Int.max_value()
+  for max_names in [2, 7, 11, 40] {
+    (days, is_sure) = answer(dates, max_names)
+    expect if is_sure { days <= fewest } else { max_names > 2 }
+    fewest = min(fewest, days)
+  }
 }
