@@ -1,12 +1,7 @@
 # Notes
 
 ## Open questions about the spec
-- **May rule 6 give way to speed?** Where names overlap, the only way that we know to be sure of the
-  tightest phrase takes exponential time. With `max_names` of 3 or more, the search stops after a
-  fixed amount of work and gives the best phrase so far, whose extra time is still reported exactly.
-  That has been seen from about ten alternatives up, where they overlap heavily. Of 336 lists of 6
-  to 40, a far longer search did better on two, with up to 7% less extra time. Without the limit, a
-  long list could hang the caller.
+None.
 
 ## Rules that must always hold
 1. A phrase includes every date that my description allows.
@@ -14,7 +9,8 @@
 3. Every mark of doubt that I gave is still in the phrase, however much it's shortened.
 4. In exact mode, the phrase admits no date that my description doesn't.
 5. The extra time that's reported is just what the phrase admits and my description doesn't.
-6. No other conventional phrase that covers my date or my period is tighter.
+6. When an answer says that it's sure, no other conventional phrase that covers my date or my period
+   is tighter.
 7. A date or a period that's certainly earlier than another sorts before it.
 8. A bound that's open on its own side rules out no day, and its doubts are kept.
 

@@ -82,9 +82,12 @@ of the" to get "the first half of the 20th century".
 - `key`, an Int to sort by. It needs all 64 bits, and is the same in every style.
 - `admitted`, a Date of all that the phrase admits.
 - `extra`, a Date of what the phrase admits and your description doesn't, or none.
+- `is_surely_tightest`, which is false if the search stopped early and the phrase has extra time.
+  Those are the labels to check by hand. It's always true with one or two names, and in exact mode.
 
-`style.describe_period(start, end)` returns a `text` and a `key`, which sorts among those of dates,
-and a `start` and an `end` that each have their own `text`, `admitted` and `extra`.
+`style.describe_period(start, end)` returns a `text`, `is_surely_tightest` and a `key`, which sorts
+among those of dates, and a `start` and an `end` that each have their own `text`, `admitted` and
+`extra`.
 
 **Keys** sort by earliest day, and then the wider first, so 1923 comes before January 1923. A date
 with no earliest day goes just after its latest one, so "1922 or earlier" comes after 31 December
@@ -113,11 +116,11 @@ for 5,000. It's much slower with a `max_names` of 3 or more: 2,000 alternatives 
 
 With `max_names` of 3 or more, the search for the tightest phrase stops after a fixed amount of
 work, which takes up to a second or so. That has been seen from about ten alternatives up, where
-they overlap heavily. The phrase may then be looser than it could be, and every other rule still
-holds. With the default of 2, the search always finishes.
+they overlap heavily. If a tighter phrase may have been missed, `is_surely_tightest` is false, and
+every other rule still holds. With the default of 2, the search always finishes.
 
 ## What's proved
-These hold of `admitted`, `extra` and `key`, for every call that returns. No proof reaches the text.
+These hold for every call that returns. No proof reaches the text.
 - A Date allows just the days that its fields, alternatives and narrowing say, and `marked`,
   `one_of` and `narrowed_to` lose no mark from a day that they keep.
 - `earliest()` and `latest()`, where there are any, are the first and last days that a date allows.
@@ -128,6 +131,7 @@ These hold of `admitted`, `extra` and `key`, for every call that returns. No pro
 - A date's extra time is exactly what its phrase admits and its description doesn't.
 - The extra time of a period's end is exactly the days on which the two phrases let it fall and the
   description doesn't.
+- An answer is sure if it has no extra time, and in exact mode.
 - A period isn't refused if some start and end fit it, and is refused if its end's `latest()` is
   before its start's `earliest()`.
 - Of any two dates or periods, in any styles, the one with the earlier earliest day has the smaller
@@ -151,6 +155,9 @@ These hold of `admitted`, `extra` and `key`, for every call that returns. No pro
   of up to six alternatives and periods of up to three at each end, including those with an open
   end, with no year, or that no name reaches. The rules for ties are tested in the same way as far
   as a date's doubted days, and beyond that by examples.
+- That a search which may have missed a tighter phrase says so. Sure answers for longer lists are
+  compared with those for fewer names, and searches that are cut short with full ones.
+- That an answer is sure with one or two names, and for short lists.
 - The rest of the order of keys: the wider first, what goes just before "1922 or earlier", and dates
   with no year.
 - That the checks above never panic, and that a period's search comes to an end.

@@ -5,7 +5,6 @@ import ./date { Date }
 import ./run { Scope }
 import ./search { Searcher }
 import ./term { Term }
-import ./vocabulary { Vocabulary }
 import ./window { Range }
 
 // An end can be worded as it was given, or narrowed to the days that the other end leaves possible.
@@ -62,13 +61,7 @@ internal fn until(end: Date) -> Range { Range { first: dawn, last: end.span().la
 internal fn since(start: Date) -> Range { Range { first: start.span().first, last: dusk } }
 
 // Each end keeps the phrase that it would have alone, unless another pair adds less time.
-internal fn tightest_pair(
-  start: End,
-  end: End,
-  words: Vocabulary,
-  max_names: Int,
-) -> (Draft, Draft) {
-  var searcher = Searcher { words, max_names }
+internal fn tightest_pair(start: End, end: End, edit searcher: Searcher) -> (Draft, Draft) {
   tos = end.drafts(edit searcher, Scope {})
   var best = start.drafts(edit searcher, Scope {})
       .flat_map(from => tos.map(to => Pair.new(from, to)))

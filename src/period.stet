@@ -76,6 +76,11 @@ pub fn Style.describe_period(self, start: Date, end: Date) -> PeriodWording fail
     }
   }
 
+  claim if succeeds
+      and (@mode == :exact or (result.start.extra is none and result.end.extra is none)) {
+    result.is_surely_tightest
+  }
+
   claim if succeeds { key.is_placed(result.key, start.span(), end.span()) }
 
   starts = no_later_than(start, end)
@@ -84,20 +89,19 @@ pub fn Style.describe_period(self, start: Date, end: Date) -> PeriodWording fail
     @phrases_for_ends(End { given: start, possible: starts }, End { given: end, possible: ends })
   proof either_keeps_marks(from.admitted, start, starts, end)
   proof either_keeps_marks(to.admitted, end, ends, start)
+  early = no_later_than(from.admitted, to.admitted).without(starts)
+  late = no_earlier_than(to.admitted, from.admitted).without(ends)
   PeriodWording {
     text: english.period(from.terms, to.terms, @words),
     key: key.of_period(starts, ends),
+    is_surely_tightest: (early is none and late is none)
+      or (from.is_surely_tightest and to.is_surely_tightest),
     start: EndWording {
       text: english.phrase(from.terms, @words),
       admitted: from.admitted,
-      extra: no_later_than(from.admitted, to.admitted).without(starts),
+      extra: early,
     },
-    end: EndWording {
-      text: english.phrase(to.terms, @words),
-      admitted: to.admitted,
-      extra: no_earlier_than(to.admitted, from.admitted).without(ends),
-    },
-    is_surely_tightest: true,
+    end: EndWording { text: english.phrase(to.terms, @words), admitted: to.admitted, extra: late },
   }
 }
 
@@ -164,6 +168,7 @@ fn Style.phrases_for_ends(self, start: End, end: End) -> (Phrase, Phrase) {
   claim includes(result.1.admitted, end.given) or includes(result.1.admitted, end.possible)
   claim if @mode == :exact { adds_nothing(result.0.admitted, start) }
   claim if @mode == :exact { adds_nothing(result.1.admitted, end) }
+  claim if @mode == :exact { result.0.is_surely_tightest and result.1.is_surely_tightest }
 
   if @mode == :exact {
     return (
@@ -172,8 +177,12 @@ fn Style.phrases_for_ends(self, start: End, end: End) -> (Phrase, Phrase) {
     )
   }
 
-  (from, to) = pairing.tightest_pair(start, end, @words, @max_names)
-  (checked(from.terms, start.date(from.is_narrowed)), checked(to.terms, end.date(to.is_narrowed)))
+  var searcher = Searcher { words: @words, max_names: @max_names }
+  (from, to) = pairing.tightest_pair(start, end, edit searcher)
+  (
+    checked(from.terms, start.date(from.is_narrowed), searcher.stopped_early),
+    checked(to.terms, end.date(to.is_narrowed), searcher.stopped_early),
+  )
 }
 
 // What's ruled out by a doubtful end is only doubtfully ruled out, so these pass its marks on.

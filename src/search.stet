@@ -28,11 +28,13 @@ fn Effort.is_spent(self) -> Bool { @tries >= max_tries or @windows >= max_window
 const max_remembered = 200
 
 // The searches for one date or period share those limits.
-internal data Searcher { words: read Vocabulary, max_names: Int, effort: Effort = Effort {} }
+internal data Searcher {
+  words: read Vocabulary,
+  max_names: Int,
+  effort: Effort = Effort {},
 
-internal fn conventional_terms(date: Date, words: Vocabulary, max_names: Int) -> List<Term> {
-  var searcher = Searcher { words, max_names }
-  searcher.terms(date, Scope {}) else panic("one cover for all the alternatives is always a plan")
+  // Whether any of them gave up on a phrase that might have admitted fewer days.
+  stopped_early: Bool = false,
 }
 
 // Returns none if every phrase admits a day that the scope doesn't allow.
@@ -56,8 +58,9 @@ internal fn Searcher.terms(edit self, date: Date, scope: Scope) -> List<Term>? {
   var best = Ending { start: count }
   for run in planned { best.prepend(run) }
   var search = Search { lineup, max_names, floors, remembered, best, effort: @effort }
-  search.try_before(Ending { start: count })
+  search.try_before(Ending { start: count }, Cost {})
   @effort = search.effort
+  if search.fewest_untried < search.best.cost.days { @stopped_early = true }
   lineup.terms(search.best.runs.reversed(), max_names)
 }
 
@@ -109,10 +112,21 @@ type Search {
   remembered: List<Frozen<List<Run>>>,
   best: Ending,
   effort: Effort,
+
+  // No phrase that the search gave up on admits fewer days than this.
+  fewest_untried: Int = Int.max_value(),
 }
 
-// Tries each phrase that has this ending and could be better than the best, likeliest first.
-fn Search.try_before(edit self, ending: Ending) {
+// Whether to give up on some phrases, none of which costs less than the floor.
+fn Search.gives_up(edit self, floor: Cost) -> Bool {
+  if not @effort.is_spent() { return false }
+  @fewest_untried = min(@fewest_untried, floor.days)
+  true
+}
+
+// Tries each phrase that has this ending and could be better than the best, likeliest first. None
+// of them costs less than the floor.
+fn Search.try_before(edit self, ending: Ending, floor: Cost) {
   if ending.cost >= @best.cost { return }
   if ending.start == 0 {
     @best = ending
@@ -123,7 +137,7 @@ fn Search.try_before(edit self, ending: Ending) {
   // others.
   names = @max_names - ending.cost.names
   may_give_up = names > 1 and not ending.runs.is_empty()
-  if may_give_up and @effort.is_spent() { return }
+  if may_give_up and @gives_up(floor) { return }
   runs = @remembered.get(ending.start - 1) else Frozen.of(@lineup.runs_to(ending.start, names))
   @effort.tries += runs.size
 
@@ -136,13 +150,13 @@ fn Search.try_before(edit self, ending: Ending) {
   }
 
   for (least, at) in hopes.sorted() {
-    if least >= @best.cost or (may_give_up and @effort.is_spent()) { break }
+    if least >= @best.cost or (may_give_up and @gives_up(least)) { break }
     var longer = copy ending
     longer.prepend(runs[at])
     @effort.windows += longer.admitted.size + longer.doubted.size
 
     // allow(may-not-terminate): each call has fewer alternatives left, and max_tries runs out
     // within 450 levels.
-    @try_before(longer)
+    @try_before(longer, least)
   }
 }

@@ -7,7 +7,8 @@ import ./english
 import ./exact
 import ./key
 import ./pairing { End }
-import ./search
+import ./run { Scope }
+import ./search { Searcher }
 import ./term { Term }
 import ./vocabulary { Vocabulary }
 import ./window { Range }
@@ -56,26 +57,31 @@ pub fn Style.describe(self, date: Date) -> Wording {
   }
 
   claim if @mode == :exact { result.extra is none }
+  claim if result.extra is none { result.is_surely_tightest }
   claim result.key == key.of_date(date)
   claim key.is_placed(result.key, date.span(), date.span())
 
-  Phrase { terms, admitted, extra } = @phrase_for(date)
-  Wording { text: english.phrase(terms, @words), key: key.of_date(date), admitted, extra, is_surely_tightest: true }
+  Phrase { terms, admitted, extra, is_surely_tightest } = @phrase_for(date)
+  text = english.phrase(terms, @words)
+  Wording { text, key: key.of_date(date), admitted, extra, is_surely_tightest }
 }
 
-data Phrase { terms: List<Term>, admitted: Date, extra: Date? }
+data Phrase { terms: List<Term>, admitted: Date, extra: Date?, is_surely_tightest: Bool }
 
 fn Style.phrase_for(self, date: Date) -> Phrase {
-  conventional = checked(search.conventional_terms(date, @words, @max_names), date)
+  var searcher = Searcher { words: @words, max_names: @max_names }
+  terms = searcher.terms(date, Scope {}) else panic("one cover for all the alternatives is a plan")
+  conventional = checked(terms, date, searcher.stopped_early)
   if @mode == :conventional or conventional.extra is none { return conventional }
 
-  longer = checked(exact.exact_terms(date, @words), date)
+  longer = checked(exact.exact_terms(date, @words), date, false)
   if longer.extra is not none { panic("an exact phrase admitted an extra day") }
   longer
 }
 
-fn checked(take terms: List<Term>, date: Date) -> Phrase {
+fn checked(take terms: List<Term>, date: Date, stopped_early: Bool) -> Phrase {
   admitted = term.admitted_by(terms)
   if not admitted.stands_for(date) { panic("a phrase lost a day or a doubt") }
-  Phrase { terms, extra: admitted.without(date), admitted }
+  extra = admitted.without(date)
+  Phrase { terms, is_surely_tightest: extra is none or not stopped_early, extra, admitted }
 }

@@ -21,7 +21,7 @@ fn check_tightest(pieces: [Piece], world: World, max_names: Int, is_tidy: Bool) 
   marks = Set.of(clauses.flat_map(clause => clause.marks)).keys()
   doubted =
     marks.sum(mark => DaySet.of(clauses.filter(clause => clause.marks.has(mark)), world).size())
-  expect fewest == (size, doubted)
+  expect fewest == (size, doubted) and wording.is_surely_tightest
   if wording.admitted.day_count() is some(count) { expect count == size }
 }
 

@@ -50,7 +50,7 @@ fn check_tightest(a: [Piece], b: [Piece], world: World, max_names: Int, is_tidy:
   wording = Style { words: language.vocabulary(), max_names }.describe_period(start.date, end.date)
   (from, to) = language.read_period(wording.text)
   size = size_of(DaySet.of(from, world), DaySet.of(to, world))
-  expect size == fewest
+  expect size == fewest and wording.is_surely_tightest
   if extra_size(wording.start.extra) is some(early)
       and extra_size(wording.end.extra) is some(late) {
     expect early + late == size - size_of(start_days, end_days)
