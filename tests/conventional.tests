@@ -14,16 +14,51 @@ pub fn alternatives_of(sample: Sample) -> List<Alternative> {
   })
 }
 
-// The days that a phrase admits, and those that it gives each mark.
-pub data Phrase { days: DaySet, marked: Map<(Doubt, Field), DaySet> }
+// The days that a phrase admits, those that it gives each mark, and those that each run admits.
+pub data Phrase { days: DaySet, marked: Map<(Doubt, Field), DaySet>, runs: List<DaySet> = [] }
 
 fn Phrase.with_run(self, days: DaySet, marks: [(Doubt, Field)]) -> Phrase {
-  var marked = copy @marked
-  for mark in marks { marked[mark] = days.union(@marked.get(mark) else days) }
-  Phrase { days: @days.union(days), marked }
+  var longer = Phrase { ..self, days: @days.union(days), runs: @runs + [days] }
+  for mark in marks { longer.add_mark(mark, days) }
+  longer
 }
 
-// Tries every way to split the alternatives into runs, and to word each run.
+fn Phrase.add_mark(edit self, mark: (Doubt, Field), days: DaySet) {
+  @marked[mark] = days.union(@marked.get(mark) else days)
+}
+
+// Tries leaving out any alternatives that lie within one that's kept, and putting the mark of each
+// that lies within another on any run that covers it.
+pub fn nested_phrases(
+  alternatives: [Alternative],
+  max_names: Int,
+  language: Dialect,
+) -> List<Phrase> {
+  var choices: List<List<Alternative>> = [[]], doubted = List<Alternative>()
+  for each in alternatives {
+    if alternatives.count(other => other.days.has_all(each.days)) == 1 {
+      for edit kept in choices { kept.push(each) }
+    } else {
+      choices = choices.flat_map(kept => [kept + [Alternative { ..each, mark: none }], kept])
+      doubted.push(each)
+    }
+  }
+
+  choices.retain(kept => doubted.all(each => kept.any(other => other.days.has_all(each.days))))
+  var found = choices.flat_map(kept => phrases(kept, max_names, language))
+  for each in doubted {
+    mark = each.mark else continue
+    found = found.flat_map(phrase => phrase.runs.filter(run => run.has_all(each.days)).map(run => {
+      var marked = copy phrase
+      marked.add_mark(mark, run)
+      marked
+    }))
+  }
+
+  found
+}
+
+// Tries every way to split all the alternatives into runs, and to word each run.
 pub fn phrases(alternatives: [Alternative], max_names: Int, language: Dialect) -> List<Phrase> {
   in_order = alternatives.sorted_by(each => {
     Span { first, last } = each.days.span()

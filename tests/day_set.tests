@@ -124,3 +124,11 @@ pub fn DaySet.span(self) -> Span {
     last: if last.year > @world.year + reach { reader.all_time.last } else { last },
   }
 }
+
+pub fn until(end: DaySet) -> Span { Span { ..reader.all_time, last: end.span().last } }
+pub fn since(start: DaySet) -> Span { Span { ..reader.all_time, first: start.span().first } }
+
+// The days on which a period can start, and those on which it can end, added up.
+pub fn size_of_period(start: DaySet, end: DaySet) -> Int {
+  start.within(until(end)).size() + end.within(since(start)).size()
+}

@@ -1,5 +1,9 @@
 // An alternative is nested if its days all lie within one other alternative. It adds no extra time.
 import circa { Date, Style, Vocabulary }
+import ./day_set { DaySet }
+import ./reader { Clause, Span, all_time }
+import ./repeats { growing_lists }
+import ./samples { Piece, Sample, World, dialect }
 
 const style = Style { words: Vocabulary.thirds() }
 
@@ -41,4 +45,61 @@ test "nor to a period" {
 test "a nested alternative keeps its own name where that adds nothing" {
   expect style.describe(Date.one_of([Date(1923), Date(1923, 3).marked(:uncertain)])).text
     == "1923, or possibly March 1923"
+}
+
+fn sample_of(pieces: [Piece], world: World) -> Sample {
+  Sample.of(pieces, world) else panic("a generated list has days")
+}
+
+// Each piece with a day in the span has its mark on a clause that admits all such days.
+fn expect_doubts(sample: Sample, clauses: [Clause], possible: Span) {
+  for piece in sample.pieces {
+    mark = piece.mark else continue
+    days = DaySet.of([piece.clause(sample.world)], sample.world).within(possible)
+    expect DaySet.of(clauses.filter(clause => clause.marks.has(mark)), sample.world).has_all(days)
+  }
+}
+
+// These two need no model of what a conventional phrase is.
+test "listing what's already allowed never loosens a sure phrase, or loses a doubt" {
+  set_time_limit(120s)
+  seed = each(0..400)
+  (world, language) = (World.all[seed / 4 % 2], dialect(seed / 8 % 2 == 0))
+  chosen = Style { words: language.vocabulary(), max_names: 2 + seed / 16 % 3 }
+  var fewest = Int.max_value()
+  for pieces in growing_lists(2 + seed % 4, 8, world, u64(seed)) {
+    sample = sample_of(pieces, world)
+    wording = chosen.describe(sample.date)
+    clauses = language.read(wording.text)
+    expect_doubts(sample, clauses, all_time)
+
+    size = DaySet.of(clauses, world).size()
+    expect if wording.is_surely_tightest { size <= fewest } else { chosen.max_names > 2 }
+    fewest = min(fewest, size)
+  }
+}
+
+test "the same holds of a period's two ends together" {
+  set_time_limit(120s)
+  seed = each(0..300)
+  (world, language) = (World.all[seed / 6 % 2], dialect(seed / 12 % 2 == 0))
+  chosen = Style { words: language.vocabulary(), max_names: 1 + seed / 24 % 3 }
+  count = 1 + seed % 3
+  other = sample_of(growing_lists(count + 1, 0, world, u64(seed))[0][count..], world)
+  var fewest = Int.max_value()
+  for pieces in growing_lists(count, 5, world, u64(seed)) {
+    sample = sample_of(pieces, world)
+    (start, end) = if seed / 3 % 2 == 0 { (sample, other) } else { (other, sample) }
+    (first, last) = (day_set.of_sample(start).span().first, day_set.of_sample(end).span().last)
+    if last < first { return }
+
+    wording = chosen.describe_period(start.date, end.date)
+    (from, to) = language.read_period(wording.text)
+    expect_doubts(start, from, Span { ..all_time, last })
+    expect_doubts(end, to, Span { ..all_time, first })
+
+    size = day_set.size_of_period(DaySet.of(from, world), DaySet.of(to, world))
+    expect if wording.is_surely_tightest { size <= fewest } else { chosen.max_names > 2 }
+    fewest = min(fewest, size)
+  }
 }

@@ -1,19 +1,27 @@
 // Compares the search with one that tries every conventional phrase.
 import circa { Doubt, Field, Style }
 import random
-import ./conventional { alternatives_of }
+import ./conventional { Phrase, alternatives_of }
 import ./day_set { DaySet }
+import ./repeats { growing_lists }
 import ./samples { Piece, Point, Sample, World, crowded_pieces, dialect }
 
-// Expects the words to admit the fewest days that any phrase does, and then to doubt the fewest. A
-// day counts once for each of its marks.
+// The fewest days that any of the phrases admits, and then the fewest that it doubts. A day counts
+// once for each of its marks.
+fn least_of(phrases: [Phrase]) -> (Int, Int) {
+  phrases.map(phrase => (phrase.days.size(), phrase.marked.values().sum(days => days.size()))).min()
+    else panic("a date has a phrase")
+}
+
+// An alternative is left out of its run only where that's tighter.
 fn check_tightest(pieces: [Piece], world: World, max_names: Int, is_tidy: Bool) {
   sample = Sample.of(pieces, world) else return
   language = dialect(is_tidy)
-  phrases = conventional.phrases(alternatives_of(sample), max_names, language)
-  fewest = phrases
-    .map(phrase => (phrase.days.size(), phrase.marked.values().sum(days => days.size())))
-    .min()
+  var fewest = least_of(conventional.phrases(alternatives_of(sample), max_names, language))
+  if max_names > 1 and fewest.0 > day_set.of_sample(sample).size() {
+    nested = least_of(conventional.nested_phrases(alternatives_of(sample), max_names, language))
+    if nested.0 < fewest.0 { fewest = nested }
+  }
 
   wording = Style { words: language.vocabulary(), max_names }.describe(sample.date)
   clauses = language.read(wording.text)
@@ -79,6 +87,15 @@ test "nor where they have different doubts" {
   var pieces = crowded_pieces(2 + seed % 4, u64(seed)), rng = random.new(u64(seed))
   for edit piece in pieces { piece.mark = marks[rng.below(marks.size)] }
   check_tightest(pieces, World.all[seed / 4 % 2], 2 + seed / 16 % 5, seed / 8 % 2 == 0)
+}
+
+test "nor where some lie within others" {
+  set_time_limit(120s)
+  seed = each(0..400)
+  world = World.all[seed / 4 % 2]
+  added = 2 + seed % 2
+  pieces = growing_lists(2 + seed / 2 % 2, added, world, u64(seed))[added]
+  check_tightest(pieces, world, 2 + seed / 16 % 3, seed / 8 % 2 == 0)
 }
 
 fn years(first: Int, last: Int) -> Piece {

@@ -1,20 +1,13 @@
 // Compares a period's wording with every pair of conventional phrases for its ends.
 import circa { Date, Style }
 import ./conventional { Alternative, alternatives_of }
-import ./day_set { DaySet }
-import ./reader { Dialect, Span, all_time }
+import ./day_set { DaySet, since, size_of_period, until }
+import ./reader { Dialect, Span }
+import ./repeats { growing_lists }
 import ./samples { Piece, Sample, World, crowded_pieces, dialect }
 
-fn until(end: DaySet) -> Span { Span { ..all_time, last: end.span().last } }
-fn since(start: DaySet) -> Span { Span { ..all_time, first: start.span().first } }
-
-// The days on which a period can start, and those on which it can end, added up.
-fn size_of(start: DaySet, end: DaySet) -> Int {
-  start.within(until(end)).size() + end.within(since(start)).size()
-}
-
 // An end may be worded by the days that are possible, or as it was given if that lists no
-// alternative that's ruled out.
+// alternative that's ruled out. One that lies within a possible alternative needn't be listed.
 fn wordings(
   given: [Alternative],
   possible: Span,
@@ -24,9 +17,10 @@ fn wordings(
   narrowed = given
     .map(each => Alternative { ..each, days: each.days.within(possible) })
     .filter(each => each.days.size() > 0)
-  var phrases = conventional.phrases(narrowed, max_names, language)
-  if narrowed.size == given.size {
-    phrases.append(conventional.phrases(given, max_names, language))
+  var phrases = conventional.nested_phrases(narrowed, max_names, language)
+  listed = given.filter(each => each.days.within(possible).size() > 0)
+  if given.all(each => listed.any(other => other.days.has_all(each.days))) {
+    phrases.append(conventional.nested_phrases(listed, max_names, language))
   }
 
   Set.of(phrases.map(phrase => phrase.days)).keys()
@@ -45,15 +39,15 @@ fn check_tightest(a: [Piece], b: [Piece], world: World, max_names: Int, is_tidy:
   language = dialect(is_tidy)
   froms = wordings(alternatives_of(start), until(end_days), max_names, language)
   tos = wordings(alternatives_of(end), since(start_days), max_names, language)
-  fewest = froms.flat_map(from => tos.map(to => size_of(from, to))).min()
+  fewest = froms.flat_map(from => tos.map(to => size_of_period(from, to))).min()
 
   wording = Style { words: language.vocabulary(), max_names }.describe_period(start.date, end.date)
   (from, to) = language.read_period(wording.text)
-  size = size_of(DaySet.of(from, world), DaySet.of(to, world))
+  size = size_of_period(DaySet.of(from, world), DaySet.of(to, world))
   expect size == fewest and wording.is_surely_tightest
   if extra_size(wording.start.extra) is some(early)
       and extra_size(wording.end.extra) is some(late) {
-    expect early + late == size - size_of(start_days, end_days)
+    expect early + late == size - size_of_period(start_days, end_days)
   }
 }
 
@@ -78,4 +72,14 @@ test "nor is one where the ends crowd together" {
   pieces = crowded_pieces(count + 1 + seed / 3 % 3, u64(seed))
   world = World.all[seed / 9 % 2]
   check_tightest(pieces[..count], pieces[count..], world, 1 + seed / 36 % 3, seed / 18 % 2 == 0)
+}
+
+test "nor where some alternatives lie within others" {
+  set_time_limit(120s)
+  seed = each(0..300)
+  world = World.all[seed / 4 % 2]
+  pieces = growing_lists(1 + seed / 2 % 2, 2, world, u64(seed))[2]
+  other = growing_lists(3, 0, world, u64(seed))[0][2..]
+  (a, b) = if seed % 2 == 0 { (pieces, other) } else { (other, pieces) }
+  check_tightest(a, b, world, 1 + seed / 16 % 3, seed / 8 % 2 == 0)
 }
