@@ -27,28 +27,31 @@ fn Phrase.add_mark(edit self, mark: (Doubt, Field), days: DaySet) {
   @marked[mark] = days.union(@marked.get(mark) else days)
 }
 
-// Tries leaving out any alternatives that lie within one that's kept, and putting the mark of each
-// that lies within another on any run that covers it.
-pub fn nested_phrases(
-  alternatives: [Alternative],
-  max_names: Int,
-  language: Dialect,
-) -> List<Phrase> {
-  var choices: List<List<Alternative>> = [[]], doubted = List<Alternative>()
-  for each in alternatives {
-    if alternatives.count(other => other.days.has_all(each.days)) == 1 {
-      for edit kept in choices { kept.push(each) }
+fn Alternative.is_nested(self, all: [Alternative]) -> Bool {
+  all.count(other => other.days.has_all(@days)) > 1
+}
+
+// Every way to leave out alternatives that lie within one that's kept. Those that lie within
+// another lose their marks, for with_nested_marks to put back.
+pub fn shortlists(all: [Alternative]) -> List<List<Alternative>> {
+  var lists: List<List<Alternative>> = [[]]
+  for each in all {
+    if each.is_nested(all) {
+      lists = lists.flat_map(kept => [kept + [Alternative { ..each, mark: none }], kept])
     } else {
-      choices = choices.flat_map(kept => [kept + [Alternative { ..each, mark: none }], kept])
-      doubted.push(each)
+      for edit kept in lists { kept.push(each) }
     }
   }
 
-  choices.retain(kept => doubted.all(each => kept.any(other => other.days.has_all(each.days))))
-  var found = choices.flat_map(kept => phrases(kept, max_names, language))
-  for each in doubted {
+  lists.filter(kept => all.all(each => kept.any(other => other.days.has_all(each.days))))
+}
+
+// Every way to put the mark of each nested alternative on a run that covers it.
+pub fn Phrase.with_nested_marks(self, all: [Alternative]) -> List<Phrase> {
+  var found: List<Phrase> = [self]
+  for each in all.filter(each => each.is_nested(all)) {
     mark = each.mark else continue
-    found = found.flat_map(phrase => phrase.runs.filter(run => run.has_all(each.days)).map(run => {
+    found = found.flat_map(phrase => @runs.filter(run => run.has_all(each.days)).map(run => {
       var marked = copy phrase
       marked.add_mark(mark, run)
       marked

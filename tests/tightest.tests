@@ -17,10 +17,16 @@ fn least_of(phrases: [Phrase]) -> (Int, Int) {
 fn check_tightest(pieces: [Piece], world: World, max_names: Int, is_tidy: Bool) {
   sample = Sample.of(pieces, world) else return
   language = dialect(is_tidy)
-  var fewest = least_of(conventional.phrases(alternatives_of(sample), max_names, language))
-  if max_names > 1 and fewest.0 > day_set.of_sample(sample).size() {
-    nested = least_of(conventional.nested_phrases(alternatives_of(sample), max_names, language))
-    if nested.0 < fewest.0 { fewest = nested }
+  all = alternatives_of(sample)
+  in_order = least_of(conventional.phrases(all, max_names, language))
+  var fewest = in_order
+  if max_names > 1 and in_order.0 > day_set.of_sample(sample).size() {
+    for kept in conventional.shortlists(all).filter(kept => kept.size < all.size) {
+      for phrase in conventional.phrases(kept, max_names, language) {
+        if phrase.days.size() > min(fewest.0, in_order.0 - 1) { continue }
+        fewest = min(fewest, least_of(phrase.with_nested_marks(all)))
+      }
+    }
   }
 
   wording = Style { words: language.vocabulary(), max_names }.describe(sample.date)

@@ -17,12 +17,13 @@ fn wordings(
   narrowed = given
     .map(each => Alternative { ..each, days: each.days.within(possible) })
     .filter(each => each.days.size() > 0)
-  var phrases = conventional.nested_phrases(narrowed, max_names, language)
+  var lists = conventional.shortlists(narrowed)
   listed = given.filter(each => each.days.within(possible).size() > 0)
   if given.all(each => listed.any(other => other.days.has_all(each.days))) {
-    phrases.append(conventional.nested_phrases(listed, max_names, language))
+    lists.append(conventional.shortlists(listed))
   }
 
+  phrases = lists.flat_map(kept => conventional.phrases(kept, max_names, language))
   Set.of(phrases.map(phrase => phrase.days)).keys()
 }
 
