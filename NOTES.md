@@ -13,6 +13,8 @@ None.
    is tighter.
 7. A date or a period that's certainly earlier than another sorts before it.
 8. A bound that's open on its own side rules out no day, and its doubts are kept.
+9. Listing a date that one of my alternatives already allows never makes a sure phrase looser, and
+   never loses a doubt.
 
 ## Other rules that a user would notice
 - Bounds are given only where no name reaches, so one name can be tighter than two: 1899 to 1902 is
@@ -26,6 +28,10 @@ None.
 - Of phrases that are equally tight, the one that spreads doubts over the fewest days is chosen,
   counting a day once for each mark. Then comes the one that repeats no month or day across years,
   and then the one with the fewest names.
+- An alternative that lies within another is left out of its run only where that saves time. Its
+  marks then go on a name that covers it: one that has them already, or else the smallest.
+- Listing such an alternative can make a phrase tighter, by taking a run beyond the reach of every
+  name. March of any year or 1901–1967 gets "between March 1900 and 1967" if March 1900 is added.
 - Phrases with an open end or no year are compared by their days in about a million years each way.
 - A name that ends one run of alternatives and starts the next is written once, and counts twice
   toward `max_names`. So "1850, 1851 or 1852" takes four names if it's two overlapping pairs.

@@ -103,6 +103,10 @@ fewest days is chosen, and a day that two names admit counts once. Where no name
 phrase gives bounds: "between 1890 and 1960". An alternative is never split or taken out of its
 order, so the same days can get a looser phrase if they're described in another way.
 
+**An alternative that lies within another** never adds extra time to a sure phrase, since its run
+may leave it out. So "before 1900, March of any year, or 1850" is "1899 or earlier, or March of an
+unknown year". If it gets no name of its own, its marks go on one that covers it.
+
 **A period's two phrases** are chosen together, so that its ends' extra days add up to the fewest.
 A start isn't extra if it would come after every end, so a period that starts between 1934 and 1945
 and ends in 1945 is "from the mid-20th century to 1945".
@@ -155,6 +159,7 @@ These hold for every call that returns. No proof reaches the text.
   of up to six alternatives and periods of up to three at each end, including those with an open
   end, with no year, or that no name reaches. The rules for ties are tested in the same way as far
   as a date's doubted days, and beyond that by examples.
+- That listing an alternative within another never loosens a sure phrase, for a date or a period.
 - That a search which may have missed a tighter phrase says so. Sure answers for longer lists are
   compared with those for fewer names, and searches that are cut short with full ones.
 - That an answer is sure with one or two names, and for short lists.

@@ -34,7 +34,7 @@ internal fn useful_covers(outline: Outline, words: Vocabulary, allows_pairs: Boo
 }
 
 // Whether any phrase is at least as good with this cover in place of the other.
-fn Cover.can_replace(self, other: Cover) -> Bool {
+internal fn Cover.can_replace(self, other: Cover) -> Bool {
   if @names() > other.names() or (other.pattern.is_plain() and not @pattern.is_plain()) {
     return false
   }
@@ -70,9 +70,7 @@ internal fn Cover.terms(self, marks: Set<Mark>) -> List<Term> {
 }
 
 internal fn Cover.fits(self, outline: Outline) -> Bool {
-  @span().has_all(outline.span)
-    and outline.fits_months(@pattern.months)
-    and outline.fits_days(@pattern.days)
+  @span().has_all(outline.span) and outline.fits(@pattern)
 }
 
 fn Cover.of(pattern: Pattern, take stretches: List<Stretch>) -> Cover {
@@ -85,7 +83,7 @@ fn joint_span(stretches: [Stretch]) -> Range {
 }
 
 // Every conventional pattern that all of the outline's days fit.
-fn patterns_for(outline: Outline, words: Vocabulary) -> List<Pattern> {
+internal fn patterns_for(outline: Outline, words: Vocabulary) -> List<Pattern> {
   var month_choices: List<Range> = [all_months]
   for each in words.definitions {
     if each.scale == :season and outline.fits_months(each.range) { month_choices.push(each.range) }

@@ -31,6 +31,10 @@ internal fn Outline.joined(self, other: Outline) -> Outline {
   Outline { span, months: @months | other.months, days: @days | other.days }
 }
 
+// A window is just the days of its span that have its outline's months and days, so for windows
+// this says whether one has every day of the other.
+internal fn Outline.has_all(self, other: Outline) -> Bool { @joined(other) == self }
+
 internal fn Outline.first_day(self) -> Day? {
   if @span.first <= dawn { none } else { end_at(@span.first) }
 }
@@ -41,6 +45,10 @@ internal fn Outline.last_day(self) -> Day? {
 
 fn end_at(position: Int) -> Day {
   calendar.day_at(position) else panic("a trimmed window ends on a day")
+}
+
+internal fn Outline.fits(self, pattern: Pattern) -> Bool {
+  @fits_months(pattern.months) and @fits_days(pattern.days)
 }
 
 internal fn Outline.fits_months(self, months: Range) -> Bool {

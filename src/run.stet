@@ -1,4 +1,7 @@
 // Runs of neighboring alternatives, and what it costs to word one with each of its covers.
+part nesting
+
+import ./calendar { dawn, dusk }
 import ./cover { Cover, useful_covers }
 import ./date { Alternative, Date, Mark }
 import ./outline { Outline }
@@ -77,13 +80,18 @@ internal type Lineup {
   allows_pairs: Bool,
   scope: Scope,
   has_years: Bool,
+
+  // The alternatives that a run may leave out. There are none until nesting has been looked for.
+  is_optional: List<Bool>,
+  nesting: Nesting? = none,
 }
 
 internal fn Lineup.new(date: Date, words: Vocabulary, allows_pairs: Bool, scope: Scope) -> Lineup {
   alternatives = in_date_order(date.alternatives)
   outlines = alternatives.map(each => Outline.of(each.window))
   has_years = outlines.any(outline => outline.span != all_time)
-  Lineup { alternatives, outlines, words, allows_pairs, scope, has_years }
+  is_optional = List.filled(alternatives.size, false)
+  Lineup { alternatives, outlines, words, allows_pairs, scope, has_years, is_optional }
 }
 
 internal fn Lineup.size(self) -> Int { @alternatives.size }
@@ -106,34 +114,48 @@ internal fn Lineup.count_before(self, at: Int, days: Window) -> Int {
 fn below(range: Range) -> Range { Range { first: 0, last: range.first - 1 } }
 
 // The runs that may come last when the alternatives up to end have so many names, longest first.
-internal fn Lineup.runs_to(self, end: Int, names: Int) -> List<Run> {
-  var runs = List<Run>(), offers = List<Frozen<Offer>>()
-  var outline = @outlines[end - 1], marks = Frozen.of(Set<Mark>())
+// Choosing which nested alternatives to keep uses up the allowance. After that, none is kept.
+internal fn Lineup.runs_to(self, end: Int, names: Int, edit allowance: Int) -> List<Run> {
+  var runs = List<Run>(), offers = List<Frozen<Offer>>(), marks = Frozen.of(Set<Mark>())
+  var needed: Outline? = none, optional = List<Outline>()
   for start in reverse 0..end {
-    outline = outline.joined(@outlines[start])
+    outline = @outlines[start]
+    is_needed = not @is_optional[start]
+    if is_needed { needed = outline.joined(needed else outline) } else { optional.push(outline) }
     added = @alternatives[start].marks
     if not marks.has_all(added) { marks.edit_value(all => all.add_all(added)) }
 
     // With one name, the only run worth wording is the one that reaches the beginning.
     if start > 0 and names == 1 { continue }
 
-    // The covers that were useful for a shorter run still are, if they all fit this one.
-    if offers.is_empty() or not offers.all(offer => offer.cover.fits(outline)) {
-      offers.clear()
-      for cover in take useful_covers(outline, @words, @allows_pairs) {
-        offers.push(Frozen.of(Offer.new(cover, @scope)))
+    if not optional.is_empty() and allowance > 0 {
+      nested = @offers(@nested_covers(start, needed, edit optional))
+      allowance -= 1 + nested.size + optional.size
+      for offer in reverse nested { runs.push(@run(start, end, marks, offer)) }
+    } else if needed is some(days) and (is_needed or start == 0) {
+      // The covers that were useful for a shorter run still are, if they all fit this one.
+      if offers.is_empty() or not offers.all(offer => offer.cover.fits(days)) {
+        offers = @offers(useful_covers(days, @words, @allows_pairs))
       }
-    }
 
-    for offer in reverse offers {
-      if not offer.is_allowed { continue }
-      own_days = offer.windows.sum(days => @count_before(end, days) - @count_before(start, days))
-      runs.push(Run { start, end, marks, offer, own_days })
+      for offer in reverse offers { runs.push(@run(start, end, marks, offer)) }
     }
   }
 
+  runs.retain(run => run.offer.is_allowed)
   runs.reverse()
   runs
+}
+
+fn Lineup.offers(self, take covers: List<Cover>) -> List<Frozen<Offer>> {
+  var offers = List<Frozen<Offer>>()
+  for cover in take covers { offers.push(Frozen.of(Offer.new(cover, @scope))) }
+  offers
+}
+
+fn Lineup.run(self, start: Int, end: Int, marks: Frozen<Set<Mark>>, offer: Frozen<Offer>) -> Run {
+  own_days = offer.windows.sum(days => @count_before(end, days) - @count_before(start, days))
+  Run { start, end, marks, offer, own_days }
 }
 
 // Where one run ends with the name that the next starts with, the name is given once.

@@ -47,6 +47,42 @@ test "a nested alternative keeps its own name where that adds nothing" {
     == "1923, or possibly March 1923"
 }
 
+test "and may get one while another is left out" {
+  june = Date(1950, 6).marked(:uncertain)
+  date = early_or_march([Date(1850), Date(1923), Date(1930, 3), Date(1950), june])
+  expect Style { ..style, max_names: 5 }.describe(date).text
+    == "1899 or earlier, or March of an unknown year, or sometime in 1923 or 1950, or possibly June 1950"
+}
+
+test "a doubt with no name of its own goes on the smallest name that covers it" {
+  expect style.describe(early_or_march([Date(1850), Date(1860, 3).marked(:uncertain)])).text
+    == "1899 or earlier, or possibly March of an unknown year"
+}
+
+// Each list is tighter for one of its nested alternatives, so it won't do to leave out all or none.
+fn expect_unchanged(listed: [Date], added: Date, text: Str) {
+  expect style.describe(Date.one_of(listed)).text == text
+  at = each(0..=listed.size)
+  expect style.describe(Date.one_of(listed[..at] + [added] + listed[at..])).text == text
+}
+
+test "one nested alternative can be kept for its bounds while another is left out" {
+  text = "March of an unknown year, or between March 1900 and 1967"
+  expect_unchanged([Date(month: 3), Date(1900, 3), years(1901, 1967)], Date(1990, 3), text)
+}
+
+test "or for a run of months" {
+  early = [2, 3].map(month => Date(month: month).narrowed_to(Date.before(Date(1900))))
+  added = Date(month: 6, day: 5).narrowed_to(Date.before(Date(1900)))
+  text = "January to March of an unknown year, or the 5th of an unknown month and year"
+  expect_unchanged(early + [Date(month: 1, day: 5), Date(day: 5)], added, text)
+}
+
+test "a copy can be the one that's left out, wherever it's listed" {
+  text = "the 1st of an unknown month and year, or January to February of an unknown year"
+  expect_unchanged([Date(day: 1), Date(month: 1), Date(month: 2)], Date(month: 1), text)
+}
+
 fn sample_of(pieces: [Piece], world: World) -> Sample {
   Sample.of(pieces, world) else panic("a generated list has days")
 }
