@@ -1,5 +1,6 @@
 // An alternative is nested if its days all lie within one other alternative. It adds no extra time.
 import circa { Date, Style, Vocabulary }
+import ./conventional { alternatives_of }
 import ./day_set { DaySet }
 import ./reader { Clause, Span, all_time }
 import ./repeats { growing_lists }
@@ -98,12 +99,16 @@ fn sample_of(pieces: [Piece], world: World) -> Sample {
   Sample.of(pieces, world) else panic("a generated list has days")
 }
 
-// Each piece with a day in the span has its mark on a clause that admits all such days.
+// Each piece that lies within a possible one, if only itself, has its mark on its possible days.
+// The phrase has that mark even if there are none.
 fn expect_doubts(sample: Sample, clauses: [Clause], possible: Span) {
-  for piece in sample.pieces {
-    mark = piece.mark else continue
-    days = DaySet.of([piece.clause(sample.world)], sample.world).within(possible)
-    expect DaySet.of(clauses.filter(clause => clause.marks.has(mark)), sample.world).has_all(days)
+  all = alternatives_of(sample)
+  hosts = all.filter(each => each.days.within(possible).size() > 0)
+  for each in all.filter(each => hosts.any(host => host.days.has_all(each.days))) {
+    mark = each.mark else continue
+    doubted = clauses.filter(clause => clause.marks.has(mark))
+    expect not doubted.is_empty()
+    expect DaySet.of(doubted, sample.world).has_all(each.days.within(possible))
   }
 }
 
