@@ -1,5 +1,6 @@
 // What the caller knows about a date: the days that it may be, and the doubts about them.
 import ./calendar { Day, dawn, dusk, max_year, position_of }
+import ./outline { Outline }
 import ./window { Range, Window, all_days, all_months, any_has, only }
 
 pub type DateError =
@@ -360,6 +361,75 @@ internal fn Date.without(self, other: Date) -> Date? {
 }
 
 pub spec fn is_in(date: Date?, day: Day) -> Bool { date is some(days) and days.allows(day) }
+
+// Merges each alternative that has no day in the range into the smallest around it that has one.
+internal fn Date.merged_outside(self, range: Range) -> Date {
+  claim every day: Day { result.allows(day) == @allows(day) }
+  claim every day: Day, doubt: Doubt, field: Field {
+    if @is_marked(day, doubt, field) { result.is_marked(day, doubt, field) }
+  }
+
+  claim result.span() == @span()
+
+  if range.has_all(@span()) { return self }
+  inside = @alternatives.filter(each => each.has_a_day_in(range))
+  outside = @alternatives.filter(each => not each.has_a_day_in(range))
+  alternatives = merged_into(inside, outside)
+  prove every each in @alternatives { inside.has(each) or outside.has(each) }
+  prove every each in @alternatives { alternatives.any(kept => kept.stands_for(each)) }
+  prove every kept in alternatives { @alternatives.any(each => each.window == kept.window) }
+  prove every day: Day, mark: Mark {
+    if has_mark(@alternatives, day, mark) { has_mark(alternatives, day, mark) }
+  }
+
+  Date { alternatives }
+}
+
+// Gives the marks of each added alternative to the smallest host that it lies within. Those that
+// lie within none go after the hosts.
+fn merged_into(hosts: [Alternative], added: [Alternative]) -> List<Alternative> {
+  claim every each in hosts { result.any(kept => kept.stands_for(each)) }
+  claim every each in added { result.any(kept => kept.stands_for(each)) }
+  claim every kept in result {
+    hosts.any(each => each.window == kept.window) or added.any(each => each.window == kept.window)
+  }
+
+  // Outlines are much quicker to compare than windows.
+  outlines = hosts.map(each => Outline.of(each.window))
+  places = List.filled_by(hosts.size, at => at).sorted_by(at => hosts[at].window.count())
+  var kept = copy hosts, left = List<Alternative>()
+  for done, each in added {
+    invariant kept.size == hosts.size
+    invariant every at in 0..hosts.size {
+      kept[at].window == hosts[at].window and kept[at].stands_for(hosts[at])
+    }
+
+    invariant every rest in left { added.has(rest) }
+    invariant every at in 0..done {
+      left.has(added[at]) or kept.any(host => host.stands_for(added[at]))
+    }
+
+    outline = Outline.of(each.window)
+    if places.first_where(at => outlines[at].has_all(outline)) is some(at)
+        and hosts[at].window.has_all(each.window) {
+      kept[at].marks.add_all(each.marks)
+    } else {
+      left.push(each)
+    }
+  }
+
+  kept + left
+}
+
+spec fn Alternative.stands_for(self, other: Alternative) -> Bool {
+  @window.includes(other.window) and every mark: Mark {
+    if other.marks.has(mark) { @marks.has(mark) }
+  }
+}
+
+fn Alternative.has_a_day_in(self, range: Range) -> Bool {
+  @window.overlap(Window { span: range }).first_day() is not none
+}
 
 // Whether this date allows every day that the other does, with at least the same marks.
 internal fn Date.stands_for(self, other: Date) -> Bool {

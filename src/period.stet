@@ -83,12 +83,17 @@ pub fn Style.describe_period(self, start: Date, end: Date) -> PeriodWording fail
 
   claim if succeeds { key.is_placed(result.key, start.span(), end.span()) }
 
-  starts = no_later_than(start, end)
-  ends = no_earlier_than(end, start)
-  (from, to) =
-    @phrases_for_ends(End { given: start, possible: starts }, End { given: end, possible: ends })
-  proof either_keeps_marks(from.admitted, start, starts, end)
-  proof either_keeps_marks(to.admitted, end, ends, start)
+  // An alternative that's ruled out would have its end narrowed, unless it lies within another.
+  given_start = start.merged_outside(pairing.until(end))
+  given_end = end.merged_outside(pairing.since(start))
+  starts = no_later_than(given_start, end)
+  ends = no_earlier_than(given_end, start)
+  (from, to) = @phrases_for_ends(
+    End { given: given_start, possible: starts },
+    End { given: given_end, possible: ends },
+  )
+  proof either_keeps_marks(from.admitted, given_start, starts, end)
+  proof either_keeps_marks(to.admitted, given_end, ends, start)
   early = no_later_than(from.admitted, to.admitted).without(starts)
   late = no_earlier_than(to.admitted, from.admitted).without(ends)
   PeriodWording {

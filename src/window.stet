@@ -37,6 +37,19 @@ pub fn Window.overlap(self, other: Window) -> Window {
   }
 }
 
+pub spec fn Window.includes(self, other: Window) -> Bool {
+  @span.first <= other.span.first and other.span.last <= @span.last and every day: Day {
+    if other.has(day) { @has(day) }
+  }
+}
+
+// The other window has to be trimmed.
+pub fn Window.has_all(self, other: Window) -> Bool {
+  claim if result { @includes(other) }
+
+  @span.has_all(other.span) and subtract([other], [self]).is_empty()
+}
+
 // Whether any year has a day with these fields. If so, one comes at least every eight years, which
 // keeps the two searches below short.
 fn Window.has_possible_fields(self) -> Bool {
