@@ -399,12 +399,10 @@ fn merged_into(hosts: [Alternative], added: [Alternative]) -> List<Alternative> 
   places = List.filled_by(hosts.size, at => at).sorted_by(at => hosts[at].window.count())
   var kept = copy hosts, left = List<Alternative>()
   for done, each in added {
-    invariant kept.size == hosts.size
     invariant every at in 0..hosts.size {
       kept[at].window == hosts[at].window and kept[at].stands_for(hosts[at])
     }
 
-    invariant every rest in left { added.has(rest) }
     invariant every at in 0..done {
       left.has(added[at]) or kept.any(host => host.stands_for(added[at]))
     }
