@@ -46,8 +46,8 @@ None.
   time.
 - One end of a period can rule out some of the other's days. If the wording relies on that, the
   narrowed end takes on the other's marks of doubt. An alternative that's ruled out is dropped.
-  If it lies within one that's still possible, its marks go to the smallest such one. So the 1920s or
-  possibly 1928, up to 1925, is "from possibly the 1920s to 1925".
+  If it lies within one that's still possible, its marks go to the smallest such one. The end is
+  narrowed all the same, unless it's tighter as it was given.
 - A decade that opens a century is "the 1900s decade", so that it isn't read as the century. The
   years 1 to 9 of each era have no decade.
 - Years before 1000 carry "AD" or "BC". The early part of a decade or century BC is the part that

@@ -8,7 +8,8 @@ import ./term { Term }
 import ./window { Range }
 
 // An end can be worded as it was given, or narrowed to the days that the other end leaves possible.
-internal data End { given: read Date, possible: read Date }
+// Alternatives that are ruled out may have been merged into the given ones around them.
+internal data End { given: read Date, possible: read Date, is_merged: Bool }
 
 internal fn End.date(self, is_narrowed: Bool) -> read Date {
   if is_narrowed { @possible } else { @given }
@@ -23,12 +24,14 @@ internal fn End.lost_an_alternative(self) -> Bool {
 internal data Draft { terms: List<Term>, is_narrowed: Bool, admitted: Date }
 
 // The end as it was given comes first, and so wins a tie, as "from 1923 to 5 March 1923" says all
-// that there is to say.
+// that there is to say. If it lost an alternative by merging, it has to save days.
 fn End.drafts(self, edit searcher: Searcher, scope: Scope) -> List<Draft> {
   choices: List<Bool> = if @lost_an_alternative() {
     [true]
   } else if @possible.span() == @given.span() {
     [false]
+  } else if @is_merged {
+    [true, false]
   } else {
     [false, true]
   }

@@ -89,8 +89,16 @@ pub fn Style.describe_period(self, start: Date, end: Date) -> PeriodWording fail
   starts = no_later_than(given_start, end)
   ends = no_earlier_than(given_end, start)
   (from, to) = @phrases_for_ends(
-    End { given: given_start, possible: starts },
-    End { given: given_end, possible: ends },
+    End {
+      given: given_start,
+      possible: starts,
+      is_merged: given_start.alternatives.size < start.alternatives.size,
+    },
+    End {
+      given: given_end,
+      possible: ends,
+      is_merged: given_end.alternatives.size < end.alternatives.size,
+    },
   )
   proof either_keeps_marks(from.admitted, given_start, starts, end)
   proof either_keeps_marks(to.admitted, given_end, ends, start)
@@ -177,8 +185,8 @@ fn Style.phrases_for_ends(self, start: End, end: End) -> (Phrase, Phrase) {
 
   if @mode == :exact {
     return (
-      @phrase_for(start.date(start.lost_an_alternative())),
-      @phrase_for(end.date(end.lost_an_alternative())),
+      @phrase_for(start.date(start.lost_an_alternative() or start.is_merged)),
+      @phrase_for(end.date(end.lost_an_alternative() or end.is_merged)),
     )
   }
 

@@ -84,15 +84,21 @@ test "a copy can be the one that's left out, wherever it's listed" {
   expect_unchanged([Date(day: 1), Date(month: 1), Date(month: 2)], Date(month: 1), text)
 }
 
-test "a nested alternative that the other end rules out changes nothing, but for its doubt" {
+test "a nested alternative that the other end rules out adds no time, and keeps its doubt" {
   one_name = Style { ..style, max_names: 1 }
   (wide, early) = (years(1895, 1960), Date(1898))
   expect one_name.describe_period(wide, early).start.extra is none
   expect one_name.describe_period(Date.one_of([wide, Date(1950)]), early).start.extra is none
 
   doubted = Date.one_of([years(1920, 1929), Date(1928).marked(:uncertain)])
-  expect each(style, Style { ..style, mode: :exact }).describe_period(doubted, Date(1925)).text
-    == "from possibly the 1920s to 1925"
+  expect style.describe_period(doubted, Date(1925)).text
+    == "from possibly the early or mid-1920s to 1925"
+}
+
+test "and its end is still narrowed where that's just as tight" {
+  start = Date.one_of([Date.unknown(), Date(1950)])
+  expect each(style, Style { ..style, mode: :exact }).describe_period(start, Date(1894)).text
+    == "from 1894 or earlier to 1894"
 }
 
 fn sample_of(pieces: [Piece], world: World) -> Sample {
