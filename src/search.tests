@@ -13,7 +13,21 @@ test "a search that doesn't say it stopped early finds as tight a phrase as a fu
   (words, max_names) = (Vocabulary.thirds(), 3 + rng.below(10))
 
   var full = Searcher { words, max_names }
-  var short = Searcher { words, max_names, effort: Effort { tries: max_tries - rng.below(100) } }
+  effort = Effort { tries: max_tries - rng.below(100) }
+  var short = Searcher { words, max_names, effort, nested_effort: effort }
+  is_as_tight = fewest_days(list, edit short) == fewest_days(list, edit full)
+  expect not full.stopped_early and (is_as_tight or short.stopped_early)
+}
+
+// The tightest phrase keeps one of the Marches in 1900 and 1990, and leaves out the other.
+test "nor does one that stops choosing among nested alternatives" {
+  marches = Date(month: 3).narrowed_to(Date.between(Date(1700), Date(2000)))
+  range = Date.between(Date(1901), Date(1967))
+  list = Date.one_of([Date(1500), marches, Date(1900, 3), range, Date(1990, 3)])
+  words = Vocabulary.thirds()
+
+  var full = Searcher { words, max_names: 3 }
+  var short = Searcher { words, max_names: 3, nested_effort: Effort { nested_left: each(0..60) } }
   is_as_tight = fewest_days(list, edit short) == fewest_days(list, edit full)
   expect not full.stopped_early and (is_as_tight or short.stopped_early)
 }

@@ -41,3 +41,21 @@ test "a date or a period with dozens of alternatives is worded in good time" {
 
   expect not text.is_empty()
 }
+
+test "hundreds of nested alternatives add nothing, and two names are still sure in good time" {
+  set_time_limit(30s)
+  var rng = random.new(0), dates: List<Date> = [Date(month: 3), Date.before(Date(1900))]
+  for _ in 0..400 {
+    date = if rng.below(2) == 0 {
+      Date(1800 + rng.below(200), 3)
+    } else {
+      years(1800, rng.below(99))
+    }
+
+    dates.push(if rng.below(4) == 0 { date.marked(:uncertain) } else { date })
+  }
+
+  wording = Style { words: Vocabulary.thirds() }.describe(Date.one_of(dates))
+  expect wording.text == "possibly 1899 or earlier, or possibly March of an unknown year"
+  expect wording.extra is none and wording.is_surely_tightest
+}
