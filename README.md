@@ -116,12 +116,14 @@ and bounds as it needs.
 
 A date takes about 10 µs to word. Time grows with the square of its alternatives, to about a second
 for 5,000. It's much slower with a `max_names` of 3 or more: 2,000 alternatives with three names, or
-1,000 that are all listed, take up to 9 s.
+1,000 that are all listed, take up to 9 s. Alternatives that lie within others can take a second
+search, and the worst lists of 5,000 that were tried took 7 s with two names.
 
 With `max_names` of 3 or more, the search for the tightest phrase stops after a fixed amount of
 work, which takes up to a second or so. That has been seen from about ten alternatives up, where
-they overlap heavily. If a tighter phrase may have been missed, `is_surely_tightest` is false, and
-every other rule still holds. With the default of 2, the search always finishes.
+they overlap heavily, and from about a hundred where many lie within others. If a tighter phrase may
+have been missed, `is_surely_tightest` is false, and every other rule still holds. With the default
+of 2, the search always finishes.
 
 ## What's proved
 These hold for every call that returns. No proof reaches the text.

@@ -71,7 +71,7 @@ fn Lineup.nested_covers(
   wants_all = nesting.is_for_doubts or optional.any(each => nesting.scattered.has(each))
   if needed is none and not wants_all { return [] }
   if needed is some(days) { optional.retain(each => not days.has_all(each)) }
-  optional.sort_by(each => each.span.last)
+  optional.sort_by(each => (each.span.last, each.span.first, each.months, each.days))
   optional.dedup()
 
   first = @outlines[start]
@@ -132,6 +132,14 @@ fn endless_outlines(least: Outline, optional: [Outline]) -> Set<Outline> {
   var found = Set<Outline>()
   is_endless = least.span.last == dusk or optional.any(each => each.span.last == dusk)
   if least.span.first > dawn or not is_endless { return found }
+
+  // Those with the same months and days fit the same patterns, so each kind is tried just once.
+  var kinds = Map<(u32, u32), Outline>()
+  for each in optional {
+    edit kind = kinds.get_or_insert((each.months, each.days), each)
+    kind = kind.joined(each)
+  }
+
   var day_choices: List<Range> = [window.all_days]
   if least.only_day() is some(day) { day_choices.push(only(day)) }
   for first in 1..=12 {
@@ -140,7 +148,7 @@ fn endless_outlines(least: Outline, optional: [Outline]) -> Set<Outline> {
         pattern = Pattern { months: Range { first, last }, days }
         if not least.fits(pattern) { continue }
         var outline = least
-        for each in optional {
+        for _, each in kinds {
           if each.fits(pattern) { outline = outline.joined(each) }
         }
 
