@@ -1,7 +1,10 @@
 # Notes
 
 ## Open questions about the spec
-None.
+- **Does a doubt count if the period's other end rules out its alternative?** Here it does if that
+  alternative lies within one that's still possible, as rule 9 says. So a start of the 1920s or
+  possibly 1928, with an end of 1925, is "from possibly the early or mid-1920s to 1925". Any other
+  alternative that's ruled out takes its doubts with it.
 
 ## Rules that must always hold
 1. A phrase includes every date that my description allows.

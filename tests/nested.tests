@@ -55,6 +55,13 @@ test "and may get one while another is left out" {
     == "1899 or earlier, or March of an unknown year, or sometime in 1923 or 1950, or possibly June 1950"
 }
 
+test "doubted ones can share bounds that stop short of a sure one" {
+  doubted = [1650, 1750, 1800].map(year => Date(year).marked(:uncertain))
+  date = early_or_march(doubted + [Date(1850), Date(1923), Date(1930, 3), Date(1950)])
+  expect Style { ..style, max_names: 5 }.describe(date).text
+    == "1899 or earlier, or March of an unknown year, or possibly between 1650 and 1800, or sometime in 1923 or 1950"
+}
+
 test "a doubt with no name of its own goes on the smallest name that covers it" {
   expect style.describe(early_or_march([Date(1850), Date(1860, 3).marked(:uncertain)])).text
     == "1899 or earlier, or possibly March of an unknown year"
