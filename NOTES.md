@@ -1,10 +1,11 @@
 # Notes
 
 ## Open questions about the spec
-- **Does a doubt count if the period's other end rules out its alternative?** Here it does if that
-  alternative lies within one that's still possible, as rule 9 says. So a start of the 1920s or
-  possibly 1928, with an end of 1925, is "from possibly the early or mid-1920s to 1925". Any other
-  alternative that's ruled out takes its doubts with it.
+- **How is a day outside the years -999,999 to 999,999 written?** An answer can have one: the late
+  10000th century ends in the year 1,000,000. Such a year can't be built by hand, so it can't be
+  read, and yet what's written has to read back and add no time. Here reading back wins. That end is
+  left open, as in `[Y999967..]`, and what this adds is reported as extra. `[Y1000000..]` and
+  `[..Y-1000000]` are read, since they're just after 999,999 and before -999,999.
 
 ## Rules that must always hold
 1. A phrase includes every date that my description allows.
@@ -18,6 +19,10 @@
 8. A bound that's open on its own side rules out no day, and its doubts are kept.
 9. Listing a date that one of my alternatives already allows never makes a sure phrase looser, and
    never loses a doubt.
+10. What's written as EDTF reads back with every day that I described and every doubt on it,
+    inferred coming back as uncertain. Any day that it adds is reported as extra.
+11. A text that's read is worded and sorted just as if I'd built it by hand.
+12. No text, however mangled, crashes the reader or is read only in part.
 
 ## Other rules that a user would notice
 - Bounds are given only where no name reaches, so one name can be tighter than two: 1899 to 1902 is
@@ -49,9 +54,21 @@
   time.
 - One end of a period can rule out some of the other's days. If the wording relies on that, the
   narrowed end takes on the other's marks of doubt. An alternative that's ruled out is dropped.
-  If it lies within one that's still possible, its marks go to the smallest such one. The end is
-  narrowed all the same, unless it's tighter as it was given.
+  If it lies within one that's still possible, its marks go to the smallest such one. So a start of
+  the 1920s or possibly 1928, with an end of 1925, is "from possibly the early or mid-1920s to
+  1925". The end is narrowed all the same, unless it's tighter as it was given.
 - A decade that opens a century is "the 1900s decade", so that it isn't read as the century. The
   years 1 to 9 of each era have no decade.
 - Years before 1000 carry "AD" or "BC". The early part of a decade or century BC is the part that
   came first, which has the higher numbers.
+- In EDTF, `-0000` is the year 0, so `-000X` is -9 to 0. `-XXXX` is refused, since it could mean
+  either the years back to -9999 or all of those BC. A year after `Y` can't start with 0.
+- Only the space character is ignored, and not beside a `/` or inside a range. A place takes one
+  mark, so `1923?~` is refused.
+- A season's word has to be spelled just so: "Winter" and "fall" aren't found. A season may be a
+  range's limit or a period's end, and a mark just before its number is on the month.
+- An alternative is listed year by year, and a year that's no plain form or range goes month by
+  month. So the 5th of a month in 1923 or 1924 is `[1923-XX-05,1924-XX-05]`. One with no year is
+  listed by its months, or else by its days.
+- Written alternatives are in the order that a phrase has them: by first day, and then by last. So
+  those with no first day come first. Two with the same days and different marks aren't repeats.
