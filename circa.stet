@@ -5,6 +5,7 @@ pub module
 
 import ./src/calendar
 import ./src/date
+import ./src/edtf_reader
 import ./src/style
 import ./src/vocabulary
 
@@ -29,9 +30,18 @@ pub type Wording = style.Wording
 pub type PeriodWording = style.PeriodWording
 pub type EndWording = style.EndWording
 
+pub type Reading = edtf_reader.Reading
+pub type ReadError = edtf_reader.ReadError
+pub type ReadProblem = edtf_reader.ReadProblem
+
 // Converts a year BC to this package's numbering, in which 1 BC is year 0.
 pub fn bc(year: Int) -> Int {
   require year >= 1
 
   1 - year
+}
+
+// Reads a catalog's text, such as 192X or 1923-03~. The vocabulary says what its seasons are.
+pub fn read_edtf(text: Str, words: Vocabulary) -> Reading fails ReadError {
+  edtf_reader.read_text(text, words)
 }

@@ -78,6 +78,11 @@ internal fn Vocabulary.word_for(self, range: Range, scale: Scale) -> Text? {
   @definitions.first_where(each => each.scale == scale and each.range == range)?.word
 }
 
+// The months of the season that has this name.
+internal fn Vocabulary.season(self, word: Str) -> Range? {
+  @definitions.first_where(each => each.scale == :season and each.reads_like(word, :season))?.range
+}
+
 fn Definition.reads_like(self, word: Str, scale: Scale) -> Bool {
   is_same_place = @scale == scale or (goes_before_a_year(@scale) and goes_before_a_year(scale))
   is_same_place and without_hyphen(@word) == without_hyphen(word)

@@ -1,0 +1,89 @@
+import circa { Date, ReadError, ReadProblem, Style, Vocabulary, read_edtf }
+
+const thirds = Vocabulary.thirds()
+
+fn seasons() -> Vocabulary {
+  var words = Vocabulary.thirds()
+  words.define("spring", :season, 3, 5)
+  words.define("summer", :season, 6, 8)
+  words.define("autumn", :season, 9, 11)
+  words.define("winter", :season, 12, 2)
+  words
+}
+
+fn date_of(text: Str, words: Vocabulary = thirds) -> Date {
+  :date(date) = read_edtf(text, words)
+  date
+}
+
+fn say(text: Str, words: Vocabulary = thirds) -> Text {
+  Style { words }.describe(date_of(text, words)).text
+}
+
+fn refusal(text: Str, words: Vocabulary = thirds) -> (ReadProblem, Int)? {
+  _ = read_edtf(text, words) catch error { return (error.problem, error.offset) }
+  none
+}
+
+fn years(first: Int, last: Int) -> Date { Date.between(Date(first), Date(last)) }
+
+test "a plain form is the date with those fields" {
+  expect date_of("1923") == Date(1923) and date_of("1923-03") == Date(1923, 3)
+  expect date_of("  1923-03-05 ") == Date(1923, 3, 5)
+  expect say("0000") == "1 BC" and say("-0000") == "1 BC" and say("-0043") == "44 BC"
+  expect say("Y-170000") == "170001 BC"
+  expect date_of("Y999999-12-31") == Date(999_999, 12, 31)
+}
+
+test "X stands for a year's last digits, or for a whole month or day" {
+  expect say("192X") == "the 1920s"
+  expect say("192X-03") == "March of an unknown year in the 1920s"
+  expect say("1923-XX-05") == "the 5th of an unknown month in 1923"
+  expect say("XXXX-03") == "March of an unknown year"
+  expect say("19XX") == "between 1900 and 1999"
+  expect say("1923-XX-XX") == "1923"
+  expect date_of("19XX", Vocabulary.new(each(:year_00, :year_01))) == years(1900, 1999)
+  expect date_of("XXXX") == Date.unknown() and date_of("1XXX") == years(1000, 1999)
+  expect date_of("-004X") == years(-49, -40) and date_of("-000X") == years(-9, 0)
+  expect date_of("190X-02-29").day_count() == 2
+}
+
+test "months 21 to 24 are my seasons, and start in the year that's given" {
+  expect say("1923-24", seasons()) == "winter 1923–24"
+  expect date_of("1923-21", seasons()) == Date.between(Date(1923, 3), Date(1923, 5))
+  expect say("1923-22", seasons()) == "summer 1923" and say("1923-23", seasons()) == "autumn 1923"
+
+  var southern = Vocabulary.new()
+  southern.define("summer", :season, 12, 2)
+  southern.define("spring", :part_of_year, 9, 11)
+  expect date_of("-0001-22", southern) == Date.between(Date(-1, 12), Date(0, 2))
+  expect refusal("1923-21", southern) == (:undefined_season("spring"), 5)
+}
+
+test "a season needs a definition, a known year and no day" {
+  expect refusal("1923-24") == (:undefined_season("winter"), 5)
+  expect refusal(each("192X-21", "XXXX-21", "1923-21-05", "1923-21-XX"), seasons())
+    == (:misplaced_season, 5)
+  expect refusal("Y999999-24", seasons()) == (:impossible(:year_out_of_range(1_000_000)), 0)
+}
+
+test "a refusal says why, and where" {
+  expect refusal(each("", "23", "1X23", "19234", "192x", "+1923", "-XXXX", "\t1923", "१९२३"))
+    == (:bad_year, 0)
+  expect refusal(each("Y1923", "Y01923", "Y1923X", "Y")) == (:bad_year, 0)
+  expect refusal(each("1923-", "1923-3", "1923-00", "1923-13", "1923-25", "1923-1X", "1923-003"))
+    == (:bad_month, 5)
+  expect refusal(each("1923-03-5", "1923-03-X5", "1923-03-")) == (:bad_day, 8)
+  expect refusal(each("1923-02-29", "1923-03-00", "192X-04-31", "XXXX-XX-32"))
+    == (:impossible(:no_such_day), 8)
+  expect refusal("1923 circa") == (:left_over, 5)
+  expect refusal(each("1923-03-05-01", "1923-03-05T10:00")) == (:left_over, 10)
+  expect refusal(" Y1000000") == (:impossible(:year_out_of_range(1_000_000)), 1)
+  expect refusal("Y9223372036854775807-24", seasons()) is some((:impossible(_), 0))
+  expect refusal("Y-{"9".repeat(30)}") == (:year_too_long, 0)
+}
+
+test "a refusal can be printed" {
+  error = ReadError { problem: :impossible(:no_such_day), offset: 8 }
+  expect "{error}" == "the calendar has no such month or day, at offset 8"
+}
