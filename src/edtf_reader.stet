@@ -1,7 +1,7 @@
 // Reads a catalog's EDTF text. Dates are built only by the calls that a caller would make, so they
 // are worded, sorted and refused in the same way.
 import scan { Scanner }
-import ./date { Date, DateError }
+import ./date { Date, DateError, Doubt, Field, Mark }
 import ./vocabulary { Vocabulary }
 import ./window { Range, only }
 
@@ -61,14 +61,38 @@ pub fn read_text(text: Str, words: Vocabulary) -> Reading fails ReadError {
 data Number { value: Int?, offset: Size }
 
 // A plain form. Its years are none for XXXX, and its month and day are none if they're left off.
-data Form { offset: Size, years: Range?, month: Number? = none, day: Number? = none }
+data Form { offset: Size, years: Range?, month: Number?, day: Number?, marks: List<Mark> }
 
 fn read_form(edit scanner: Scanner) -> Form fails ReadError {
   offset = scanner.offset()
-  var form = Form { offset, years: read_years(edit scanner) }
-  if scanner.eat("-") { form.month = read_number(edit scanner, :bad_month) }
-  if scanner.eat("-") { form.day = read_number(edit scanner, :bad_day) }
-  form
+  var marks = marks_on(read_doubts(edit scanner), [:year])
+  years = read_years(edit scanner)
+
+  // What a mark after a field is on depends on whether another field follows.
+  var month: Number? = none, day: Number? = none, doubts = read_doubts(edit scanner)
+  if scanner.eat("-") {
+    marks += marks_on(doubts, [:year]) + marks_on(read_doubts(edit scanner), [:month])
+    month = read_number(edit scanner, :bad_month)
+    doubts = read_doubts(edit scanner)
+  }
+
+  if scanner.eat("-") {
+    marks += marks_on(doubts, [:year, :month]) + marks_on(read_doubts(edit scanner), [:day])
+    day = read_number(edit scanner, :bad_day)
+    doubts = read_doubts(edit scanner)
+  }
+
+  Form { offset, years, month, day, marks: marks + marks_on(doubts, [:whole]) }
+}
+
+fn read_doubts(edit scanner: Scanner) -> List<Doubt> {
+  if scanner.eat("?") { return [:uncertain] }
+  if scanner.eat("~") { return [:approximate] }
+  if scanner.eat("%") { [:uncertain, :approximate] } else { [] }
+}
+
+fn marks_on(doubts: [Doubt], fields: [Field]) -> List<Mark> {
+  doubts.flat_map(doubt => fields.map(field => Mark { doubt, field }))
 }
 
 fn read_years(edit scanner: Scanner) -> Range? fails ReadError {
@@ -104,6 +128,12 @@ fn read_number(edit scanner: Scanner, problem: ReadProblem) -> Number fails Read
 }
 
 fn Form.date(self, words: Vocabulary) -> Date fails ReadError {
+  var date = @unmarked(words)
+  for mark in @marks { date = date.marked(mark.doubt, mark.field) }
+  date
+}
+
+fn Form.unmarked(self, words: Vocabulary) -> Date fails ReadError {
   if @month is some(Number { value: some(number), offset }) and not (1 <= number <= 12) {
     if not (21 <= number <= 24) { fail ReadError { problem: :bad_month, offset } }
     return @season(seasons[number - 21], offset, words)

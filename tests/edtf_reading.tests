@@ -67,6 +67,30 @@ test "a season needs a definition, a known year and no day" {
   expect refusal("Y999999-24", seasons()) == (:impossible(:year_out_of_range(1_000_000)), 0)
 }
 
+test "a mark at the end is on the whole date" {
+  expect say("1850~") == "around 1850" and say("1923%") == "possibly around 1923"
+  expect date_of("1923-03-05?") == Date(1923, 3, 5).marked(:uncertain)
+  expect date_of("1923-XX?") == Date(1923).marked(:uncertain)
+  expect say("1923-24~", seasons()) == "around winter 1923–24"
+}
+
+test "a mark before a field is on it, and one after an earlier field reaches back to the year" {
+  expect say("1923-03-?05") == "5 March 1923 (day uncertain)"
+  expect say("1923-03?-05") == "5 March 1923 (year uncertain, month uncertain)"
+  expect say("1923~-03") == "March 1923 (year approximate)"
+  expect say("?-0043") == "44 BC (year uncertain)"
+  expect say("1923-%XX") == "1923 (month uncertain, month approximate)"
+  expect say("~1923?-~03?")
+    == "possibly March 1923 (year uncertain, year approximate, month approximate)"
+}
+
+test "a place takes one mark, and a mark needs a field" {
+  expect refusal("1923?~") == (:left_over, 5)
+  expect refusal(each("?", "??1923")) == (:bad_year, 1)
+  expect refusal(each("-?0043", "19?23")) == (:bad_year, 0)
+  expect refusal(each("1923?-", "1923-?")) == (:bad_month, 6)
+}
+
 test "a refusal says why, and where" {
   expect refusal(each("", "23", "1X23", "19234", "192x", "+1923", "-XXXX", "\t1923", "१९२३"))
     == (:bad_year, 0)
