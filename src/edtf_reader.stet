@@ -14,6 +14,7 @@ pub type ReadProblem =
   | bad_day
   | misplaced_season
   | undefined_season(Text)
+  | unfinished_list
   | left_over
   | impossible(DateError)
 
@@ -26,6 +27,7 @@ ReadProblem is Shown {
       :bad_day => "expected a day of two digits, or XX"
       :misplaced_season => "a season needs a known year, and can't have a day"
       :undefined_season(word) => "the vocabulary has no season called \"{word}\""
+      :unfinished_list => "expected a comma or a closing bracket"
       :left_over => "expected the end of the text"
       :impossible(error) => "{error}"
     }
@@ -51,10 +53,38 @@ const seasons: List<Text> = ["spring", "summer", "autumn", "winter"]
 pub fn read_text(text: Str, words: Vocabulary) -> Reading fails ReadError {
   var scanner = scan.new(text)
   scanner.skip_while(space)
-  date = read_form(edit scanner).date(words)
+  date = read_date(edit scanner, words)
   scanner.skip_while(space)
   if not scanner.is_at_end() { fail ReadError { problem: :left_over, offset: scanner.offset() } }
   :date(date)
+}
+
+fn read_date(edit scanner: Scanner, words: Vocabulary) -> Date fails ReadError {
+  if not scanner.eat("[") { return read_form(edit scanner).date(words) }
+
+  var alternatives = List<Date>()
+  loop {
+    scanner.skip_while(space)
+    alternatives.push(read_alternative(edit scanner, words))
+    scanner.skip_while(space)
+    if not scanner.eat(",") { break }
+  }
+
+  offset = scanner.offset()
+  if not scanner.eat("]") { fail ReadError { problem: :unfinished_list, offset } }
+  Date.one_of(alternatives) catch error { fail impossible(error, offset) }
+}
+
+fn read_alternative(edit scanner: Scanner, words: Vocabulary) -> Date fails ReadError {
+  if scanner.eat("..") { return read_form(edit scanner).not_after(words) }
+  first = read_form(edit scanner)
+  if not scanner.eat("..") { return first.date(words) }
+
+  // Between is just these two together. Apart, a refusal can point at the limit that's at fault.
+  since = first.not_before(words)
+  if scanner.peek() is none | some(' ' | ',' | ']') { return since }
+  until = read_form(edit scanner).not_after(words)
+  since.narrowed_to(until) catch error { fail impossible(error, first.offset) }
 }
 
 // A month or a day, as it was written. The value is none for XX.
@@ -125,6 +155,16 @@ fn read_number(edit scanner: Scanner, problem: ReadProblem) -> Number fails Read
   value = text.to_int()
   if text.size != 2 or (value is none and text != "XX") { fail ReadError { problem, offset } }
   Number { value, offset }
+}
+
+fn Form.not_before(self, words: Vocabulary) -> Date fails ReadError {
+  limit = @date(words)
+  Date.not_before(limit) catch error { fail impossible(error, @offset) }
+}
+
+fn Form.not_after(self, words: Vocabulary) -> Date fails ReadError {
+  limit = @date(words)
+  Date.not_after(limit) catch error { fail impossible(error, @offset) }
 }
 
 fn Form.date(self, words: Vocabulary) -> Date fails ReadError {

@@ -91,6 +91,40 @@ test "a place takes one mark, and a mark needs a field" {
   expect refusal(each("1923?-", "1923-?")) == (:bad_month, 6)
 }
 
+test "brackets hold alternatives, each with its own marks" {
+  expect say("[1923?, 1921, 1921]") == "1921, or possibly 1923"
+  expect say("[..1899,XXXX-03]") == "1899 or earlier, or March of an unknown year"
+  expect date_of(" [ 1923 ] ") == Date(1923)
+  expect date_of("[1923.. , 1921]") == Date.one_of([Date.not_before(Date(1923)), Date(1921)])
+}
+
+test "a range runs from its first limit's earliest day to its last's latest, with their marks" {
+  expect say("[1927-01-01..1929-12]") == "the late 1920s"
+  expect say("[..1911?]") == "possibly 1911 or earlier"
+  expect date_of("[192X..193X]") == years(1920, 1939)
+  expect date_of("[-0043..-0001]") == years(-43, -1)
+  expect date_of("[?1921..1923-XX-05~]")
+    == Date.between(Date(1921).marked(:uncertain, :year), Date(1923, day: 5).marked(:approximate))
+  expect date_of("[1923-21..1923-24]", seasons()) == Date.between(Date(1923, 3), Date(1924, 2))
+}
+
+test "a refusal points into the alternative that's at fault" {
+  expect refusal("[1921,1923-02-30,1925]") == (:impossible(:no_such_day), 14)
+  expect refusal("[1925..1923]") == (:impossible(:contradiction), 1)
+  expect refusal("[XXXX-03..1900]") == (:impossible(:bound_has_no_year), 1)
+  expect refusal("[1900..XXXX]") == (:impossible(:bound_has_no_year), 7)
+  expect refusal("[1921,]") == (:bad_year, 6)
+  expect refusal(each("[]", "[", "[,1921]", "[[1921]]")) == (:bad_year, 1)
+  expect refusal(each("[..]", "[.. 1921]")) == (:bad_year, 3)
+  expect refusal(each(`{1921,1923}`, "..1923")) == (:bad_year, 0)
+  expect refusal(each("1921..1923", "1921,1923", "1921]")) == (:left_over, 4)
+  expect refusal("[1921]?") == (:left_over, 6)
+  expect refusal(each("[1921", "[1921;1923]")) == (:unfinished_list, 5)
+  expect refusal(each("[1921 1923]", "[1921 ..1923]")) == (:unfinished_list, 6)
+  expect refusal("[1921.. 1923]") == (:unfinished_list, 8)
+  expect refusal("[1921..1922..1923]") == (:unfinished_list, 11)
+}
+
 test "a refusal says why, and where" {
   expect refusal(each("", "23", "1X23", "19234", "192x", "+1923", "-XXXX", "\t1923", "१९२३"))
     == (:bad_year, 0)
