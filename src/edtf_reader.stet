@@ -2,10 +2,12 @@
 // are worded, sorted and refused in the same way.
 import scan { Scanner }
 import ./date { Date, DateError, Doubt, Field, Mark }
+import ./style
 import ./vocabulary { Vocabulary }
 import ./window { Range, only }
 
-pub type Reading = date(Date)
+// A period has its start, and then its end.
+pub type Reading = date(Date) | period(Date, Date)
 
 pub type ReadProblem =
   | bad_year
@@ -53,10 +55,26 @@ const seasons: List<Text> = ["spring", "summer", "autumn", "winter"]
 pub fn read_text(text: Str, words: Vocabulary) -> Reading fails ReadError {
   var scanner = scan.new(text)
   scanner.skip_while(space)
-  date = read_date(edit scanner, words)
+  reading = read_date_or_period(edit scanner, words)
   scanner.skip_while(space)
   if not scanner.is_at_end() { fail ReadError { problem: :left_over, offset: scanner.offset() } }
-  :date(date)
+  reading
+}
+
+fn read_date_or_period(edit scanner: Scanner, words: Vocabulary) -> Reading fails ReadError {
+  is_open = scanner.eat("/") or scanner.eat("../")
+  start = if is_open { Date.unknown() } else { read_date(edit scanner, words) }
+  if not (is_open or scanner.eat("/")) { return :date(start) }
+
+  offset = scanner.offset()
+  end = if scanner.peek() is none | some(' ') or scanner.eat("..") {
+    Date.unknown()
+  } else {
+    read_date(edit scanner, words)
+  }
+
+  style.check_period(start, end) catch error { fail impossible(error, offset) }
+  :period(start, end)
 }
 
 fn read_date(edit scanner: Scanner, words: Vocabulary) -> Date fails ReadError {

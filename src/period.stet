@@ -118,6 +118,12 @@ pub fn Style.describe_period(self, start: Date, end: Date) -> PeriodWording fail
   }
 }
 
+// Fails just when describe_period would, without the work of wording the period.
+internal fn check_period(start: Date, end: Date) fails DateError {
+  _ = no_later_than(start, end)
+  _ = no_earlier_than(end, start)
+}
+
 spec fn is_period(start: Date, end: Date, first: Day, last: Day) -> Bool {
   start.allows(first) and end.allows(last) and first.position() <= last.position()
 }

@@ -12,12 +12,17 @@ fn seasons() -> Vocabulary {
 }
 
 fn date_of(text: Str, words: Vocabulary = thirds) -> Date {
-  :date(date) = read_edtf(text, words)
+  :date(date) = read_edtf(text, words) else panic("{text} was read as a period")
   date
 }
 
 fn say(text: Str, words: Vocabulary = thirds) -> Text {
   Style { words }.describe(date_of(text, words)).text
+}
+
+fn say_period(text: Str) -> Text {
+  :period(start, end) = read_edtf(text, thirds) else panic("{text} was read as a date")
+  Style { words: thirds }.describe_period(start, end).text
 }
 
 fn refusal(text: Str, words: Vocabulary = thirds) -> (ReadProblem, Int)? {
@@ -123,6 +128,25 @@ test "a refusal points into the alternative that's at fault" {
   expect refusal(each("[1921 1923]", "[1921 ..1923]")) == (:unfinished_list, 6)
   expect refusal("[1921.. 1923]") == (:unfinished_list, 8)
   expect refusal("[1921..1922..1923]") == (:unfinished_list, 11)
+}
+
+test "a slash makes a period, and an end that's empty or two dots is unknown" {
+  expect say_period("[1927..1929]/1931-03?") == "from the late 1920s to possibly March 1931"
+  expect say_period(each("1923/", "1923/..", " 1923/ ")) == "from 1923 to an unknown date"
+  expect say_period(each("/1923", " ../1923")) == "from an unknown date to 1923"
+  expect read_edtf(each("/", "../.."), thirds) == :period(Date.unknown(), Date.unknown())
+  expect read_edtf("[1920,1930]/1925", thirds)
+    == :period(Date.one_of([Date(1920), Date(1930)]), Date(1925))
+}
+
+test "a period has two ends, and can't end before it starts" {
+  expect refusal(each("1925/1923", "1925/[..1924]")) == (:impossible(:contradiction), 5)
+  expect refusal("1921/1922/1923") == (:left_over, 9)
+  expect refusal(each("1921 /1923", "1921 / 1923")) == (:left_over, 5)
+  expect refusal("1921/ 1923") == (:left_over, 6)
+  expect refusal("1921/..1923") == (:left_over, 7)
+  expect refusal(each("..", "..1921/1923")) == (:bad_year, 0)
+  expect refusal("//") == (:bad_year, 1)
 }
 
 test "a refusal says why, and where" {
