@@ -6,6 +6,7 @@ pub module
 import ./src/calendar
 import ./src/date
 import ./src/edtf_reader
+import ./src/edtf_writer
 import ./src/style
 import ./src/vocabulary
 
@@ -33,6 +34,7 @@ pub type EndWording = style.EndWording
 pub type Reading = edtf_reader.Reading
 pub type ReadError = edtf_reader.ReadError
 pub type ReadProblem = edtf_reader.ReadProblem
+pub type Writing = edtf_writer.Writing
 
 // Converts a year BC to this package's numbering, in which 1 BC is year 0.
 pub fn bc(year: Int) -> Int {
@@ -45,3 +47,6 @@ pub fn bc(year: Int) -> Int {
 pub fn read_edtf(text: Str, words: Vocabulary) -> Reading fails ReadError {
   edtf_reader.read_text(text, words)
 }
+
+// Writes a date as text that read_edtf reads back, with any vocabulary.
+pub fn write_edtf(date: Date) -> Writing { edtf_writer.write_date(date) }

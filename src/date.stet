@@ -355,9 +355,16 @@ internal fn Date.without(self, other: Date) -> Date? {
     is_in(result, day) == (@allows(day) and not other.allows(day))
   }
 
-  left = window.subtract(@windows(), other.windows())
-  if left.is_empty() { return none }
-  Date { alternatives: left.map(window => Alternative { window, marks: Set() }) }
+  Date.of_days(window.subtract(@windows(), other.windows()))
+}
+
+// The days of the windows, with no marks, or none if there are no windows.
+internal fn Date.of_days(windows: [Window]) -> Date? {
+  proved require every each in windows { each.is_trimmed() }
+  claim every day: Day { is_in(result, day) == any_has(windows, day) }
+
+  if windows.is_empty() { return none }
+  Date { alternatives: windows.map(window => Alternative { window, marks: Set() }) }
 }
 
 pub spec fn is_in(date: Date?, day: Day) -> Bool { date is some(days) and days.allows(day) }

@@ -99,7 +99,7 @@ fn days_span(day: Day, days: Range) -> Range {
   }
 }
 
-fn years_span(first: Int, last: Int) -> Range {
+internal fn years_span(first: Int, last: Int) -> Range {
   Range { first: position_of(first, 1, 1), last: position_of(last, 12, 31) }
 }
 

@@ -180,10 +180,6 @@ fn month_by_month(term: Term, words: Vocabulary) -> List<Term> {
   })
 }
 
-// Alternatives with no year are ordered by their month and day.
 internal fn in_date_order(alternatives: [Alternative]) -> List<Alternative> {
-  alternatives.sorted_by(each => {
-    window = each.window
-    (window.span.first, window.span.last, window.months.first, window.days.first)
-  })
+  alternatives.sorted_by(each => each.window.date_order())
 }

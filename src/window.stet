@@ -37,6 +37,11 @@ pub fn Window.overlap(self, other: Window) -> Window {
   }
 }
 
+// A key to sort by. Windows with no year are ordered by their month and day.
+pub fn Window.date_order(self) -> (Int, Int, Int, Int) {
+  (@span.first, @span.last, @months.first, @days.first)
+}
+
 pub spec fn Window.includes(self, other: Window) -> Bool {
   @span.first <= other.span.first and other.span.last <= @span.last and every day: Day {
     if other.has(day) { @has(day) }

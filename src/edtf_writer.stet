@@ -1,0 +1,157 @@
+// Writes dates as EDTF text. Each entry is read back by the real reader, and a proved check decides
+// whether it's used.
+import ./calendar { Day, dawn, dusk }
+import ./date { Alternative, Date, Doubt, Field, Mark, is_in }
+import ./edtf_reader
+import ./name
+import ./outline { Outline }
+import ./vocabulary { Vocabulary }
+import ./window { Range, Window, all_days, all_months, all_time, only }
+
+pub data Writing {
+  text: Text,
+
+  // Every day that the text admits, with the marks of doubt that it gives them.
+  admitted: Date,
+
+  // The days that the text admits and the description doesn't, or none if the text is exact.
+  extra: Date?,
+}
+
+pub fn write_date(date: Date) -> Writing {
+  var entries = List<Entry>(), widened = List<Window>()
+  for each in date.alternatives {
+    (mine, is_exact) = checked_entries(each)
+
+    // These are kept from overlapping, so that a day isn't cut out of many of them below.
+    if not is_exact { widened += window.subtract(admitted_by(mine).windows(), widened) }
+    entries += mine
+  }
+
+  entries.sort_by(entry => (entry.days.alternatives[0].window.date_order(), entry.text[..]))
+  entries.dedup()
+  list = entries.map(entry => entry.text).join(",")
+  Writing {
+    text: if entries.size == 1 and not list.contains("..") { list } else { "[{list}]" },
+    admitted: admitted_by(entries),
+    extra: Date.of_days(window.subtract(widened, date.windows())),
+  }
+}
+
+// A plain form or a range, and what it's read as.
+data Entry { text: Text, days: Date }
+
+fn Entry.new(take text: Text) -> Entry {
+  reading = edtf_reader.read_text("[{text}]", Vocabulary.new()) catch _ {
+    panic("an entry was written that can't be read")
+  }
+
+  :date(days) = reading else panic("a text in brackets is a date")
+  Entry { text, days }
+}
+
+fn admitted_by(entries: [Entry]) -> Date {
+  Date.one_of(entries.map(entry => entry.days)) catch _ { panic("an alternative has an entry") }
+}
+
+// Also returns whether the entries add no day to the alternative.
+fn checked_entries(alternative: Alternative) -> (List<Entry>, Bool) {
+  marks = Set.of(alternative.marks.map(mark => Mark { ..mark, doubt: as_written(mark.doubt) }))
+  given = date.of_windows([(alternative.window, marks)])
+  entries = texts_for(alternative.window, marks).map(text => Entry(text))
+  admitted = admitted_by(entries)
+  if not admitted.stands_for(given) { panic("a text lost a day or a doubt") }
+  (entries, admitted.without(given) is none)
+}
+
+// EDTF has no mark for inferred.
+fn as_written(doubt: Doubt) -> Doubt { if doubt == :inferred { :uncertain } else { doubt } }
+
+// The window has to be trimmed.
+fn texts_for(days: Window, marks: Set<Mark>) -> List<Text> {
+  if plain_form(days) is some(form) { return [form.text(marks)] }
+  if days.span == all_time { return [Form { year: "XXXX" }.text(marks)] }
+  [range_text(days, marks)]
+}
+
+// A plain form. A month or a day that's none isn't known.
+data Form { year: Text, month: Int? = none, day: Int? = none }
+
+// Only one form can have just these days: the smallest that has them all.
+fn plain_form(days: Window) -> Form? {
+  (year, span) = try years_around(days.span)
+  outline = Outline.of(days)
+  (month, day) = (outline.only_month(), outline.only_day())
+  smallest =
+    Window { span, months: month.map(only) else all_months, days: day.map(only) else all_days }
+  if smallest.count() == days.count() { Form { year, month, day } } else { none }
+}
+
+// The year with the fewest Xs that has all of the span, and all the time that it stands for.
+fn years_around(span: Range) -> (Text, Range)? {
+  if span == all_time { return ("XXXX", all_time) }
+  if span.first == dawn or span.last == dusk { return none }
+  (first, last) = (calendar.year_at(span.first), calendar.year_at(span.last))
+  if first == last { return (year_text(first), name.years_span(first, last)) }
+
+  for unknown in 1..=3 {
+    size = 10.pow(unknown)
+    lowest = if first < 0 { -(-first / size * size + size - 1) } else { first / size * size }
+    if last < lowest + size and -9999 <= lowest <= 9999 {
+      text = year_text(lowest)
+      known = text[..text.size - unknown]
+      return (known + "X".repeat(unknown), name.years_span(lowest, lowest + size - 1))
+    }
+  }
+
+  none
+}
+
+fn year_text(year: Int) -> Text {
+  if year.abs() > 9999 { return "Y{year}" }
+  "{if year < 0 { "-" } else { "" }}{year.abs().zero_pad(4)}"
+}
+
+// From the window's first day to its last.
+fn range_text(days: Window, marks: Set<Mark>) -> Text {
+  outline = Outline.of(days)
+  first = outline.first_day().map(day => limit(day, day.day == 1, 1).text(marks))
+  last = outline.last_day().map(day => {
+    limit(day, day.day == calendar.month_length(day.year, day.month), 12).text(marks)
+  })
+
+  "{first else ""}..{last else ""}"
+}
+
+// A limit leaves off a day that's at the edge of its month, and then a month at that of its year.
+fn limit(day: Day, is_edge_day: Bool, edge_month: Int) -> Form {
+  Form {
+    year: year_text(day.year),
+    month: if is_edge_day and day.month == edge_month { none } else { day.month },
+    day: if is_edge_day { none } else { day.day },
+  }
+}
+
+fn Form.text(self, marks: Set<Mark>) -> Text {
+  (month_sign, day_sign) = (sign_on(:month, marks), sign_on(:day, marks))
+  has_day = @day is not none or day_sign != ""
+  has_month = has_day or @month is not none or month_sign != ""
+
+  var text = "{sign_on(:year, marks)}{@year}"
+  if has_month { text.add("-{month_sign}{two_digits(@month)}") }
+  if has_day { text.add("-{day_sign}{two_digits(@day)}") }
+  text + sign_on(:whole, marks)
+}
+
+fn two_digits(number: Int?) -> Text { number?.zero_pad(2) else "XX" }
+
+fn sign_on(field: Field, marks: Set<Mark>) -> Text {
+  sign(marks.has(Mark { doubt: :uncertain, field }), marks.has(Mark { doubt: :approximate, field }))
+}
+
+table sign(is_uncertain: Bool, is_approximate: Bool) -> Str {
+  false | false => ""
+  true  | false => "?"
+  false | true  => "~"
+  true  | true  => "%"
+}

@@ -1,0 +1,106 @@
+import circa { Date, Style, Vocabulary, read_edtf, write_edtf }
+
+const thirds = Vocabulary.thirds()
+
+fn years(first: Int, last: Int) -> Date { Date.between(Date(first), Date(last)) }
+
+// The text of a date that's written with no extra time.
+fn exact(date: Date) -> Text {
+  writing = write_edtf(date)
+  expect writing.extra is none
+  writing.text
+}
+
+fn rewritten(text: Str, words: Vocabulary = thirds) -> Text {
+  :date(date) = read_edtf(text, words) else panic("{text} was read as a period")
+  exact(date)
+}
+
+test "a plain form is written back as it came" {
+  text = each(
+    "1923",
+    "1923-03",
+    "1923-03-05",
+    "192X",
+    "192X-03",
+    "1923-XX-05",
+    "XXXX-03",
+    "19XX",
+    "1XXX",
+    "XXXX",
+    "XXXX-XX-31",
+    "0000",
+    "000X",
+    "-000X",
+    "-0043",
+    "-004X",
+    "-9XXX",
+    "9XXX",
+    "Y10000",
+    "Y-170000",
+    "1850~",
+    "1923%",
+    "1923-03-?05",
+  )
+  expect rewritten(text) == text
+}
+
+test "an alternative is the shortest plain form that has its days, however it was built" {
+  expect rewritten("1923-XX-XX") == "1923" and rewritten("[1920..1929]") == "192X"
+  expect rewritten("[1923-02-01..1923-02-28]") == "1923-02"
+  expect exact(Date(day: 31).narrowed_to(Date.between(Date(1923, 2), Date(1923, 4))))
+    == "1923-03-31"
+
+  leap_day = Date(month: 2, day: 29)
+  expect exact(leap_day.narrowed_to(years(1897, 1907))) == "1904-02-29"
+  expect exact(leap_day.narrowed_to(years(1897, 1911))) == "190X-02-29"
+}
+
+test "or else a range, with the coarsest limits that fit" {
+  expect rewritten("[1927-01-01..1929-12]") == "[1927..1929]"
+  expect rewritten("[190X..191X]") == "[1900..1919]"
+  expect rewritten("[1924-01-01..1924-02-28]") == "[1924..1924-02-28]"
+  expect rewritten("[1923-01-31..1923-12-01]") == "[1923-01-31..1923-12-01]"
+  expect exact(Date.after(Date(1923, 2))) == "[1923-03..]"
+  expect exact(years(-5, 4)) == "[-0005..0004]" and exact(years(-9, -1)) == "[-0009..-0001]"
+  expect exact(years(10_000, 10_009)) == "[Y10000..Y10009]"
+  expect exact(years(0, 9999)) == "[0000..9999]"
+
+  var words = Vocabulary.thirds()
+  words.define("winter", :season, 12, 2)
+  expect rewritten("1923-24", words) == "[1923-12..1924-02]"
+}
+
+test "alternatives go in date order, with no repeats" {
+  expect rewritten("[1923?, 1921, 1921]") == "[1921,1923?]"
+  expect rewritten("[1923,1923..1923]") == "1923"
+  expect rewritten("[1923?,1923,1923?,-0001,-0010]") == "[-0010,-0001,1923,1923?]"
+  expect rewritten("[1850,XXXX-06,XXXX-03,..1899]") == "[..1899,XXXX-03,XXXX-06,1850]"
+  expect exact(Date.one_of([Date(1923).marked(:inferred), Date(1923).marked(:uncertain)]))
+    == "1923?"
+}
+
+test "a field's mark goes before it, even if it isn't known" {
+  expect rewritten("1923-03?-05") == "?1923-?03-05"
+  expect exact(Date(1923).marked(:uncertain, :day)) == "1923-XX-?XX"
+  expect exact(Date(month: 3).marked(:approximate, :year).marked(:uncertain)) == "~XXXX-03?"
+  expect exact(Date(-43).marked(:inferred, :year).marked(:approximate, :year)) == "%-0043"
+}
+
+test "a range has its marks on each limit, and inferred is written as uncertain" {
+  text = exact(Date.before(Date(1912)).marked(:inferred))
+  expect text == "[..1911?]"
+  expect read_edtf(text, thirds) is :date(back)
+    and Style { words: thirds }.describe(back).text == "possibly 1911 or earlier"
+  expect exact(Date.between(Date(1931, 6, 10), Date(1931, 8)).marked(:approximate))
+    == "[1931-06-10~..1931-08~]"
+  expect exact(years(1921, 1925).marked(:uncertain, :month)) == "[1921-?XX..1925-?XX]"
+}
+
+test "a day that a text adds is extra, unless another alternative has it" {
+  march = Date(month: 3).narrowed_to(years(1700, 1901))
+  writing = write_edtf(march)
+  expect writing.text == "[1700-03..1901-03]" and writing.extra?.day_count() == 67_182
+  expect write_edtf(Date.one_of([march, Date(1800)])).extra?.day_count() == 67_182 - 334
+  expect exact(Date.one_of([march, years(1700, 1901)])) == "[1700..1901,1700-03..1901-03]"
+}
