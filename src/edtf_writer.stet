@@ -8,6 +8,9 @@ import ./outline { Outline }
 import ./vocabulary { Vocabulary }
 import ./window { Range, Window, all_days, all_months, all_time, only }
 
+// An alternative whose first and last years are further apart is widened, and not listed out.
+const max_years_apart = 200
+
 pub data Writing {
   text: Text,
 
@@ -70,8 +73,32 @@ fn as_written(doubt: Doubt) -> Doubt { if doubt == :inferred { :uncertain } else
 // The window has to be trimmed.
 fn texts_for(days: Window, marks: Set<Mark>) -> List<Text> {
   if plain_form(days) is some(form) { return [form.text(marks)] }
-  if days.span == all_time { return [Form { year: "XXXX" }.text(marks)] }
-  [range_text(days, marks)]
+  is_unbroken = days.count() == Window { span: days.span }.count()
+  if is_unbroken or is_too_long_to_list(days.span) { return [range_text(days, marks)] }
+  window.trim_all(slices(days).map(slice => days.overlap(slice)))
+    .flat_map(piece => texts_for(piece, marks))
+}
+
+// With no year at all, a list needs only months and days.
+fn is_too_long_to_list(span: Range) -> Bool {
+  if span.first == dawn or span.last == dusk { return span != all_time }
+  calendar.year_at(span.last) - calendar.year_at(span.first) > max_years_apart
+}
+
+// Where to cut a window that's listed out: into years, and then months. A month of a known year is
+// unbroken, so only a window with no year is cut into days.
+fn slices(days: Window) -> List<Window> {
+  has_no_year = days.span == all_time
+  if has_no_year and (days.months == all_months or days.months.is_single()) {
+    return List.filled_by(31, at => Window { days: only(at + 1) })
+  }
+
+  (first, last) = (calendar.year_at(days.span.first), calendar.year_at(days.span.last))
+  if has_no_year or first == last {
+    return List.filled_by(12, at => Window { months: only(at + 1) })
+  }
+
+  List.filled_by(last - first + 1, at => Window { span: name.years_span(first + at, first + at) })
 }
 
 // A plain form. A month or a day that's none isn't known.

@@ -1,4 +1,4 @@
-import circa { Date, Style, Vocabulary, read_edtf, write_edtf }
+import circa { Date, Day, Style, Vocabulary, read_edtf, write_edtf }
 
 const thirds = Vocabulary.thirds()
 
@@ -95,6 +95,47 @@ test "a range has its marks on each limit, and inferred is written as uncertain"
   expect exact(Date.between(Date(1931, 6, 10), Date(1931, 8)).marked(:approximate))
     == "[1931-06-10~..1931-08~]"
   expect exact(years(1921, 1925).marked(:uncertain, :month)) == "[1921-?XX..1925-?XX]"
+}
+
+test "an alternative that's no plain form or range is listed out" {
+  expect exact(Date(month: 3).narrowed_to(years(1927, 1929))) == "[1927-03,1928-03,1929-03]"
+  expect exact(Date(day: 5).narrowed_to(Date.between(Date(1922, 11), Date(1923))).marked(:inferred))
+    == "[1922-11-05?,1922-12-05?,1923-XX-05?]"
+  expect exact(Date.one_of([Date(month: 3).narrowed_to(years(1927, 1929)), years(1928, 1928)]))
+    == "[1927-03,1928,1928-03,1929-03]"
+}
+
+test "but widened if it has one open end, or its years are more than 200 apart" {
+  listed = List.filled_by(201, at => "{1701 + at}-03").join(",")
+  expect exact(Date(month: 3).narrowed_to(years(1701, 1901))) == "[{listed}]"
+  expect write_edtf(Date(day: 5).narrowed_to(Date.before(Date(1900)))).text == "[..1899-12-05]"
+
+  writing = write_edtf(Date(month: 3).narrowed_to(Date.after(Date(1923))))
+  expect writing.text == "[1924-03..]"
+  extra = writing.extra else panic("a widened date has extra time")
+  expect extra.earliest() == Day.of(1924, 4, 1) and extra.latest() is none
+  day = Day { year: each(1924, 1925, 999_999), month: each(1..=12), day: each(1, 28) }
+  expect extra.allows(day) == (day.month > 3 or (day.month < 3 and day.year > 1924))
+}
+
+test "an answer's admitted and extra dates are written too, with or without a year" {
+  var words = Vocabulary.thirds()
+  words.define("summer", :season, 6, 8)
+  style = Style { words }
+  months = Date.one_of([Date(month: 6), Date(month: 8)])
+  summer = Style { words, max_names: 1 }.describe(months)
+  expect exact(summer.admitted) == "[XXXX-06,XXXX-07,XXXX-08]"
+  expect summer.extra is some(july) and exact(july) == "XXXX-07"
+
+  summers = Style { words, max_names: 1 }.describe(months.narrowed_to(years(1927, 1929)))
+  expect exact(summers.admitted) == "[1927-06..1927-08,1928-06..1928-08,1929-06..1929-08]"
+
+  late = style.describe(Date.one_of(List.filled_by(8, at => Date(month: 2, day: 21 + at) catch _ {
+    panic("February has 28 days")
+  })))
+
+  expect exact(late.admitted) == "[{List.filled_by(9, at => "XXXX-02-{21 + at}").join(",")}]"
+  expect late.extra is some(leap_day) and exact(leap_day) == "XXXX-02-29"
 }
 
 test "a day that a text adds is extra, unless another alternative has it" {
