@@ -1,6 +1,7 @@
 // Reads a catalog's EDTF text. Dates are built only by the calls that a caller would make, so they
 // are worded, sorted and refused in the same way.
 import scan { Scanner }
+import ./calendar { max_year }
 import ./date { Date, DateError, Doubt, Field, Mark }
 import ./style
 import ./vocabulary { Vocabulary }
@@ -175,14 +176,25 @@ fn read_number(edit scanner: Scanner, problem: ReadProblem) -> Number fails Read
   Number { value, offset }
 }
 
+// A caller can't name the year after max_year, but can say "after max_year", which is written so.
 fn Form.not_before(self, words: Vocabulary) -> Date fails ReadError {
-  limit = @date(words)
-  Date.not_before(limit) catch error { fail impossible(error, @offset) }
+  is_past = @is_all_of(max_year + 1)
+  limit = Form { ..self, years: if is_past { only(max_year) } else { @years } }.date(words)
+  (if is_past { Date.after(limit) } else { Date.not_before(limit) }) catch error {
+    fail impossible(error, @offset)
+  }
 }
 
 fn Form.not_after(self, words: Vocabulary) -> Date fails ReadError {
-  limit = @date(words)
-  Date.not_after(limit) catch error { fail impossible(error, @offset) }
+  is_past = @is_all_of(-max_year - 1)
+  limit = Form { ..self, years: if is_past { only(-max_year) } else { @years } }.date(words)
+  (if is_past { Date.before(limit) } else { Date.not_after(limit) }) catch error {
+    fail impossible(error, @offset)
+  }
+}
+
+fn Form.is_all_of(self, year: Int) -> Bool {
+  @only_year() == year and @month?.value is none and @day?.value is none
 }
 
 fn Form.date(self, words: Vocabulary) -> Date fails ReadError {

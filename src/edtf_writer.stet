@@ -1,6 +1,6 @@
 // Writes dates as EDTF text. Each entry is read back by the real reader, and a proved check decides
 // whether it's used.
-import ./calendar { Day, dawn, dusk }
+import ./calendar { Day, dawn, dusk, max_year }
 import ./date { Alternative, Date, Doubt, Field, Mark, is_in }
 import ./edtf_reader
 import ./name
@@ -61,7 +61,7 @@ fn admitted_by(entries: [Entry]) -> Date {
 fn checked_entries(alternative: Alternative) -> (List<Entry>, Bool) {
   marks = Set.of(alternative.marks.map(mark => Mark { ..mark, doubt: as_written(mark.doubt) }))
   given = date.of_windows([(alternative.window, marks)])
-  entries = texts_for(alternative.window, marks).map(text => Entry(text))
+  entries = texts_for(readable(alternative.window), marks).map(text => Entry(text))
   admitted = admitted_by(entries)
   if not admitted.stands_for(given) { panic("a text lost a day or a doubt") }
   (entries, admitted.without(given) is none)
@@ -69,6 +69,20 @@ fn checked_entries(alternative: Alternative) -> (List<Entry>, Bool) {
 
 // EDTF has no mark for inferred.
 fn as_written(doubt: Doubt) -> Doubt { if doubt == :inferred { :uncertain } else { doubt } }
+
+// A bound or an answer can reach past the years that the reader takes. All that can be said of that
+// time is that it's before or after them, so the window gets an open end there.
+fn readable(days: Window) -> Window {
+  years = name.years_span(-max_year, max_year)
+  Range { first, last } = days.span
+  if (first == dawn or years.has(first)) and (last == dusk or years.has(last)) { return days }
+  span = Range {
+    first: if first < years.first { dawn } else { min(first, years.last + 1) },
+    last: if last > years.last { dusk } else { max(last, years.first - 1) },
+  }
+
+  Window { span }
+}
 
 // The window has to be trimmed.
 fn texts_for(days: Window, marks: Set<Mark>) -> List<Text> {

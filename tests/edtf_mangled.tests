@@ -33,6 +33,12 @@ fn date_by_hand(text: Str) -> Date {
   for alternative in list.split(',') {
     dates.push(match alternative.trim_chars(" ").cut_text("..") {
       (form, none) => form_by_hand(form)
+      ("", some(last)) if is_whole_year(last, "Y-1000000") => {
+        Date.before(form_by_hand(last.replace("1000000", "999999")))
+      }
+      (first, some("")) if is_whole_year(first, "Y1000000") => {
+        Date.after(form_by_hand(first.replace("1000000", "999999")))
+      }
       ("", some(last)) => Date.not_after(form_by_hand(last))
       (first, some("")) => Date.not_before(form_by_hand(first))
       (first, some(last)) => Date.between(form_by_hand(first), form_by_hand(last))
@@ -40,6 +46,10 @@ fn date_by_hand(text: Str) -> Date {
   }
 
   Date.one_of(dates)
+}
+
+fn is_whole_year(text: Str, year: Str) -> Bool {
+  text.replace("?", "").replace("~", "").replace("%", "").replace("-XX", "") == year
 }
 
 table doubts_of(sign: u8?) -> List<Doubt> {
@@ -151,6 +161,7 @@ const texts: List<Text> = [
   "../1923-?03",
   "[1927..1929]/1929-03?",
   "1923/..",
+  "[..Y-1000000?,Y1000000-XX..]",
   "[1920..]/[..1920,XXXX-XX-05]",
   "/",
 ]

@@ -1,4 +1,4 @@
-import circa { Date, Day, Style, Vocabulary, read_edtf, write_edtf }
+import circa { Date, Day, ReadError, Style, Vocabulary, read_edtf, write_edtf }
 
 const thirds = Vocabulary.thirds()
 
@@ -144,4 +144,33 @@ test "a day that a text adds is extra, unless another alternative has it" {
   expect writing.text == "[1700-03..1901-03]" and writing.extra?.day_count() == 67_182
   expect write_edtf(Date.one_of([march, Date(1800)])).extra?.day_count() == 67_182 - 334
   expect exact(Date.one_of([march, years(1700, 1901)])) == "[1700..1901,1700-03..1901-03]"
+}
+
+test "what's just beyond the last year or the first is written exactly, and reads back" {
+  after = Date.after(Date(999_999)).marked(:uncertain, :day)
+  expect exact(after) == "[Y1000000-XX-?XX..]" and read_edtf(exact(after), thirds) == :date(after)
+  before = Date.before(Date(-999_999))
+  expect exact(before) == "[..Y-1000000]" and read_edtf(exact(before), thirds) == :date(before)
+  expect read_edtf(
+    each(
+      "[Y1000001..]",
+      "[Y1000000-02..]",
+      "[..Y1000000]",
+      "[Y1000000..Y1000000]",
+      "[Y-1000000..]",
+    ),
+    thirds,
+  ) fails ReadError { problem: :impossible(:year_out_of_range(_)), .. }
+}
+
+test "any other end in a year that can't be read is left open, and that's reported" {
+  wording = Style { words: thirds }.describe(years(999_967, 999_999))
+  writing = write_edtf(wording.admitted)
+  expect wording.text == "the late 10000th century" and writing.text == "[Y999967..]"
+  expect writing.extra is some(extra) and extra.earliest() == Day.of(1_000_001, 1, 1)
+  expect wording.extra is some(last_year) and write_edtf(last_year).text == "[Y1000000..]"
+
+  march = write_edtf(Date(month: 3).narrowed_to(Date.before(Date(-999_999))))
+  expect march.text == "[..Y-1000000]"
+  expect march.extra is some(added) and added.latest() == Day.of(-1_000_000, 12, 31)
 }
