@@ -35,6 +35,7 @@ pub type Reading = edtf_reader.Reading
 pub type ReadError = edtf_reader.ReadError
 pub type ReadProblem = edtf_reader.ReadProblem
 pub type Writing = edtf_writer.Writing
+pub type PeriodWriting = edtf_writer.PeriodWriting
 
 // Converts a year BC to this package's numbering, in which 1 BC is year 0.
 pub fn bc(year: Int) -> Int {
@@ -50,3 +51,8 @@ pub fn read_edtf(text: Str, words: Vocabulary) -> Reading fails ReadError {
 
 // Writes a date as text that read_edtf reads back, with any vocabulary.
 pub fn write_edtf(date: Date) -> Writing { edtf_writer.write_date(date) }
+
+// Fails with :contradiction if the period would have to end before it starts.
+pub fn write_edtf_period(start: Date, end: Date) -> PeriodWriting fails DateError {
+  edtf_writer.write_period(start, end)
+}

@@ -1,10 +1,12 @@
 // Writes dates as EDTF text. Each entry is read back by the real reader, and a proved check decides
 // whether it's used.
 import ./calendar { Day, dawn, dusk, max_year }
-import ./date { Alternative, Date, Doubt, Field, Mark, is_in }
+import ./date { Alternative, Date, DateError, Doubt, Field, Mark, is_in }
 import ./edtf_reader
 import ./name
 import ./outline { Outline }
+import ./pairing { since, until }
+import ./style { EndWording }
 import ./vocabulary { Vocabulary }
 import ./window { Range, Window, all_days, all_months, all_time, only }
 
@@ -39,6 +41,27 @@ pub fn write_date(date: Date) -> Writing {
     admitted: admitted_by(entries),
     extra: Date.of_days(window.subtract(widened, date.windows())),
   }
+}
+
+pub data PeriodWriting { text: Text, start: EndWording, end: EndWording }
+
+pub fn write_period(start: Date, end: Date) -> PeriodWriting fails DateError {
+  style.check_period(start, end)
+  (from, to) = (write_date(start), write_date(end))
+  PeriodWriting {
+    text: "{from.text}/{to.text}",
+    start: from.as_end(start, possible: until(end), allowed: until(to.admitted)),
+    end: to.as_end(end, possible: since(start), allowed: since(from.admitted)),
+  }
+}
+
+// The other end keeps this one to the possible days as it was given, and to the allowed days as
+// it's written. Those differ only if it was left open, as `readable` does.
+fn Writing.as_end(self, given: Date, possible: Range, allowed: Range) -> EndWording {
+  ruled_out = window.subtract(given.windows(), [Window { span: possible }])
+  unwanted = (@extra?.windows() else []) + ruled_out
+  extra = window.trim_all(unwanted.map(days => days.overlap(Window { span: allowed })))
+  EndWording { text: @text, admitted: @admitted, extra: Date.of_days(extra) }
 }
 
 // A plain form or a range, and what it's read as.

@@ -1,4 +1,4 @@
-import circa { Date, Day, ReadError, Style, Vocabulary, read_edtf, write_edtf }
+import circa { Date, Day, ReadError, Style, Vocabulary, read_edtf, write_edtf, write_edtf_period }
 
 const thirds = Vocabulary.thirds()
 
@@ -173,4 +173,34 @@ test "any other end in a year that can't be read is left open, and that's report
   march = write_edtf(Date(month: 3).narrowed_to(Date.before(Date(-999_999))))
   expect march.text == "[..Y-1000000]"
   expect march.extra is some(added) and added.latest() == Day.of(-1_000_000, 12, 31)
+}
+
+fn rewritten_period(text: Str) -> Text {
+  :period(start, end) = read_edtf(text, thirds) else panic("{text} was read as a date")
+  writing = write_edtf_period(start, end)
+  expect writing.start.extra is none and writing.end.extra is none
+  writing.text
+}
+
+test "a period has both ends as they were given, and is refused if its wording would be" {
+  text = each("[1927..1929]/1931-03?", "[1920,1930]/1925?", "1923/1923", "XXXX-09/XXXX-03")
+  expect rewritten_period(text) == text
+  expect rewritten_period(each("1923/", "1923/..")) == "1923/XXXX"
+  expect write_edtf_period(Date(1925), Date(1923)) fails :contradiction
+}
+
+test "an end's extra time is only the days on which the other end lets it fall" {
+  march = Date(month: 3).narrowed_to(Date.after(Date(1923)))
+  writing = write_edtf_period(march, Date(1924))
+  expect writing.text == "[1924-03..]/1924" and writing.end.extra is none
+  expect writing.start.extra is some(extra) and exact(extra) == "[1924-04..1924]"
+  expect write_edtf_period(march, Date(1924, 3)).start.extra is none
+  expect write_edtf_period(Date(1900), march).end.extra is some(late) and late.latest() is none
+}
+
+test "so an end that's left open adds to the other" {
+  end = Style { words: thirds }.describe(years(999_967, 999_999)).admitted
+  writing = write_edtf_period(Date.not_before(Date(1923)), end)
+  expect writing.text == "[1923..]/[Y999967..]"
+  expect writing.start.extra is some(extra) and extra.earliest() == Day.of(1_000_001, 1, 1)
 }
