@@ -29,7 +29,10 @@ pub fn write_date(date: Date) -> Writing {
     (mine, is_exact) = checked_entries(each)
 
     // These are kept from overlapping, so that a day isn't cut out of many of them below.
-    if not is_exact { widened += window.subtract(admitted_by(mine).windows(), widened) }
+    if not is_exact {
+      widened += window.subtract(admitted_by(mine).windows(), widened)
+    }
+
     entries += mine
   }
 
@@ -91,7 +94,9 @@ fn checked_entries(alternative: Alternative) -> (List<Entry>, Bool) {
 }
 
 // EDTF has no mark for inferred.
-fn as_written(doubt: Doubt) -> Doubt { if doubt == :inferred { :uncertain } else { doubt } }
+fn as_written(doubt: Doubt) -> Doubt {
+  if doubt == :inferred { :uncertain } else { doubt }
+}
 
 // A bound or an answer can reach past the years that the reader takes. All that can be said of that
 // time is that it's before or after them, so the window gets an open end there.
@@ -146,8 +151,12 @@ fn plain_form(days: Window) -> Form? {
   (year, span) = try years_around(days.span)
   outline = Outline.of(days)
   (month, day) = (outline.only_month(), outline.only_day())
-  smallest =
-    Window { span, months: month.map(only) else all_months, days: day.map(only) else all_days }
+  smallest = Window {
+    span,
+    months: month.map(only) else all_months,
+    days: day.map(only) else all_days,
+  }
+
   if smallest.count() == days.count() { Form { year, month, day } } else { none }
 }
 
