@@ -213,6 +213,8 @@ fn distinct(alternatives: [Alternative]) -> List<Alternative> {
 
   var kept = List<Alternative>(), places = Map<Window, List<Int>>()
   for each in alternatives {
+    invariant every _, same_days in places { same_days.all(at => 0 <= at < kept.size) }
+
     edit same_days = places.get_or_insert(each.window, [])
     if not same_days.any(at => kept[at] == each) {
       same_days.push(kept.size)

@@ -54,11 +54,17 @@ const any_digits = ascii_set("0123456789X")
 const seasons: List<Text> = ["spring", "summer", "autumn", "winter"]
 
 pub fn read_text(text: Str, words: Vocabulary) -> Reading fails ReadError {
+  claim never panics
+  claim terminates
+
   var scanner = scan.new(text)
   scanner.skip_while(space)
   reading = read_date_or_period(edit scanner, words)
   scanner.skip_while(space)
-  if not scanner.is_at_end() { fail ReadError { problem: :left_over, offset: scanner.offset() } }
+  if not scanner.is_at_end() {
+    fail ReadError { problem: :left_over, offset: scanner.offset() }
+  }
+
   reading
 }
 
@@ -83,6 +89,8 @@ fn read_date(edit scanner: Scanner, words: Vocabulary) -> Date fails ReadError {
 
   var alternatives = List<Date>()
   loop {
+    decreases scanner.remaining()
+
     scanner.skip_while(space)
     alternatives.push(read_alternative(edit scanner, words))
     scanner.skip_while(space)
@@ -95,6 +103,8 @@ fn read_date(edit scanner: Scanner, words: Vocabulary) -> Date fails ReadError {
 }
 
 fn read_alternative(edit scanner: Scanner, words: Vocabulary) -> Date fails ReadError {
+  claim scanner.remaining() <= old scanner.remaining()
+
   if scanner.eat("..") { return read_form(edit scanner).not_after(words) }
   first = read_form(edit scanner)
   if not scanner.eat("..") { return first.date(words) }
@@ -113,6 +123,8 @@ data Number { value: Int?, offset: Size }
 data Form { offset: Size, years: Range?, month: Number?, day: Number?, marks: List<Mark> }
 
 fn read_form(edit scanner: Scanner) -> Form fails ReadError {
+  claim scanner.remaining() <= old scanner.remaining()
+
   offset = scanner.offset()
   var marks = marks_on(read_doubts(edit scanner), [:year])
   years = read_years(edit scanner)
@@ -229,11 +241,11 @@ fn Form.season(self, word: Str, offset: Size, words: Vocabulary) -> Date fails R
   if @day is not none { fail ReadError { problem: :misplaced_season, offset } }
 
   months = words.season(word) else fail ReadError { problem: :undefined_season(word), offset }
-  {
-    first = Date(year, months.first)
-    last_year = if months.last < months.first { year + 1 } else { year }
-    Date.between(first, Date(last_year, months.last))
-  } catch error { fail impossible(error, @offset) }
+  if not (-max_year <= year <= max_year) { fail impossible(:year_out_of_range(year), @offset) }
+  last_year = if months.last < months.first { year + 1 } else { year }
+  Date.between(Date(year, months.first), Date(last_year, months.last)) catch error {
+    fail impossible(error, @offset)
+  }
 }
 
 fn impossible(error: DateError, offset: Size) -> ReadError {

@@ -6,9 +6,9 @@ import ./edtf_reader
 import ./name
 import ./outline { Outline }
 import ./pairing { since, until }
-import ./style { EndWording }
+import ./style { EndWording, can_end, can_start }
 import ./vocabulary { Vocabulary }
-import ./window { Range, Window, all_days, all_months, all_time, only }
+import ./window { Range, Window, all_days, all_months, all_time, any_has, only }
 
 // An alternative whose first and last years are further apart is widened, and not listed out.
 const max_years_apart = 200
@@ -24,20 +24,17 @@ pub data Writing {
 }
 
 pub fn write_date(date: Date) -> Writing {
-  var entries = List<Entry>(), widened = List<Window>()
-  for each in date.alternatives {
-    (mine, is_exact) = checked_entries(each)
-
-    // These are kept from overlapping, so that a day isn't cut out of many of them below.
-    if not is_exact {
-      widened += window.subtract(admitted_by(mine).windows(), widened)
-    }
-
-    entries += mine
+  claim keeps(result.admitted, date)
+  claim every day: Day {
+    is_in(result.extra, day) == (result.admitted.allows(day) and not date.allows(day))
   }
 
-  entries.sort_by(entry => (entry.days.alternatives[0].window.date_order(), entry.text[..]))
-  entries.dedup()
+  (unsorted, widened) = entries_for(date)
+  prove every day: Day, doubt: Doubt, field: Field {
+    if date.is_marked(day, doubt, field) { marks_day(unsorted, day, as_written(doubt), field) }
+  }
+
+  entries = in_date_order(unsorted)
   list = entries.map(entry => entry.text).join(",")
   Writing {
     text: if entries.size == 1 and not list.contains("..") { list } else { "[{list}]" },
@@ -46,9 +43,47 @@ pub fn write_date(date: Date) -> Writing {
   }
 }
 
+// Every day of the date is admitted, with its doubts. Inferred ones are uncertain.
+pub spec fn keeps(admitted: Date, date: Date) -> Bool {
+  every day: Day {
+    if date.allows(day) { admitted.allows(day) }
+  }
+    and every day: Day, doubt: Doubt, field: Field {
+      if date.is_marked(day, doubt, field) {
+        admitted.is_marked(day, if doubt == :inferred { :uncertain } else { doubt }, field)
+      }
+    }
+}
+
 pub data PeriodWriting { text: Text, start: EndWording, end: EndWording }
 
 pub fn write_period(start: Date, end: Date) -> PeriodWriting fails DateError {
+  claim every first: Day, last: Day {
+    if style.is_period(start, end, first, last) { succeeds }
+  }
+
+  claim if style.is_before(end.latest(), start.earliest()) { fails }
+  claim if succeeds {
+    keeps(result.start.admitted, start) and keeps(result.end.admitted, end)
+  }
+
+  // An end's extra time is where the text lets it fall and the description doesn't.
+  claim if succeeds {
+    every day: Day {
+      is_in(result.start.extra, day)
+        == (can_start(result.start.admitted, result.end.admitted, day)
+          and not can_start(start, end, day))
+    }
+  }
+
+  claim if succeeds {
+    every day: Day {
+      is_in(result.end.extra, day)
+        == (can_end(result.start.admitted, result.end.admitted, day)
+          and not can_end(start, end, day))
+    }
+  }
+
   style.check_period(start, end)
   (from, to) = (write_date(start), write_date(end))
   PeriodWriting {
@@ -79,12 +114,95 @@ fn Entry.new(take text: Text) -> Entry {
   Entry { text, days }
 }
 
+spec fn admits(entries: [Entry], day: Day) -> Bool { entries.any(each => each.days.allows(day)) }
+
+spec fn marks_day(entries: [Entry], day: Day, doubt: Doubt, field: Field) -> Bool {
+  entries.any(each => each.days.is_marked(day, doubt, field))
+}
+
+spec fn stand_for(entries: [Entry], alternative: Alternative) -> Bool {
+  every day: Day {
+    if alternative.window.has(day) { admits(entries, day) }
+  }
+    and every day: Day, mark: Mark {
+      if alternative.window.has(day) and alternative.marks.has(mark) {
+        marks_day(entries, day, as_written(mark.doubt), mark.field)
+      }
+    }
+}
+
 fn admitted_by(entries: [Entry]) -> Date {
+  claim every day: Day { result.allows(day) == admits(entries, day) }
+  claim every day: Day, doubt: Doubt, field: Field {
+    result.is_marked(day, doubt, field) == marks_day(entries, day, doubt, field)
+  }
+
   Date.one_of(entries.map(entry => entry.days)) catch _ { panic("an alternative has an entry") }
+}
+
+// Ties go by the text, so that repeats come together and the order of the description is ignored.
+fn in_date_order(take entries: List<Entry>) -> List<Entry> {
+  claim every day: Day { admits(result, day) == admits(old entries, day) }
+  claim every day: Day, doubt: Doubt, field: Field {
+    marks_day(result, day, doubt, field) == marks_day(old entries, day, doubt, field)
+  }
+
+  entries.sort_by(entry => (entry.days.alternatives[0].window.date_order(), entry.text[..]))
+  entries.dedup()
+  prove every each in old entries { entries.has(each) }
+  prove every each in old entries {
+    every day: Day, doubt: Doubt, field: Field {
+      if each.days.is_marked(day, doubt, field) { marks_day(entries, day, doubt, field) }
+    }
+  } by {
+    a_repeat_has_the_same_marks(entries, each)
+  }
+
+  entries
+}
+
+proof fn a_repeat_has_the_same_marks(entries: [Entry], repeat: Entry) {
+  require entries.has(repeat)
+
+  claim every day: Day, doubt: Doubt, field: Field {
+    if repeat.days.is_marked(day, doubt, field) { marks_day(entries, day, doubt, field) }
+  }
+}
+
+// Also returns the days of the entries that were widened, since only those can be extra.
+fn entries_for(date: Date) -> (List<Entry>, List<Window>) {
+  claim every each in date.alternatives { stand_for(result.0, each) }
+  claim every day: Day {
+    if not date.allows(day) { admits(result.0, day) == any_has(result.1, day) }
+  }
+
+  var entries = List<Entry>(), widened = List<Window>()
+  for done, each in date.alternatives {
+    invariant every at in 0..done { stand_for(entries, date.alternatives[at]) }
+    invariant every day: Day {
+      if not date.allows(day) { admits(entries, day) == any_has(widened, day) }
+    }
+
+    (mine, is_exact) = checked_entries(each)
+
+    // These are kept from overlapping, so that a day doesn't have to be cut out of many of them.
+    if not is_exact {
+      widened += window.subtract(admitted_by(mine).windows(), widened)
+    }
+
+    entries += mine
+  }
+
+  (entries, widened)
 }
 
 // Also returns whether the entries add no day to the alternative.
 fn checked_entries(alternative: Alternative) -> (List<Entry>, Bool) {
+  claim stand_for(result.0, alternative)
+  claim every day: Day {
+    if result.1 and admits(result.0, day) { alternative.window.has(day) }
+  }
+
   marks = Set.of(alternative.marks.map(mark => Mark { ..mark, doubt: as_written(mark.doubt) }))
   given = date.of_windows([(alternative.window, marks)])
   entries = texts_for(readable(alternative.window), marks).map(text => Entry(text))
@@ -117,6 +235,8 @@ fn texts_for(days: Window, marks: Set<Mark>) -> List<Text> {
   if plain_form(days) is some(form) { return [form.text(marks)] }
   is_unbroken = days.count() == Window { span: days.span }.count()
   if is_unbroken or is_too_long_to_list(days.span) { return [range_text(days, marks)] }
+
+  // allow(may-not-terminate): each cut is finer than the last, and a day's piece is a plain form.
   window.trim_all(slices(days).map(slice => days.overlap(slice)))
     .flat_map(piece => texts_for(piece, marks))
 }

@@ -1,7 +1,7 @@
 // The order of the keys that callers get, whatever style each is worded in.
 part of style
 
-spec fn is_before(a: Day?, b: Day?) -> Bool {
+pub spec fn is_before(a: Day?, b: Day?) -> Bool {
   a is some(first) and b is some(second) and first.position() < second.position()
 }
 

@@ -120,20 +120,26 @@ pub fn Style.describe_period(self, start: Date, end: Date) -> PeriodWording fail
 
 // Fails just when describe_period would, without the work of wording the period.
 internal fn check_period(start: Date, end: Date) fails DateError {
+  claim every first: Day, last: Day {
+    if is_period(start, end, first, last) { succeeds }
+  }
+
+  claim if is_before(end.latest(), start.earliest()) { fails }
+
   _ = no_later_than(start, end)
   _ = no_earlier_than(end, start)
 }
 
-spec fn is_period(start: Date, end: Date, first: Day, last: Day) -> Bool {
+pub spec fn is_period(start: Date, end: Date, first: Day, last: Day) -> Bool {
   start.allows(first) and end.allows(last) and first.position() <= last.position()
 }
 
 // An end's latest day is one that it allows, so some period does start on such a day.
-spec fn can_start(start: Date, end: Date, day: Day) -> Bool {
+pub spec fn can_start(start: Date, end: Date, day: Day) -> Bool {
   start.allows(day) and not (end.latest() is some(last) and last.position() < day.position())
 }
 
-spec fn can_end(start: Date, end: Date, day: Day) -> Bool {
+pub spec fn can_end(start: Date, end: Date, day: Day) -> Bool {
   end.allows(day) and not (start.earliest() is some(first) and day.position() < first.position())
 }
 
