@@ -177,12 +177,7 @@ fn entries_for(date: Date) -> (List<Entry>, List<Window>) {
   }
 
   var entries = List<Entry>(), widened = List<Window>()
-  for done, each in date.alternatives {
-    invariant every at in 0..done { stand_for(entries, date.alternatives[at]) }
-    invariant every day: Day {
-      if not date.allows(day) { admits(entries, day) == any_has(widened, day) }
-    }
-
+  for each in date.alternatives {
     (mine, is_exact) = checked_entries(each)
 
     // These are kept from overlapping, so that a day doesn't have to be cut out of many of them.
