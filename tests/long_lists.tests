@@ -1,6 +1,6 @@
 // The search has to give up in good time, whatever it's given. These runs take a few seconds at
 // most, and a fraction of a second in a built program, so it's the time limit that's tested.
-import circa { Date, Mode, Style, Vocabulary }
+import circa { Date, Mode, Style, Vocabulary, read_edtf, write_edtf }
 import random
 
 fn years(first: Int, count: Int) -> Date { Date.between(Date(first), Date(first + count)) }
@@ -58,4 +58,13 @@ test "hundreds of nested alternatives add nothing, and two names are still sure 
   wording = Style { words: Vocabulary.thirds() }.describe(Date.one_of(dates))
   expect wording.text == "possibly 1899 or earlier, or possibly March of an unknown year"
   expect wording.extra is none and wording.is_surely_tightest
+}
+
+test "thousands of alternatives are written and read back in good time" {
+  set_time_limit(30s)
+  var rng = random.new(0)
+  widened = Date(month: 3).narrowed_to(Date.after(Date(1990)))
+  writing = write_edtf(Date.one_of([scattered_list(5000, edit rng), widened]))
+  expect read_edtf(writing.text, Vocabulary.new()) == :date(writing.admitted)
+  expect writing.extra is some(extra) and extra.latest() is none
 }
