@@ -2,7 +2,7 @@
 Words partly known dates and periods in English, as in "the late 1920s" or "March of an unknown
 year", without inventing precision. You say what you know, and what words such as early and late
 mean. You get the tightest conventional phrase that covers it, a sort key, and any extra time that
-the phrase admits.
+the phrase admits. It also reads and writes the EDTF text that catalogs hold.
 
 Add it to a Stet program with `stet add PATH/TO/THIS/FOLDER local/circa`.
 
@@ -125,8 +125,74 @@ they overlap heavily, and from about a hundred where many lie within others. If 
 have been missed, `is_surely_tightest` is false, and every other rule still holds. With the default
 of 2, the search always finishes.
 
+## Reading and writing EDTF
+```stet
+import local/circa { Style, Vocabulary }
+
+fn label(text: Str, style: Style) -> Text {
+  match circa.read_edtf(text, style.words) {
+    :date(date) => style.describe(date).text
+    :period(start, end) => style.describe_period(start, end).text
+  }
+}
+
+fn main() {
+  style = Style { words: Vocabulary.thirds() }
+  Console.print(label("192X-03", style))  // March of an unknown year in the 1920s
+  Console.print(label("[1927..1929]/1931?", style))  // from the late 1920s to possibly 1931
+  Console.print(circa.write_edtf(circa.Date(1850).marked(:approximate)).text)  // 1850~
+}
+```
+
+| Form | Example | Its phrase, with `Vocabulary.thirds()` |
+|-|-|-|
+| A year, a month or a day | `1923`, `1923-03`, `1923-03-05` | 1923, March 1923, 5 March 1923 |
+| A year of four digits, perhaps with a minus | `0000`, `-0043` | 1 BC, 44 BC |
+| A longer year | `Y-170000` | 170001 BC |
+| A year's last digits unknown | `192X`, `19XX` | the 1920s, between 1900 and 1999 |
+| Any year at all | `XXXX-03` | March of an unknown year |
+| A whole month or day unknown | `1923-XX-05` | the 5th of an unknown month in 1923 |
+| Seasons 21 to 24 | `1923-24` | winter 1923–24, once you've defined winter |
+| Uncertain, approximate, both | `1923?`, `1850~`, `1923%` | possibly 1923, around 1850, possibly around 1923 |
+| A mark before a field | `1923-03-?05` | 5 March 1923 (day uncertain) |
+| A mark after an earlier field | `1923-03?-05` | 5 March 1923 (year uncertain, month uncertain) |
+| Alternatives | `[1921,1923?]` | 1921, or possibly 1923 |
+| Ranges, which need brackets | `[1927..1929]`, `[1923..]`, `[..1899]` | the late 1920s, 1923 or later, 1899 or earlier |
+| A period | `[1927..1929]/1931` | from the late 1920s to 1931 |
+| A period with an unknown end | `1923/`, `1923/..` | from 1923 to an unknown date |
+
+Some of these go beyond the standard. The rows above Alternatives are the plain forms. Seasons 21 to
+24 are those that you've defined as "spring", "summer", "autumn" and "winter". Each starts in the
+year given, which has to be known, and takes no day.
+
+**`circa.read_edtf(text, words)`** returns `:date(date)` or `:period(start, end)`. Spaces around the
+text or an alternative are ignored. Anything else fails with a `ReadError`, as does what you
+couldn't build by hand, or a period that couldn't be worded. Its `problem` says why, and its
+`offset`, from 0, says where. So `1923-02-29` prints as "the calendar has no such month or day, at
+offset 8".
+
+**`circa.write_edtf(date)`** takes any date, and returns `text`, `admitted` and `extra`, as a
+wording does. Each alternative is written in the first of these ways that has just its days:
+1. The shortest plain form, such as `192X`. Seasons aren't written by number.
+2. A range with the coarsest limits that fit, such as `[1931-06-10..1931-08]`.
+3. A list, such as `[1927-03,1928-03,1929-03]`. But if it has just one open end, or its first and
+   last years are more than 200 apart, it's widened to a range, such as `[1700-03..1901-03]`.
+
+Only that widening adds time, except that an end beyond the year 999,999 or -999,999 is left open.
+Alternatives go in date order, with no repeats. A mark on the whole date goes at the end, and one on
+a field goes before it, as in `1923-XX-?XX`. A range has its marks on each limit. Inferred is
+written as uncertain.
+
+**`circa.write_edtf_period(start, end)`** writes both ends as you gave them, and is refused when
+`describe_period` would be. It returns a `text`, and a `start` and an `end` like those of a period's
+wording, so a start isn't extra if it would come after every end.
+
+Reading takes about 1 µs for each alternative. Writing 5,000 usually takes under half a second, and
+took 2.4 s when each was listed out over 200 years.
+
 ## What's proved
-These hold for every call that returns. No proof reaches the text.
+These hold for every call that returns. No proof reaches the text of a phrase, or says what an EDTF
+text means.
 - A Date allows just the days that its fields, alternatives and narrowing say, and `marked`,
   `one_of` and `narrowed_to` lose no mark from a day that they keep.
 - `earliest()` and `latest()`, where there are any, are the first and last days that a date allows.
@@ -142,12 +208,19 @@ These hold for every call that returns. No proof reaches the text.
   before its start's `earliest()`.
 - Of any two dates or periods, in any styles, the one with the earlier earliest day has the smaller
   key. So does one that has certainly started, or ended, before the other's earliest day.
+- No text makes `read_edtf` panic or run forever.
+- The extra time of a written date, or of a written period's end, is exact in the same way as a
+  wording's, going by its `admitted`.
+- A period isn't refused by `write_edtf_period` if some start and end fit it, and is refused if its
+  end's `latest()` is before its start's `earliest()`.
 
 **Checked on every call,** by a check that's proved right. The call panics if it fails.
 - A phrase admits every day that a date allows, and every start and end that a period allows.
 - Each day of a date, and each possible start and end of a period, keeps its marks of doubt. An end
   whose phrase leaves out a day that it was given has the other end's marks too.
 - An exact phrase admits no other date or period.
+- What's written has every day of a date or of a period's ends in its `admitted`, with every doubt,
+  inferred as uncertain. That comes from reading back each plain form and range that's written.
 
 **Only tested.** Generated dates lie around 1900 and around 1 BC, and use two vocabularies.
 - That the English admits the days that `admitted` does, keeps every mark, has none that you didn't
@@ -167,6 +240,11 @@ These hold for every call that returns. No proof reaches the text.
 - That an answer is sure with one or two names, and for short lists.
 - The rest of the order of keys: the wider first, what goes just before "1922 or earlier", and dates
   with no year.
+- That an EDTF text is read whole, as the date or period that you'd build by hand, or else refused.
+  A separate model of the forms is compared on every one-character slip in a set of texts, and on
+  splices of them. A refusal's reason and place are tested by examples.
+- That a whole written text reads back as its `admitted`, gains no doubt or day unless it's widened,
+  and has the shortest forms. Their order and the places of their marks are tested by examples.
 - That the checks above never panic, and that a period's search comes to an end.
 - Day counts.
 - That long lists are worded in good time, and that narrowing a date again and again doesn't swell
