@@ -1,11 +1,11 @@
 # Notes
 
 ## Open questions about the spec
-- **How is a day outside the years -999,999 to 999,999 written?** An answer can have one: the late
-  10000th century ends in the year 1,000,000. Such a year can't be built by hand, so it can't be
-  read, and yet what's written has to read back and add no time. Here reading back wins. That end is
-  left open, as in `[Y999967..]`, and what this adds is reported as extra. `[Y1000000..]` and
-  `[..Y-1000000]` are read, since they're just after 999,999 and before -999,999.
+- **Which wins in exact mode, "years only" or rule 4?** "1923" admits days that 5 March 1923
+  doesn't, so they can't both hold. Here rule 4 wins. Where whole years would add time, an exact
+  phrase is the one that I'd get with the setting off. Where they add none, it gives years only.
+- **What does "sure" mean with years only?** Here rule 6 compares just the phrases that give years
+  only, so "1923" is sure for 5 March 1923. Otherwise most labels would need checking by hand.
 
 ## Rules that must always hold
 1. A phrase includes every date that my description allows.
@@ -23,6 +23,8 @@
     inferred coming back as uncertain. Any day that it adds is reported as extra.
 11. A text that's read is worded and sorted just as if I'd built it by hand.
 12. No text, however mangled, crashes the reader or is read only in part.
+13. A date or a period has the same key with years only, and a period is refused just as without it.
+14. A date that's already made of whole years is worded the same with years only, in any style.
 
 ## Other rules that a user would notice
 - Bounds are given only where no name reaches, so one name can be tighter than two: 1899 to 1902 is
@@ -72,3 +74,12 @@
   listed by its months, or else by its days.
 - Written alternatives are in the order that a phrase has them: by first day, and then by last. So
   those with no first day come first. Two with the same days and different marks aren't repeats.
+- An answer can have a day outside the years -999,999 to 999,999: the late 10000th century ends in
+  the year 1,000,000. In EDTF that end is left open, as in `[Y999967..]`, and what this adds is
+  reported as extra. `[Y1000000..]` and `[..Y-1000000]` are read, since they're just after 999,999
+  and before -999,999.
+- With years only, extra time is still measured from my description, so it has the rest of the year.
+  A doubt about a month or a day is kept, as in "1923 (day uncertain)".
+- With years only, a period's ends become whole years before one narrows the other. So a start of
+  1900 or August 1923, with an end of March 1923, is "from 1900 or 1923 to 1923". An answer that
+  brings back a ruled-out year like this isn't sure, since "from 1900 to 1923" is tighter.
