@@ -1,5 +1,6 @@
 // What the caller knows about a date: the days that it may be, and the doubts about them.
 import ./calendar { Day, dawn, dusk, max_year, position_of }
+import ./name
 import ./outline { Outline }
 import ./window { Range, Window, all_days, all_months, any_has, only }
 
@@ -304,6 +305,18 @@ pub fn Date.marked(self, doubt: Doubt, field: Field = :whole) -> Date {
   added = Set.of([Mark { doubt, field }])
   Date {
     alternatives: @alternatives.map(each => Alternative { ..each, marks: each.marks.union(added) }),
+  }
+}
+
+// Widens each alternative to the whole years from its first to its last, and keeps its marks. An
+// open end stays open, since dawn starts a year and dusk ends one.
+internal fn Date.in_whole_years(self) -> Date {
+  Date {
+    alternatives: @alternatives.map(each => {
+      Range { first, last } = each.window.span
+      span = name.years_span(calendar.year_at(first), calendar.year_at(last))
+      Alternative { ..each, window: Window { span } }
+    }),
   }
 }
 

@@ -25,6 +25,10 @@ pub data Style {
 
   // The most names that a conventional phrase may join with "or".
   max_names: NameCount = 2,
+
+  // Words each alternative as the whole years from its first to its last. An exact phrase does so
+  // only if that adds no time.
+  years_only: Bool = false,
 }
 
 pub data Wording {
@@ -61,7 +65,12 @@ pub fn Style.describe(self, date: Date) -> Wording {
   claim result.key == key.of_date(date)
   claim key.is_placed(result.key, date.span(), date.span())
 
-  Phrase { terms, admitted, extra, is_surely_tightest } = @phrase_for(date)
+  Phrase { terms, admitted, extra, is_surely_tightest } = if @years_only {
+    @phrase_in_years(date)
+  } else {
+    @phrase_for(date)
+  }
+
   text = english.phrase(terms, @words)
   Wording { text, key: key.of_date(date), admitted, extra, is_surely_tightest }
 }
@@ -77,6 +86,15 @@ fn Style.phrase_for(self, date: Date) -> Phrase {
   longer = checked(exact.exact_terms(date, @words), date, false)
   if longer.extra is not none { panic("an exact phrase admitted an extra day") }
   longer
+}
+
+// The extra time is still measured from the date as it was given.
+fn Style.phrase_in_years(self, date: Date) -> Phrase {
+  years = date.in_whole_years()
+  if @mode == :exact and years.without(date) is not none { return @phrase_for(date) }
+
+  phrase = @phrase_for(years)
+  checked(phrase.terms, date, not phrase.is_surely_tightest)
 }
 
 fn checked(take terms: List<Term>, date: Date, stopped_early: Bool) -> Phrase {
