@@ -19,7 +19,8 @@ pub data PeriodWording {
   start: EndWording,
   end: EndWording,
 
-  // False if the search stopped early, so that another pair of phrases may add less time.
+  // False if another pair of phrases may add less time, because the search stopped early or whole
+  // years brought back one that was ruled out.
   is_surely_tightest: Bool,
 }
 
@@ -83,6 +84,42 @@ pub fn Style.describe_period(self, start: Date, end: Date) -> PeriodWording fail
 
   claim if succeeds { key.is_placed(result.key, start.span(), end.span()) }
 
+  if @years_only {
+    wording = @period_in_years(start, end)
+    is_exact = wording.start.extra is none and wording.end.extra is none
+    if @mode == :conventional or is_exact { return wording }
+  }
+
+  @period_in_full(start, end)
+}
+
+// Only the phrases come from the whole years. The rest goes by the period as it was given.
+fn Style.period_in_years(self, start: Date, end: Date) -> PeriodWording fails DateError {
+  starts = no_later_than(start, end)
+  ends = no_earlier_than(end, start)
+  (start_years, end_years) = (start.in_whole_years(), end.in_whole_years())
+  PeriodWording { text, start: from, end: to, is_surely_tightest, .. } =
+    @period_in_full(start_years, end_years)
+  early = no_later_than(from.admitted, to.admitted).without(starts)
+  late = no_earlier_than(to.admitted, from.admitted).without(ends)
+
+  // Widening can bring back a year that the other end ruled out, which a tighter phrase would omit.
+  has_same_years = have_same_years(starts, no_later_than(start_years, end_years))
+    and have_same_years(ends, no_earlier_than(end_years, start_years))
+  PeriodWording {
+    text,
+    key: key.of_period(starts, ends),
+    is_surely_tightest: (early is none and late is none) or (is_surely_tightest and has_same_years),
+    start: EndWording { ..from, extra: early },
+    end: EndWording { ..to, extra: late },
+  }
+}
+
+fn have_same_years(a: Date, b: Date) -> Bool {
+  a.in_whole_years().windows() == b.in_whole_years().windows()
+}
+
+fn Style.period_in_full(self, start: Date, end: Date) -> PeriodWording fails DateError {
   // An alternative that's ruled out would have its end narrowed, unless it lies within another.
   given_start = start.merged_outside(pairing.until(end))
   given_end = end.merged_outside(pairing.since(start))

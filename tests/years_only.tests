@@ -1,4 +1,4 @@
-import circa { Date, Day, Style, Vocabulary, read_edtf }
+import circa { Date, Day, PeriodWording, Style, Vocabulary, read_edtf }
 
 const full = Style { words: Vocabulary.thirds() }
 const style = Style { ..full, years_only: true }
@@ -11,6 +11,11 @@ fn date_of(text: Str, words: Vocabulary = style.words) -> Date {
 
 fn say(text: Str, chosen: Style = style) -> Text {
   chosen.describe(date_of(text, chosen.words)).text
+}
+
+fn period(text: Str, chosen: Style = style) -> PeriodWording {
+  :period(start, end) = read_edtf(text, chosen.words) else panic("{text} was read as a date")
+  chosen.describe_period(start, end)
 }
 
 test "the setting is off unless it's asked for" { expect say("1923-03-05", full) == "5 March 1923" }
@@ -71,4 +76,40 @@ test "an exact phrase gives years only just where that adds no time" {
   expect say("[1921,1923-03]", exact) == say("[1921,1923-03]", Style { ..full, mode: :exact })
   expect say("[1923-01..1923-06?,1923-07..1923-12]", exact) == say("[1923?,1923]", full)
   expect say("[1923,1923-03]", exact) == "1923"
+}
+
+test "both ends of a period are given as years" {
+  expect period("1914-07-28/1918-11-11").text == "from 1914 to 1918"
+  expect period(each("1923-03/1923-08", "1923-03-05/1923-03-05")).text == "within 1923"
+  expect period("1850-03~/XXXX-03").text == "from around 1850 to an unknown date"
+}
+
+test "a period that runs backward within a year is still refused" {
+  expect each(style, exact).describe_period(Date(1923, 8), Date(1923, 3)) fails :contradiction
+}
+
+test "a period's key and extra time go by its months and days" {
+  war = period("1914-07-28/1918-11-11")
+  expect war.key == period("1914-07-28/1918-11-11", full).key and war.is_surely_tightest
+  expect war.start.text == "1914" and war.start.extra?.day_count() == 364
+  expect war.end.text == "1918" and war.end.extra?.day_count() == 364
+
+  // It was given all of 1923 to start in, but couldn't start after March.
+  expect period("1923/1923-03").start.extra?.earliest() == Day.of(1923, 4, 1)
+}
+
+test "a year that was ruled out can come back, and then the answer isn't sure" {
+  early = period("[1900,1923-08]/1923-03")
+  expect early.text == "from 1900 or 1923 to 1923" and not early.is_surely_tightest
+
+  late = period("1923-08/[1923-03,1950]")
+  expect late.text == "from 1923 to 1923 or 1950" and not late.is_surely_tightest
+  expect period("[1900,1924-08]/1923-03").is_surely_tightest
+}
+
+test "an exact period gives years only just where that adds no time" {
+  expect period("1914-07-28/1918", exact).text == "from 28 July 1914 to 1918"
+  expect period("1914/1918-11-11", exact).text == "from 1914 to 11 November 1918"
+  expect period("[1921,1930-03]/[1900-05..1925]", exact).text
+    == period("[1921,1930]/[1900..1925]", Style { ..full, mode: :exact }).text
 }
