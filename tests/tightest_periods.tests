@@ -2,7 +2,7 @@
 import circa { Date, Style }
 import ./conventional { Alternative, alternatives_of }
 import ./day_set { DaySet, since, size_of_period, until }
-import ./reader { Dialect, Span }
+import ./reader { Clause, Dialect, Fields, Span }
 import ./repeats { growing_lists }
 import ./samples { Piece, Sample, World, crowded_pieces, dialect }
 
@@ -83,4 +83,36 @@ test "nor where some alternatives lie within others" {
   other = growing_lists(3, 0, world, u64(seed))[0][2..]
   (a, b) = if seed % 2 == 0 { (pieces, other) } else { (other, pieces) }
   check_tightest(a, b, world, 1 + seed / 16 % 3, seed / 8 % 2 == 0)
+}
+
+// What's left of each alternative, as whole years.
+fn in_years(sample: Sample, possible: Span) -> List<Alternative> {
+  alternatives_of(sample).filter_map(each => {
+    days = each.days.within(possible)
+    if days.size() == 0 { return none }
+    Span { first, last } = days.span()
+    clause = Clause { fields: [Fields {}], spans: [reader.years(first.year, last.year)] }
+    Alternative { ..each, days: DaySet.of([clause], sample.world), fields: Fields {} }
+  })
+}
+
+test "with years only, no pair of phrases for the possible years is tighter than a sure one" {
+  set_time_limit(120s)
+  seed = each(0..600)
+  (count, world, max_names) = (1 + seed % 3, World.all[seed / 9 % 2], 1 + seed / 36 % 3)
+  pieces = crowded_pieces(count + 1 + seed / 3 % 3, u64(seed))
+  start = Sample.of(pieces[..count], world) else return
+  end = Sample.of(pieces[count..], world) else return
+  (start_days, end_days) = (day_set.of_sample(start), day_set.of_sample(end))
+  if end_days.span().last < start_days.span().first { return }
+
+  language = dialect(seed / 18 % 2 == 0)
+  froms = wordings(in_years(start, until(end_days)), reader.all_time, max_names, language)
+  tos = wordings(in_years(end, since(start_days)), reader.all_time, max_names, language)
+  style = Style { words: language.vocabulary(), max_names, years_only: true }
+  wording = style.describe_period(start.date, end.date)
+  (from, to) = language.read_period(wording.text)
+  size = size_of_period(DaySet.of(from, world), DaySet.of(to, world))
+  is_tightest = froms.all(first => tos.all(last => size <= size_of_period(first, last)))
+  expect is_tightest or not wording.is_surely_tightest
 }
