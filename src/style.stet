@@ -90,11 +90,9 @@ fn Style.phrase_for(self, date: Date) -> Phrase {
 
 // The extra time is still measured from the date as it was given.
 fn Style.phrase_in_years(self, date: Date) -> Phrase {
-  years = date.in_whole_years()
-  if @mode == :exact and years.without(date) is not none { return @phrase_for(date) }
-
-  phrase = @phrase_for(years)
-  checked(phrase.terms, date, not phrase.is_surely_tightest)
+  widened = @phrase_for(date.in_whole_years())
+  phrase = checked(widened.terms, date, not widened.is_surely_tightest)
+  if @mode == :conventional or phrase.extra is none { phrase } else { @phrase_for(date) }
 }
 
 fn checked(take terms: List<Term>, date: Date, stopped_early: Bool) -> Phrase {

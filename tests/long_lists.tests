@@ -68,3 +68,15 @@ test "thousands of alternatives are written and read back in good time" {
   expect read_edtf(writing.text, Vocabulary.new()) == :date(writing.admitted)
   expect writing.extra is some(extra) and extra.latest() is none
 }
+
+test "thousands of days in a few years are worded in good time with years only" {
+  set_time_limit(30s)
+  var rng = random.new(0), days = List<Date>()
+  for _ in 0..2000 {
+    days.push(Date(1920 + rng.below(10), 1 + rng.below(12), 1 + rng.below(28)))
+  }
+
+  style = Style { words: Vocabulary.thirds(), mode: each(Mode.all), years_only: true }
+  wording = style.describe(Date.one_of(days))
+  expect if style.mode == :exact { wording.extra is none } else { wording.text == "the 1920s" }
+}
