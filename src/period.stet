@@ -104,8 +104,8 @@ fn Style.period_in_years(self, start: Date, end: Date) -> PeriodWording fails Da
   late = no_earlier_than(to.admitted, from.admitted).without(ends)
 
   // Widening can bring back a year that the other end ruled out, which a tighter phrase would omit.
-  has_same_years = have_same_years(starts, no_later_than(start_years, end_years))
-    and have_same_years(ends, no_earlier_than(end_years, start_years))
+  has_same_years = is_within_years_of(no_later_than(start_years, end_years), starts)
+    and is_within_years_of(no_earlier_than(end_years, start_years), ends)
   PeriodWording {
     text,
     key: key.of_period(starts, ends),
@@ -115,8 +115,10 @@ fn Style.period_in_years(self, start: Date, end: Date) -> PeriodWording fails Da
   }
 }
 
-fn have_same_years(a: Date, b: Date) -> Bool {
-  a.in_whole_years().windows() == b.in_whole_years().windows()
+// Whether each of the date's alternatives lies within the years of one of the other's.
+fn is_within_years_of(date: Date, other: Date) -> Bool {
+  years = other.in_whole_years().windows()
+  date.windows().all(each => years.any(whole => whole.span.has_all(each.span)))
 }
 
 fn Style.period_in_full(self, start: Date, end: Date) -> PeriodWording fails DateError {

@@ -104,7 +104,11 @@ test "a year that was ruled out can come back, and then the answer isn't sure" {
 
   late = period("1923-08/[1923-03,1950]")
   expect late.text == "from 1923 to 1923 or 1950" and not late.is_surely_tightest
+}
+
+test "but it's sure if that year stays out, or was possible anyway" {
   expect period("[1900,1924-08]/1923-03").is_surely_tightest
+  expect period(each("[1923-01,1923-08]/1923-03", "[192X,1923-08]/1923-03")).is_surely_tightest
 }
 
 test "an exact period gives years only just where that adds no time" {
