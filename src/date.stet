@@ -311,6 +311,15 @@ pub fn Date.marked(self, doubt: Doubt, field: Field = :whole) -> Date {
 // Widens each alternative to the whole years from its first to its last, and keeps its marks. An
 // open end stays open, since dawn starts a year and dusk ends one.
 internal fn Date.in_whole_years(self) -> Date {
+  claim result.span().has_all(@span())
+  claim every day: Day, other: Day {
+    if @allows(day) and other.year == day.year { result.allows(other) }
+  }
+
+  claim every day: Day, doubt: Doubt, field: Field {
+    if @is_marked(day, doubt, field) { result.is_marked(day, doubt, field) }
+  }
+
   Date {
     alternatives: @alternatives.map(each => {
       Range { first, last } = each.window.span

@@ -95,11 +95,14 @@ pub fn Style.describe_period(self, start: Date, end: Date) -> PeriodWording fail
 
 // Only the phrases come from the whole years. The rest goes by the period as it was given.
 fn Style.period_in_years(self, start: Date, end: Date) -> PeriodWording fails DateError {
+  claim if succeeds { result.keeps_marks_of(start, end) }
+
   starts = no_later_than(start, end)
   ends = no_earlier_than(end, start)
   (start_years, end_years) = (start.in_whole_years(), end.in_whole_years())
-  PeriodWording { text, start: from, end: to, is_surely_tightest, .. } =
-    @period_in_full(start_years, end_years)
+  wording = @period_in_full(start_years, end_years)
+  proof widening_keeps_marks(wording, start, end, start_years, end_years)
+  PeriodWording { text, start: from, end: to, is_surely_tightest, .. } = take wording
   early = no_later_than(from.admitted, to.admitted).without(starts)
   late = no_earlier_than(to.admitted, from.admitted).without(ends)
 
@@ -122,6 +125,8 @@ fn is_within_years_of(date: Date, other: Date) -> Bool {
 }
 
 fn Style.period_in_full(self, start: Date, end: Date) -> PeriodWording fails DateError {
+  claim if succeeds { result.keeps_marks_of(start, end) }
+
   // An alternative that's ruled out would have its end narrowed, unless it lies within another.
   given_start = start.merged_outside(pairing.until(end))
   given_end = end.merged_outside(pairing.since(start))
@@ -195,6 +200,29 @@ spec fn keeps_marks(admitted: Date, given: Date, other_end: Date, day: Day) -> B
         admitted.is_marked(day, doubt, field)
       }
     }
+}
+
+spec fn PeriodWording.keeps_marks_of(self, start: Date, end: Date) -> Bool {
+  every day: Day {
+    if can_start(start, end, day) { keeps_marks(@start.admitted, start, end, day) }
+  }
+    and every day: Day {
+      if can_end(start, end, day) { keeps_marks(@end.admitted, end, start, day) }
+    }
+}
+
+proof fn widening_keeps_marks(
+  wording: PeriodWording,
+  start: Date,
+  end: Date,
+  wide_start: Date,
+  wide_end: Date,
+) {
+  require includes(wide_start, start) and wide_start.span().has_all(start.span())
+  require includes(wide_end, end) and wide_end.span().has_all(end.span())
+  require wording.keeps_marks_of(wide_start, wide_end)
+
+  claim wording.keeps_marks_of(start, end)
 }
 
 spec fn includes(admitted: Date, date: Date) -> Bool {

@@ -60,6 +60,13 @@ pub fn Style.describe(self, date: Date) -> Wording {
     is_in(result.extra, day) == (result.admitted.allows(day) and not date.allows(day))
   }
 
+  // With years only, a conventional phrase leaves out no part of a year that the date may be in.
+  claim if @years_only and @mode == :conventional {
+    every day: Day, other: Day {
+      if date.allows(day) and other.year == day.year { result.admitted.allows(other) }
+    }
+  }
+
   claim if @mode == :exact { result.extra is none }
   claim if result.extra is none { result.is_surely_tightest }
   claim result.key == key.of_date(date)
