@@ -82,4 +82,5 @@
   A doubt about a month or a day is kept, as in "1923 (day uncertain)".
 - With years only, a period's ends become whole years before one narrows the other. So a start of
   1900 or August 1923, with an end of March 1923, is "from 1900 or 1923 to 1923". An answer that
-  brings back a ruled-out year like this isn't sure, since "from 1900 to 1923" is tighter.
+  brings back a ruled-out year like this isn't sure, since "from 1900 to 1923" is tighter. It's
+  still sure if all that comes back lies within the years of one alternative that's possible.

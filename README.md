@@ -83,7 +83,8 @@ of the" to get "the first half of the 20th century".
 - `admitted`, a Date of all that the phrase admits.
 - `extra`, a Date of what the phrase admits and your description doesn't, or none.
 - `is_surely_tightest`, which is false if the search stopped early and the phrase has extra time.
-  Those are the labels to check by hand. It's always true with one or two names, and in exact mode.
+  Those are the labels to check by hand. It's always true in exact mode, and with one or two names,
+  but for one kind of period with years only (see below).
 
 `style.describe_period(start, end)` returns a `text`, `is_surely_tightest` and a `key`, which sorts
 among those of dates, and a `start` and an `end` that each have their own `text`, `admitted` and
@@ -124,6 +125,35 @@ work, which takes up to a second or so. That has been seen from about ten altern
 they overlap heavily, and from about a hundred where many lie within others. If a tighter phrase may
 have been missed, `is_surely_tightest` is false, and every other rule still holds. With the default
 of 2, the search always finishes.
+
+## Showing years only
+Set `years_only` in the Style for a timeline or a family tree. It's off unless you ask for it.
+
+```stet
+import local/circa { Date, Style, Vocabulary }
+
+fn main() {
+  style = Style { words: Vocabulary.thirds(), years_only: true }
+  Console.print(style.describe(Date(1923, 3, 5)).text)  // 1923
+  Console.print(style.describe(Date.before(Date(1923, 3, 5))).text)  // 1923 or earlier
+  Console.print(style.describe(Date(month: 3)).text)  // an unknown date
+
+  war = style.describe_period(Date(1914, 7, 28), Date(1918, 11, 11))
+  Console.print(war.text)  // from 1914 to 1918
+}
+```
+
+You get the phrase that you would if each alternative had been given as the whole years from its
+first to its last, with the same marks. So it has no day, month, season or part of a year. An open
+end stays open. Decades, centuries, your words for their parts and `max_names` work as usual.
+- The `key` doesn't change, so the dates of one year still sort by month and day. Nor does whether a
+  period is refused, or how EDTF is read and written.
+- `extra` goes by your description, so for 5 March 1923 it's the other 364 days.
+- **An exact phrase still adds no time.** In exact mode the setting applies only where whole years
+  add none, so 5 March 1923 stays "5 March 1923".
+- `is_surely_tightest` compares phrases that give years only. It's also false for a period if whole
+  years bring back one that the other end ruled out. A start of 1900 or August 1923, with an end of
+  March 1923, is "from 1900 or 1923 to 1923".
 
 ## Reading and writing EDTF
 ```stet
@@ -204,6 +234,7 @@ text means.
 - The extra time of a period's end is exactly the days on which the two phrases let it fall and the
   description doesn't.
 - An answer is sure if it has no extra time, and in exact mode.
+- A date's key is the same in every style, with years only or without.
 - A period isn't refused if some start and end fit it, and is refused if its end's `latest()` is
   before its start's `earliest()`.
 - Of any two dates or periods, in any styles, the one with the earlier earliest day has the smaller
@@ -219,6 +250,7 @@ text means.
 - Each day of a date, and each possible start and end of a period, keeps its marks of doubt. An end
   whose phrase leaves out a day that it was given has the other end's marks too.
 - An exact phrase admits no other date or period.
+- With years only, a date's conventional phrase admits the whole of each year that it may be in.
 - What's written has every day of a date or of a period's ends in its `admitted`, with every doubt,
   inferred as uncertain. That comes from reading back each plain form and range that's written.
 
@@ -238,6 +270,9 @@ text means.
 - That a search which may have missed a tighter phrase says so. Sure answers for longer lists are
   compared with those for fewer names, and searches that are cut short with full ones.
 - That an answer is sure with one or two names, and for short lists.
+- That years only gives the phrase for whole years that are built by hand, states nothing finer than
+  a year, and words a date that's already whole years as before. That a period has the same key, is
+  refused just as without it, and is sure only if no pair of phrases in years is tighter.
 - The rest of the order of keys: the wider first, what goes just before "1922 or earlier", and dates
   with no year.
 - That an EDTF text is read whole, as the date or period that you'd build by hand, or else refused.
