@@ -221,13 +221,13 @@ Reading takes about 1 µs for each alternative. Writing 5,000 usually takes unde
 took 2.4 s when each was listed out over 200 years.
 
 ## What's proved
-These hold for every call that returns. No proof reaches the text of a phrase, or says what an EDTF
-text means.
+These hold for every call that returns. Here, what a phrase or an EDTF text "admits" means its
+answer's `admitted`. That the text itself says the same is only tested.
 - A Date allows just the days that its fields, alternatives and narrowing say, and `marked`,
   `one_of` and `narrowed_to` lose no mark from a day that they keep.
 - `earliest()` and `latest()`, where there are any, are the first and last days that a date allows.
-  A bound cuts at one of them, or nowhere if it has none on that side, and gives every day all the
-  marks of the date that it's made from.
+- `between`, `before`, `after`, `not_before` and `not_after` cut at their bound's first or last day,
+  or nowhere if it has none on that side. Every day of the result has all of the bound's marks.
 - `between`, `not_before` and `not_after` are refused just when a bound has no limit on either side,
   or no day fits.
 - A date's extra time is exactly what its phrase admits and its description doesn't.
@@ -235,17 +235,18 @@ text means.
   description doesn't.
 - An answer is sure if it has no extra time, and in exact mode.
 - A date's key is the same in every style, with years only or without.
-- A period isn't refused if some start and end fit it, and is refused if its end's `latest()` is
-  before its start's `earliest()`.
-- Of any two dates or periods, in any styles, the one with the earlier earliest day has the smaller
-  key. So does one that has certainly started, or ended, before the other's earliest day.
+- `describe_period` and `write_edtf_period` accept a period if some start and end fit it, and refuse
+  it if its end's `latest()` is before its start's `earliest()`.
+- Of any two dates or periods that have earliest days, in any styles, the one whose day is earlier
+  has the smaller key. So does one whose `latest()`, at either end of a period, is before the
+  other's earliest day.
 - No text makes `read_edtf` panic or run forever.
 - The extra time of a written date, or of a written period's end, is exact in the same way as a
-  wording's, going by its `admitted`.
-- A period isn't refused by `write_edtf_period` if some start and end fit it, and is refused if its
-  end's `latest()` is before its start's `earliest()`.
+  wording's.
 
-**Checked on every call,** by a check that's proved right. The call panics if it fails.
+**Checked on every call,** which panics if the check fails. An answer that passes is proved to keep
+these rules, but it isn't proved that every valid date gets such an answer. A few with overlapping
+alternatives and several marks of doubt do panic: see REVIEWS.md.
 - A phrase admits every day that a date allows, and every start and end that a period allows.
 - Each day of a date, and each possible start and end of a period, keeps its marks of doubt. An end
   whose phrase leaves out a day that it was given has the other end's marks too.
@@ -254,7 +255,8 @@ text means.
 - What's written has every day of a date or of a period's ends in its `admitted`, with every doubt,
   inferred as uncertain. That comes from reading back each plain form and range that's written.
 
-**Only tested.** Generated dates lie around 1900 and around 1 BC, and use two vocabularies.
+**Only tested.** Generated dates lie around 1900 and around 1 BC, and use two vocabularies. Nearly
+all have at most one mark on each alternative.
 - That the English admits the days that `admitted` does, keeps every mark, has none that you didn't
   give, and keeps to `max_names`. An independent reader parses generated phrases back, and compares
   them with their descriptions day by day. It knows only definitions of one word.
@@ -280,7 +282,7 @@ text means.
   splices of them. A refusal's reason and place are tested by examples.
 - That a whole written text reads back as its `admitted`, gains no doubt or day unless it's widened,
   and has the shortest forms. Their order and the places of their marks are tested by examples.
-- That the checks above never panic, and that a period's search comes to an end.
+- That the checks above pass for those generated dates, and that a period's search comes to an end.
 - Day counts.
 - That long lists are worded in good time, and that narrowing a date again and again doesn't swell
   it.
