@@ -462,22 +462,22 @@ fn Alternative.has_a_day_in(self, range: Range) -> Bool {
 
 // Whether this date allows every day that the other does, with at least the same marks.
 internal fn Date.stands_for(self, other: Date) -> Bool {
-  claim if result {
-    every day: Day {
-      if other.allows(day) { @allows(day) }
-    }
-  }
-
-  claim if result {
-    every day: Day, doubt: Doubt, field: Field {
-      if other.is_marked(day, doubt, field) { @is_marked(day, doubt, field) }
-    }
-  }
+  // Callers panic if this is false, so it mustn't ask for any more than they promise.
+  claim result == @includes(other)
 
   other.alternatives.all(theirs => {
     doubted = @alternatives.filter(mine => mine.marks.has_all(theirs.marks))
     window.subtract([theirs.window], doubted.map(mine => mine.window)).is_empty()
   })
+}
+
+internal spec fn Date.includes(self, other: Date) -> Bool {
+  every day: Day {
+    if other.allows(day) { @allows(day) }
+  }
+    and every day: Day, doubt: Doubt, field: Field {
+      if other.is_marked(day, doubt, field) { @is_marked(day, doubt, field) }
+    }
 }
 
 internal fn Date.span(self) -> Range {

@@ -218,20 +218,11 @@ proof fn widening_keeps_marks(
   wide_start: Date,
   wide_end: Date,
 ) {
-  require includes(wide_start, start) and wide_start.span().has_all(start.span())
-  require includes(wide_end, end) and wide_end.span().has_all(end.span())
+  require wide_start.includes(start) and wide_start.span().has_all(start.span())
+  require wide_end.includes(end) and wide_end.span().has_all(end.span())
   require wording.keeps_marks_of(wide_start, wide_end)
 
   claim wording.keeps_marks_of(start, end)
-}
-
-spec fn includes(admitted: Date, date: Date) -> Bool {
-  every day: Day {
-    if date.allows(day) { admitted.allows(day) }
-  }
-    and every day: Day, doubt: Doubt, field: Field {
-      if date.is_marked(day, doubt, field) { admitted.is_marked(day, doubt, field) }
-    }
 }
 
 spec fn adds_nothing(admitted: Date, end: End) -> Bool {
@@ -242,7 +233,7 @@ spec fn adds_nothing(admitted: Date, end: End) -> Bool {
 
 // Either way of wording an end keeps its marks.
 proof fn either_keeps_marks(admitted: Date, given: Date, possible: Date, other_end: Date) {
-  require includes(admitted, given) or includes(admitted, possible)
+  require admitted.includes(given) or admitted.includes(possible)
   require possible.has_marks_of(other_end)
   require every day: Day, doubt: Doubt, field: Field {
     if possible.allows(day) and given.is_marked(day, doubt, field) {
@@ -256,8 +247,8 @@ proof fn either_keeps_marks(admitted: Date, given: Date, possible: Date, other_e
 }
 
 fn Style.phrases_for_ends(self, start: End, end: End) -> (Phrase, Phrase) {
-  claim includes(result.0.admitted, start.given) or includes(result.0.admitted, start.possible)
-  claim includes(result.1.admitted, end.given) or includes(result.1.admitted, end.possible)
+  claim result.0.admitted.includes(start.given) or result.0.admitted.includes(start.possible)
+  claim result.1.admitted.includes(end.given) or result.1.admitted.includes(end.possible)
   claim if @mode == :exact { adds_nothing(result.0.admitted, start) }
   claim if @mode == :exact { adds_nothing(result.1.admitted, end) }
   claim if @mode == :exact { result.0.is_surely_tightest and result.1.is_surely_tightest }

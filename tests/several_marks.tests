@@ -1,8 +1,11 @@
 // A day's doubts may come from several alternatives, and end up on several names.
-import circa { Date, Doubt, Mode, Style }
+import circa { Date, Doubt, Field, Mode, Style, write_edtf }
+import random
+import ./day_set { DaySet, since, until }
 import ./from_edtf { date, ends_of, period, thirds }
-import ./reader { years }
-import ./samples { days_in, real_day }
+import ./reader { Clause, Span, all_time, years }
+import ./repeats { growing_lists }
+import ./samples { Piece, World, days_in, dialect, real_day }
 
 test "one alternative's two doubts can go on different names" {
   style = Style { ..thirds, mode: each(Mode.all) }
@@ -30,5 +33,67 @@ test "or a doubt of its own and one that it takes from the end" {
         doubt => admitted.is_marked(day, doubt) or not given.is_marked(day, doubt)
       )
     }
+  }
+}
+
+const marks: List<(Doubt, Field)> = [
+  (:uncertain, :whole),
+  (:approximate, :whole),
+  (:inferred, :day),
+]
+
+// A date, and a clause that says the same as each of its alternatives.
+data Doubted { date: Date, clauses: List<Clause>, world: World }
+
+// Gives each piece any number of marks.
+fn Doubted.new(pieces: [Piece], world: World, edit rng: random.Rng) -> Doubted {
+  var dates = List<Date>(), clauses = List<Clause>()
+  for piece in pieces {
+    var marked = Piece { ..piece, mark: none }.date(world), clause = piece.clause(world)
+    for (doubt, field) in marks {
+      if rng.below(3) > 0 { continue }
+      marked = marked.marked(doubt, field)
+      clause.marks.push((doubt, field))
+    }
+
+    dates.push(marked)
+    clauses.push(clause)
+  }
+
+  Doubted { date: Date.one_of(dates), clauses, world }
+}
+
+fn Doubted.days(self) -> DaySet { DaySet.of(@clauses, @world) }
+
+fn Doubted.expect_kept(self, said: [Clause], possible: Span) {
+  expect DaySet.of(said, @world).has_all(@days().within(possible))
+  for mark in marks {
+    given = DaySet.of(@clauses.filter(each => each.marks.has(mark)), @world).within(possible)
+    expect DaySet.of(said.filter(each => each.marks.has(mark)), @world).has_all(given)
+  }
+}
+
+test "a date or a period keeps all its days and doubts in any style, however many marks it has" {
+  set_time_limit(120s)
+  seed = each(0..480)
+  var rng = random.new(u64(seed))
+  (world, language) = (World.all[seed % 2], dialect(seed / 2 % 2 == 0))
+  style = Style {
+    words: language.vocabulary(),
+    mode: Mode.all[seed / 4 % 2],
+    max_names: 1 + seed / 8 % 4,
+    years_only: seed / 32 % 3 == 0,
+  }
+
+  list = Doubted.new(growing_lists(2 + seed % 3, 5, world, u64(seed))[5], world, edit rng)
+  list.expect_kept(language.read(style.describe(list.date).text), all_time)
+  expect not write_edtf(list.date).text.is_empty()
+
+  other = Doubted.new(growing_lists(6, 0, world, u64(seed))[0][4..], world, edit rng)
+  for (start, end) in [(list, other), (other, list)] {
+    if end.days().span().last < start.days().span().first { continue }
+    (from, to) = language.read_period(style.describe_period(start.date, end.date).text)
+    start.expect_kept(from, until(end.days()))
+    end.expect_kept(to, since(start.days()))
   }
 }
