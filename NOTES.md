@@ -25,6 +25,8 @@
 12. No text, however mangled, crashes the reader or is read only in part.
 13. A date or a period has the same key with years only, and a period is refused just as without it.
 14. A date that's already made of whole years is worded the same with years only, in any style.
+15. Every date and period that's accepted gets a phrase with all of its days and doubts, in any
+    style, however many marks its alternatives have.
 
 ## Other rules that a user would notice
 - Bounds are given only where no name reaches, so one name can be tighter than two: 1899 to 1902 is

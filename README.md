@@ -245,8 +245,8 @@ answer's `admitted`. That the text itself says the same is only tested.
   wording's.
 
 **Checked on every call,** which panics if the check fails. An answer that passes is proved to keep
-these rules, but it isn't proved that every valid date gets such an answer. A few with overlapping
-alternatives and several marks of doubt do panic: see REVIEWS.md.
+these rules, and the check for lost days and doubts is proved to pass whatever keeps them all. That
+the search always finds such an answer is only tested.
 - A phrase admits every day that a date allows, and every start and end that a period allows.
 - Each day of a date, and each possible start and end of a period, keeps its marks of doubt. An end
   whose phrase leaves out a day that it was given has the other end's marks too.
@@ -255,8 +255,8 @@ alternatives and several marks of doubt do panic: see REVIEWS.md.
 - What's written has every day of a date or of a period's ends in its `admitted`, with every doubt,
   inferred as uncertain. That comes from reading back each plain form and range that's written.
 
-**Only tested.** Generated dates lie around 1900 and around 1 BC, and use two vocabularies. Nearly
-all have at most one mark on each alternative.
+**Only tested.** Generated dates lie around 1900 and around 1 BC, and use two vocabularies. Outside
+one test, nearly all have at most one mark on each alternative.
 - That the English admits the days that `admitted` does, keeps every mark, has none that you didn't
   give, and keeps to `max_names`. An independent reader parses generated phrases back, and compares
   them with their descriptions day by day. It knows only definitions of one word.
@@ -282,7 +282,8 @@ all have at most one mark on each alternative.
   splices of them. A refusal's reason and place are tested by examples.
 - That a whole written text reads back as its `admitted`, gains no doubt or day unless it's widened,
   and has the shortest forms. Their order and the places of their marks are tested by examples.
-- That the checks above pass for those generated dates, and that a period's search comes to an end.
+- That the checks above pass for those generated dates, including ones with up to three marks on
+  each alternative, and that a period's search comes to an end.
 - Day counts.
 - That long lists are worded in good time, and that narrowing a date again and again doesn't swell
   it.

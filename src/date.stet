@@ -465,10 +465,10 @@ internal fn Date.stands_for(self, other: Date) -> Bool {
   // Callers panic if this is false, so it mustn't ask for any more than they promise.
   claim result == @includes(other)
 
-  other.alternatives.all(theirs => {
-    doubted = @alternatives.filter(mine => mine.marks.has_all(theirs.marks))
-    window.subtract([theirs.window], doubted.map(mine => mine.window)).is_empty()
-  })
+  // A day has a mark if any alternative gives it one, so each mark is looked at by itself.
+  window.are_within(other.windows(), @windows())
+    and other.all_marks()
+      .all(mark => window.are_within(other.windows_with(mark), @windows_with(mark)))
 }
 
 internal spec fn Date.includes(self, other: Date) -> Bool {
@@ -502,6 +502,12 @@ internal fn Date.windows(self) -> List<Window> {
   claim every day: Day { any_has(result, day) == @allows(day) }
 
   @alternatives.map(each => each.window)
+}
+
+fn Date.windows_with(self, mark: Mark) -> List<Window> {
+  claim every day: Day { any_has(result, day) == has_mark(@alternatives, day, mark) }
+
+  @alternatives.filter(each => each.marks.has(mark)).map(each => each.window)
 }
 
 internal fn Date.all_marks(self) -> Set<Mark> {

@@ -207,6 +207,15 @@ pub spec fn any_has(windows: [Window], day: Day) -> Bool {
   any each in windows { each.has(day) }
 }
 
+// Whether each day of the windows is in one of the others.
+pub fn are_within(windows: [Window], others: [Window]) -> Bool {
+  claim result == every day: Day {
+    if any_has(windows, day) { any_has(others, day) }
+  }
+
+  subtract(windows, others).all(each => each.first_day() is none)
+}
+
 // Returns the days of the windows that aren't in any of the holes. Every window that it returns has
 // a day in it, and the ones that come from the same window don't overlap.
 pub fn subtract(windows: [Window], holes: [Window]) -> List<Window> {
