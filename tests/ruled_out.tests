@@ -1,6 +1,8 @@
 // An alternative is ruled out if the period's other end leaves none of its days possible.
-import circa { PeriodWording, Style }
+import circa { Date, PeriodWording, Style }
+import random
 import ./from_edtf { period, thirds }
+import ./samples { dialect }
 
 fn is_exact(wording: PeriodWording) -> Bool {
   wording.start.extra is none and wording.end.extra is none and wording.is_surely_tightest
@@ -40,4 +42,62 @@ test "but not if it has no years of its own, or the phrase admits none of them" 
   style = Style { ..thirds, years_only: true }
   expect period("[1890..1934,1933-08..1934]/[1925..1933-03]", style).is_surely_tightest
   expect period("[1890..1934,1933-08..1990]/1933-03", style).is_surely_tightest
+}
+
+// Each range is its first and last months, counted from January 1900, forward or backward.
+fn any_of(ranges: [(Int, Int)], is_mirrored: Bool, edit rng: random.Rng) -> Date {
+  var dates = List<Date>()
+  for (first, last) in ranges {
+    (from, to) = if is_mirrored { (-last, -first) } else { (first, last) }
+    range = Date.between(month_at(from), month_at(to))
+    dates.push(if rng.below(4) == 0 { range.marked(:uncertain) } else { range })
+  }
+
+  Date.one_of(dates)
+}
+
+fn month_at(count: Int) -> Date { Date(1900 + count.floor_div(12), 1 + count.floor_mod(12)) }
+
+// In months. Some ranges have to be too long for any name, and others to end in the same year.
+fn gap(edit rng: random.Rng) -> Int { rng.below([3, 30, 150, 1200][rng.below(4)]) }
+
+fn extra_days(wording: PeriodWording) -> Int {
+  [wording.start.extra, wording.end.extra]
+    .filter_map(extra => extra)
+    .sum(extra => extra.day_count() else panic("these periods have limits"))
+}
+
+// This needs no model of what a conventional phrase is.
+test "listing what the other end rules out never adds to a sure period's extra time" {
+  set_time_limit(120s)
+  seed = each(0..1200)
+  var rng = random.new(u64(seed))
+  style = Style {
+    words: dialect(seed % 2 == 0).vocabulary(),
+    mode: if seed / 2 % 5 == 0 { :exact } else { :conventional },
+    max_names: 1 + seed / 10 % 3,
+    years_only: seed / 30 % 2 == 0,
+  }
+
+  // No start can come after this month.
+  last = rng.below(480)
+  var starts = List<(Int, Int)>()
+  for _ in 0..=rng.below(2) {
+    first = last - gap(edit rng)
+    starts.push((first, max(first, last + gap(edit rng) - rng.below(30))))
+  }
+
+  // Half of the periods are mirrored, so that it's an end that's ruled out.
+  is_mirrored = seed / 60 % 2 == 0
+  other = any_of([(last - gap(edit rng), last)], is_mirrored, edit rng)
+  var list = any_of(starts, is_mirrored, edit rng), fewest = Int.max_value()
+  for _ in 0..4 {
+    (start, end) = if is_mirrored { (other, list) } else { (list, other) }
+    wording = style.describe_period(start, end)
+    expect if wording.is_surely_tightest { extra_days(wording) <= fewest } else { style.years_only }
+    fewest = min(fewest, extra_days(wording))
+
+    first = last + 1 + gap(edit rng)
+    list = Date.one_of([list, any_of([(first, first + gap(edit rng))], is_mirrored, edit rng)])
+  }
 }

@@ -4,10 +4,10 @@ import ./conventional { Alternative, alternatives_of }
 import ./day_set { DaySet, since, size_of_period, until }
 import ./reader { Clause, Dialect, Fields, Span }
 import ./repeats { growing_lists }
-import ./samples { Piece, Sample, World, crowded_pieces, dialect }
+import ./samples { Piece, Point, Sample, World, crowded_pieces, dialect }
 
-// An end may be worded by the days that are possible, or as it was given if that lists no
-// alternative that's ruled out. One that lies within a possible alternative needn't be listed.
+// An end may be worded by the days that are possible, or by the whole of each alternative that has
+// any.
 fn wordings(
   given: [Alternative],
   possible: Span,
@@ -17,12 +17,8 @@ fn wordings(
   narrowed = given
     .map(each => Alternative { ..each, days: each.days.within(possible) })
     .filter(each => each.days.size() > 0)
-  var lists = conventional.shortlists(narrowed)
   listed = given.filter(each => each.days.within(possible).size() > 0)
-  if given.all(each => listed.any(other => other.days.has_all(each.days))) {
-    lists.append(conventional.shortlists(listed))
-  }
-
+  lists = conventional.shortlists(narrowed) + conventional.shortlists(listed)
   phrases = lists.flat_map(kept => conventional.phrases(kept, max_names, language))
   Set.of(phrases.map(phrase => phrase.days)).keys()
 }
@@ -83,6 +79,20 @@ test "nor where some alternatives lie within others" {
   other = growing_lists(3, 0, world, u64(seed))[0][2..]
   (a, b) = if seed % 2 == 0 { (pieces, other) } else { (other, pieces) }
   check_tightest(a, b, world, 1 + seed / 16 % 3, seed / 8 % 2 == 0)
+}
+
+fn years(first: Int, last: Int) -> Piece {
+  bounds = samples.Bounds.between(Point { offset: first }, Point { offset: last })
+  Piece { bounds, month: none, day: none, mark: none }
+}
+
+// No one name reaches over the turn of a century, but one may reach what the other end leaves.
+test "nor where a range that needs bounds is listed with a year that may be ruled out" {
+  (far, near) = (each(-11, 11), each(-2..=2))
+  list: List<Piece> = [years(each(-5, -1), each(2, 6)), years(far, far)]
+  other: List<Piece> = [years(near, near + each(0, 2))]
+  (a, b) = if far > 0 { (list, other) } else { (other, list) }
+  check_tightest(a, b, each(World.all), 1, each(true, false))
 }
 
 // What's left of each alternative, as whole years.
