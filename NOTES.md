@@ -1,20 +1,19 @@
 # Notes
 
 ## Open questions about the spec
-- **Which wins in exact mode, "years only" or rule 4?** "1923" admits days that 5 March 1923
-  doesn't, so they can't both hold. Here rule 4 wins. Where whole years would add time, an exact
-  phrase is the one that I'd get with the setting off. Where they add none, it gives years only.
-- **What does "sure" mean with years only?** Here rule 6 compares just the phrases that give years
-  only, so "1923" is sure for 5 March 1923. Otherwise most labels would need checking by hand.
+- **With years only, may a ruled-out alternative add time if the answer then isn't sure?** Here it
+  may. Rule 16 is read as being about an answer that says it's sure, so a period is still worded as
+  its whole years would be. `[1900,1923-08]/1923-03` stays "from 1900 or 1923 to 1923", and unsure.
 
 ## Rules that must always hold
 1. A phrase includes every date that my description allows.
 2. A month or a day that I didn't know is never stated as fact.
 3. Every mark of doubt that I gave is still in the phrase, however much it's shortened.
-4. In exact mode, the phrase admits no date that my description doesn't.
+4. In exact mode, the phrase admits no date that my description doesn't, even if it then gives more
+   than years with years only.
 5. The extra time that's reported is just what the phrase admits and my description doesn't.
 6. When an answer says that it's sure, no other conventional phrase that covers my date or my period
-   is tighter.
+   is tighter. With years only, that compares just the phrases that give years only.
 7. A date or a period that's certainly earlier than another sorts before it.
 8. A bound that's open on its own side rules out no day, and its doubts are kept.
 9. Listing a date that one of my alternatives already allows never makes a sure phrase looser, and
@@ -27,6 +26,8 @@
 14. A date that's already made of whole years is worded the same with years only, in any style.
 15. Every date and period that's accepted gets a phrase with all of its days and doubts, in any
     style, however many marks its alternatives have.
+16. Listing an alternative that the other end wholly rules out never adds to a sure period's extra
+    time.
 
 ## Other rules that a user would notice
 - Bounds are given only where no name reaches, so one name can be tighter than two: 1899 to 1902 is
@@ -60,7 +61,8 @@
   narrowed end takes on the other's marks of doubt. An alternative that's ruled out is dropped.
   If it lies within one that's still possible, its marks go to the smallest such one. So a start of
   the 1920s or possibly 1928, with an end of 1925, is "from possibly the early or mid-1920s to
-  1925". The end is narrowed all the same, unless it's tighter as it was given.
+  1925". Otherwise what's left of its end takes on the other end's marks. Either way the end is cut
+  to its possible days, unless it's tighter with the remaining alternatives left whole.
 - A decade that opens a century is "the 1900s decade", so that it isn't read as the century. The
   years 1 to 9 of each era have no decade.
 - Years before 1000 carry "AD" or "BC". The early part of a decade or century BC is the part that
@@ -85,4 +87,5 @@
 - With years only, a period's ends become whole years before one narrows the other. So a start of
   1900 or August 1923, with an end of March 1923, is "from 1900 or 1923 to 1923". An answer that
   brings back a ruled-out year like this isn't sure, since "from 1900 to 1923" is tighter. It's
-  still sure if all that comes back lies within the years of one alternative that's possible.
+  still sure if all that comes back lies within the years of one alternative that's possible. That
+  goes for the whole of the alternative that comes back, unless the phrase adds no whole year.

@@ -110,7 +110,9 @@ unknown year". If it gets no name of its own, its marks go on one that covers it
 
 **A period's two phrases** are chosen together, so that its ends' extra days add up to the fewest.
 A start isn't extra if it would come after every end, so a period that starts between 1934 and 1945
-and ends in 1945 is "from the mid-20th century to 1945".
+and ends in 1945 is "from the mid-20th century to 1945". An alternative that the other end rules out
+never adds extra time to a sure period, so `[1890..1960,1990]/1925` is "from a date between 1890 and
+1960 to 1925".
 
 **An exact phrase** is the conventional one if that adds nothing. Otherwise it uses as many names
 and bounds as it needs.
@@ -269,6 +271,7 @@ one test, nearly all have at most one mark on each alternative.
   end, with no year, or that no name reaches. The rules for ties are tested in the same way as far
   as a date's doubted days, and beyond that by examples.
 - That listing an alternative within another never loosens a sure phrase, for a date or a period.
+- That listing an alternative which the other end rules out never loosens a sure period.
 - That a search which may have missed a tighter phrase says so. Sure answers for longer lists are
   compared with those for fewer names, and searches that are cut short with full ones.
 - That an answer is sure with one or two names, and for short lists.

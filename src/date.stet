@@ -393,6 +393,17 @@ internal fn Date.of_days(windows: [Window]) -> Date? {
 
 pub spec fn is_in(date: Date?, day: Day) -> Bool { date is some(days) and days.allows(day) }
 
+// The whole of each alternative that has a day in the range.
+internal fn Date.reaching(self, range: Range) -> Date fails DateError {
+  claim every day: Day {
+    if @allows(day) and range.has(day.position()) { succeeds and result.allows(day) }
+  }
+
+  alternatives = @alternatives.filter(each => each.has_a_day_in(range))
+  if alternatives.is_empty() { fail DateError.contradiction }
+  Date { alternatives }
+}
+
 // Merges each alternative that has no day in the range into the smallest around it that has one.
 internal fn Date.merged_outside(self, range: Range) -> Date {
   claim every day: Day { result.allows(day) == @allows(day) }

@@ -8,27 +8,24 @@ import ./term { Term }
 import ./window { Range }
 
 // An end can be worded as it was given, or narrowed to the days that the other end leaves possible.
-// Alternatives that are ruled out may have been merged into the given ones around them.
-internal data End { given: read Date, possible: read Date, is_merged: Bool }
+// Alternatives that are ruled out have been merged into the given ones around them, or else
+// dropped.
+internal data End { given: read Date, possible: read Date, is_merged: Bool, has_dropped: Bool }
 
 internal fn End.date(self, is_narrowed: Bool) -> read Date {
   if is_narrowed { @possible } else { @given }
 }
 
-// If so it has to be narrowed, or it would list an alternative that the other end rules out. The
-// possible days come from crossed_with, which keeps every alternative that has any left.
-internal fn End.lost_an_alternative(self) -> Bool {
-  @possible.alternatives.size < @given.alternatives.size
-}
+fn End.is_cut(self) -> Bool { @possible.span() != @given.span() }
 
 internal data Draft { terms: List<Term>, is_narrowed: Bool, admitted: Date }
 
 // The end as it was given comes first, and so wins a tie, as "from 1923 to 5 March 1923" says all
 // that there is to say. If it lost an alternative by merging, it has to save days.
 fn End.drafts(self, edit searcher: Searcher, scope: Scope) -> List<Draft> {
-  choices: List<Bool> = if @lost_an_alternative() {
+  choices: List<Bool> = if @has_dropped {
     [true]
-  } else if @possible.span() == @given.span() {
+  } else if not @is_cut() {
     [false]
   } else if @is_merged {
     [true, false]
@@ -63,8 +60,25 @@ fn Pair.size(self) -> Int { @starts + @ends }
 internal fn until(end: Date) -> Range { Range { first: dawn, last: end.span().last } }
 internal fn since(start: Date) -> Range { Range { first: start.span().first, last: dusk } }
 
-// Each end keeps the phrase that it would have alone, unless another pair adds less time.
+// An end that dropped an alternative is narrowed, unless the period is tighter as it would be had
+// that never been listed. What's left may be given by its bounds, where narrowing would let a loose
+// name reach it.
 internal fn tightest_pair(start: End, end: End, edit searcher: Searcher) -> (Draft, Draft) {
+  var best = search_pairs(start, end, edit searcher)
+  if (start.has_dropped and start.is_cut()) or (end.has_dropped and end.is_cut()) {
+    unlisted = search_pairs(
+      End { ..start, has_dropped: false },
+      End { ..end, has_dropped: false },
+      edit searcher,
+    )
+    if unlisted.size() < best.size() { best = unlisted }
+  }
+
+  (best.from, best.to)
+}
+
+// Each end keeps the phrase that it would have alone, unless another pair adds less time.
+fn search_pairs(start: End, end: End, edit searcher: Searcher) -> Pair {
   tos = end.drafts(edit searcher, Scope {})
   var best = start.drafts(edit searcher, Scope {})
       .flat_map(from => tos.map(to => Pair.new(from, to)))
@@ -100,5 +114,5 @@ internal fn tightest_pair(start: End, end: End, edit searcher: Searcher) -> (Dra
     if pair.size() < best.size() { best = pair }
   }
 
-  (best.from, best.to)
+  best
 }

@@ -109,13 +109,24 @@ fn Style.period_in_years(self, start: Date, end: Date) -> PeriodWording fails Da
   // Widening can bring back a year that the other end ruled out, which a tighter phrase would omit.
   has_same_years = is_within_years_of(no_later_than(start_years, end_years), starts)
     and is_within_years_of(no_earlier_than(end_years, start_years), ends)
+
+  // Even if that year was possible anyway, the rest of its alternative can stretch an end's bounds.
+  may_be_stretched = (from.extra is not none or to.extra is not none)
+    and not (has_same_reach(start, pairing.until(end), pairing.until(end_years))
+      and has_same_reach(end, pairing.since(start), pairing.since(start_years)))
   PeriodWording {
     text,
     key: key.of_period(starts, ends),
-    is_surely_tightest: (early is none and late is none) or (is_surely_tightest and has_same_years),
+    is_surely_tightest: (early is none and late is none)
+      or (is_surely_tightest and has_same_years and not may_be_stretched),
     start: EndWording { ..from, extra: early },
     end: EndWording { ..to, extra: late },
   }
+}
+
+// Whether each alternative that whole years let in lies within the years of one that's possible.
+fn has_same_reach(date: Date, possible: Range, widened: Range) -> Bool fails DateError {
+  is_within_years_of(date.reaching(widened), date.reaching(possible))
 }
 
 // Whether each of the date's alternatives lies within the years of one of the other's.
@@ -127,25 +138,29 @@ fn is_within_years_of(date: Date, other: Date) -> Bool {
 fn Style.period_in_full(self, start: Date, end: Date) -> PeriodWording fails DateError {
   claim if succeeds { result.keeps_marks_of(start, end) }
 
-  // An alternative that's ruled out would have its end narrowed, unless it lies within another.
-  given_start = start.merged_outside(pairing.until(end))
-  given_end = end.merged_outside(pairing.since(start))
-  starts = no_later_than(given_start, end)
-  ends = no_earlier_than(given_end, start)
+  // An alternative that's ruled out leaves its marks with any that it lies within.
+  merged_start = start.merged_outside(pairing.until(end))
+  merged_end = end.merged_outside(pairing.since(start))
+  starts = no_later_than(merged_start, end)
+  ends = no_earlier_than(merged_end, start)
+  given_start = without_ruled_out(merged_start, pairing.until(end), end)
+  given_end = without_ruled_out(merged_end, pairing.since(start), start)
   (from, to) = @phrases_for_ends(
     End {
       given: given_start,
       possible: starts,
-      is_merged: given_start.alternatives.size < start.alternatives.size,
+      is_merged: merged_start.alternatives.size < start.alternatives.size,
+      has_dropped: given_start.alternatives.size < merged_start.alternatives.size,
     },
     End {
       given: given_end,
       possible: ends,
-      is_merged: given_end.alternatives.size < end.alternatives.size,
+      is_merged: merged_end.alternatives.size < end.alternatives.size,
+      has_dropped: given_end.alternatives.size < merged_end.alternatives.size,
     },
   )
-  proof either_keeps_marks(from.admitted, given_start, starts, end)
-  proof either_keeps_marks(to.admitted, given_end, ends, start)
+  proof either_keeps_marks(from.admitted, merged_start, given_start, starts, end)
+  proof either_keeps_marks(to.admitted, merged_end, given_end, ends, start)
   early = no_later_than(from.admitted, to.admitted).without(starts)
   late = no_earlier_than(to.admitted, from.admitted).without(ends)
   PeriodWording {
@@ -160,6 +175,26 @@ fn Style.period_in_full(self, start: Date, end: Date) -> PeriodWording fails Dat
     },
     end: EndWording { text: english.phrase(to.terms, @words), admitted: to.admitted, extra: late },
   }
+}
+
+// Drops the alternatives that have no possible day, and leaves the rest whole. Dropping one relies
+// on the other end, so the rest then take on its marks.
+fn without_ruled_out(date: Date, possible: Range, other_end: Date) -> Date fails DateError {
+  claim every day: Day {
+    if date.allows(day) and possible.has(day.position()) {
+      succeeds and result.allows(day) and keeps_marks(result, date, other_end, day)
+    }
+  }
+
+  claim if succeeds {
+    every day: Day {
+      if result.allows(day) { date.allows(day) }
+    }
+  }
+
+  kept = date.reaching(possible)
+  if kept.alternatives.size == date.alternatives.size { return date }
+  kept.crossed_with(other_end.marking(window.all_time))
 }
 
 // Fails just when describe_period would, without the work of wording the period.
@@ -232,8 +267,18 @@ spec fn adds_nothing(admitted: Date, end: End) -> Bool {
 }
 
 // Either way of wording an end keeps its marks.
-proof fn either_keeps_marks(admitted: Date, given: Date, possible: Date, other_end: Date) {
-  require admitted.includes(given) or admitted.includes(possible)
+proof fn either_keeps_marks(
+  admitted: Date,
+  given: Date,
+  listed: Date,
+  possible: Date,
+  other_end: Date,
+) {
+  require admitted.includes(listed) or admitted.includes(possible)
+  require every day: Day {
+    if possible.allows(day) { keeps_marks(listed, given, other_end, day) }
+  }
+
   require possible.has_marks_of(other_end)
   require every day: Day, doubt: Doubt, field: Field {
     if possible.allows(day) and given.is_marked(day, doubt, field) {
@@ -255,8 +300,8 @@ fn Style.phrases_for_ends(self, start: End, end: End) -> (Phrase, Phrase) {
 
   if @mode == :exact {
     return (
-      @phrase_for(start.date(start.lost_an_alternative() or start.is_merged)),
-      @phrase_for(end.date(end.lost_an_alternative() or end.is_merged)),
+      @phrase_for(start.date(start.has_dropped or start.is_merged)),
+      @phrase_for(end.date(end.has_dropped or end.is_merged)),
     )
   }
 

@@ -26,6 +26,7 @@ test "what's left still takes on the doubts of the end that ruled it out" {
 
 test "and is still narrowed where that's just as tight" {
   expect period("[1920..1929,1990]/1926").text == "from the early or mid-1920s to 1926"
+  expect period("[1869..1920,1930]/1875").text == "from the late 19th century to 1875"
 }
 
 // As whole years, the second start begins in time, and so stretches the bounds to 1990.
