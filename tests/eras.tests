@@ -1,6 +1,8 @@
 // Once a phrase says BC, a reader takes any date with no era to be BC as well.
-import circa { Style }
+import circa { Date, Mode, Style }
+import random
 import ./from_edtf { date, period, thirds }
+import ./samples { dialect }
 
 test "a date AD says so beside one BC" {
   expect date("[-1499..1200]").text == "between 1500 BC and 1200 AD"
@@ -32,4 +34,67 @@ test "with no BC in the words, there's no need" {
   expect period("1200/1500").text == "from 1200 to 1500"
   expect date("[0101..0200]").text == "the 2nd century"
   expect date("[..1200,-0499]", Style { ..thirds, max_names: 1 }).text == "1200 or earlier"
+}
+
+// Each kind of name and bound, in either era and with years of any length.
+fn any_date(edit rng: random.Rng) -> Date {
+  reach = [20, 300, 2500, 20_000][rng.below(4)]
+  (year, month) = (rng.below(reach) - reach / 3, 1 + rng.below(12))
+  years = Date.between(Date(year), Date(year + rng.below([3, 12, 100, 2000][rng.below(4)])))
+  drawn = match rng.below(9) {
+    0 => Date(year, month, 1 + rng.below(28))
+    1 => Date(year, month)
+    2 => Date.between(Date(year, 12), Date(year + 1, 1 + rng.below(2)))
+    3 => Date.before(Date(year, month))
+    4 => Date.after(Date(year))
+    5 => Date(month: month).narrowed_to(years)
+    else => years
+  }
+
+  if rng.below(4) == 0 { drawn.marked(:approximate) } else { drawn }
+}
+
+fn any_list(edit rng: random.Rng) -> Date {
+  var dates = List<Date>()
+  for _ in 0..=rng.below(3) { dates.push(any_date(edit rng)) }
+  Date.one_of(dates)
+}
+
+// Looks at the word after each year, decade and century.
+fn expect_eras(text: Str, says_bc: Bool) {
+  words = text.replace("–", " ").replace("-", " ").replace(",", "").words().map(word => "{word}")
+  for at, word in words {
+    number = word.trim_suffix("s").to_int()
+    if number is none and word != "century" { continue }
+
+    next = words.get(at + 1) else ""
+    is_day = word.to_int() is some(day) and day <= 31
+    is_early = if number is some(year) { year < 1000 } else { words[at - 1] == "1st" }
+    if says_bc {
+      expect next == "BC" or next == "AD" or is_day
+    } else {
+      expect next != "AD" or is_early
+    }
+  }
+}
+
+test "a phrase that says BC gives every era, and any other gives only those of early years" {
+  set_time_limit(120s)
+  seed = each(0..600)
+  var rng = random.new(u64(seed))
+  style = Style {
+    words: dialect(seed % 2 == 0).vocabulary(),
+    mode: Mode.all[seed / 2 % 2],
+    max_names: 1 + seed / 4 % 3,
+    years_only: seed / 12 % 4 == 0,
+  }
+
+  (start, end) = (any_list(edit rng), any_list(edit rng))
+  alone = style.describe(start).text
+  expect_eras(alone, alone.contains("BC"))
+
+  wording = style.describe_period(start, end) catch :contradiction { return }
+  for text in [wording.text, wording.start.text, wording.end.text] {
+    expect_eras(text, wording.text.contains("BC"))
+  }
 }
