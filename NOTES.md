@@ -28,6 +28,7 @@
     style, however many marks its alternatives have.
 16. Listing an alternative that the other end wholly rules out never adds to a sure period's extra
     time.
+17. A phrase that says BC anywhere never leaves an era to be guessed.
 
 ## Other rules that a user would notice
 - Bounds are given only where no name reaches, so one name can be tighter than two: 1899 to 1902 is
@@ -65,8 +66,10 @@
   to its possible days, unless it's tighter with the remaining alternatives left whole.
 - A decade that opens a century is "the 1900s decade", so that it isn't read as the century. The
   years 1 to 9 of each era have no decade.
-- Years before 1000 carry "AD" or "BC". The early part of a decade or century BC is the part that
-  came first, which has the higher numbers.
+- The early part of a decade or century BC is the part that came first, which has the higher
+  numbers.
+- Names that share an ending share its era, as in "the 3rd century BC, 2nd or 3rd century AD". A
+  season over the new year that needs its era gives both years in full: "winter 1200 AD–1201 AD".
 - In EDTF, `-0000` is the year 0, so `-000X` is -9 to 0. `-XXXX` is refused, since it could mean
   either the years back to -9999 or all of those BC. A year after `Y` can't start with 0.
 - Only the space character is ignored, and not beside a `/` or inside a range. A place takes one

@@ -11,13 +11,25 @@ const month_names: List<Text> = [
   "July", "August", "September", "October", "November", "December",
 ]
 
+// Which dates AD say so. Beside one that's BC, any other would be taken for BC as well.
+type Eras = where_unclear | always
+
+fn eras_for(terms: [Term]) -> Eras {
+  has_bc = terms.any(term => term.stretch.names().any(name => name.starts_bc()))
+  if has_bc { :always } else { :where_unclear }
+}
+
+internal fn phrase(terms: [Term], words: Vocabulary) -> Text {
+  joined_clauses(terms, words, eras_for(terms))
+}
+
 // Neighboring terms share a clause where they can, as in "possibly March or June 1923". A clause's
 // doubts and pattern apply to all of it and to nothing else, so ", or" sets clauses apart.
-internal fn phrase(terms: [Term], words: Vocabulary) -> Text {
+fn joined_clauses(terms: [Term], words: Vocabulary, eras: Eras) -> Text {
   var clauses = List<Text>(), start = 0
   for end in 1..=terms.size {
     if end < terms.size and share_a_clause(terms[end - 1], terms[end]) { continue }
-    text = clause(terms[start..end], words)
+    text = clause(terms[start..end], words, eras)
     is_set_apart = start > 0 and could_borrow_words(terms[start - 1], terms[start])
     clauses.push(if is_set_apart { "sometime in {text}" } else { text })
     start = end
@@ -26,27 +38,37 @@ internal fn phrase(terms: [Term], words: Vocabulary) -> Text {
   clauses.join(", or ")
 }
 
-internal fn period(from: [Term], to: [Term], words: Vocabulary) -> Text {
+internal data PeriodTexts { whole: Text, start: Text, end: Text }
+
+// The ends' own texts give their eras just as the whole does.
+internal fn period(from: [Term], to: [Term], words: Vocabulary) -> PeriodTexts {
+  eras = eras_for(from + to)
+  (start, end) = (joined_clauses(from, words, eras), joined_clauses(to, words, eras))
   if sure_name(from) is some(first) and sure_name(to) is some(last) {
-    if first == last and first.kind != :day { return "within {phrase(from, words)}" }
+    if first == last and first.kind != :day {
+      return PeriodTexts { whole: "within {start}", start, end }
+    }
+
     if first != last and first.kind == last.kind and first.unit is :day(..) | :month(..) {
-      ends = shortened([first, last])
-      return "from {ends[0]} to {ends[1]}"
+      ends = shortened([first, last], eras)
+      return PeriodTexts { whole: "from {ends[0]} to {ends[1]}", start, end }
     }
   }
 
   // The comma shows where a start that has several parts stops.
-  start = period_end(from, words)
-  is_long = start.contains(", ") or start.contains(" to ")
-  "from {start}{if is_long { "," } else { "" }} to {period_end(to, words)}"
+  comma = if start.contains(", ") or start.contains(" to ") { "," } else { "" }
+  PeriodTexts {
+    whole: "from {period_end(from, start)}{comma} to {period_end(to, end)}",
+    start,
+    end,
+  }
 }
 
 fn sure_name(terms: [Term]) -> Name? {
   if terms is [only] and only.marks.is_empty() { plain_name(only) } else { none }
 }
 
-fn period_end(terms: [Term], words: Vocabulary) -> Text {
-  text = phrase(terms, words)
+fn period_end(terms: [Term], text: Str) -> Text {
   opens_with_bounds = terms[0].pattern.is_plain() and terms[0].stretch is :bounds(some(_), some(_))
   if opens_with_bounds { "a date {text}" } else { text }
 }
@@ -77,28 +99,30 @@ fn plain_name(term: Term) -> Name? {
   if term.stretch is :named(name) and term.pattern.is_plain() { name } else { none }
 }
 
-fn clause(terms: [Term], words: Vocabulary) -> Text {
+fn clause(terms: [Term], words: Vocabulary, eras: Eras) -> Text {
   first = terms[0]
   text = match first.stretch {
     :named(_) => {
-      names = terms.filter_map(term => if term.stretch is :named(name) { name } else { none })
-      within_names(first.pattern, names, words)
+      names = terms.flat_map(term => term.stretch.names())
+      within_names(first.pattern, names, words, eras)
     }
     :bounds(none, none) => within_all_time(terms.map(term => term.pattern), words)
     :bounds(some(from), some(to)) => {
-      [start, end] = shortened([from, to])[..] else panic("each name has a spelling")
+      [start, end] = shortened([from, to], eras)[..] else panic("each name has a spelling")
       within_bounds(first.pattern, "between {start} and {end}", words)
     }
-    :bounds(some(from), none) => one_sided(first.pattern, from, "later", "no earlier than", words)
-    :bounds(none, some(to)) => one_sided(first.pattern, to, "earlier", "no later than", words)
+    :bounds(some(from), none) =>
+      one_sided(first.pattern, spell(pieces(from, eras)), "later", "no earlier than", words)
+    :bounds(none, some(to)) =>
+      one_sided(first.pattern, spell(pieces(to, eras)), "earlier", "no later than", words)
   }
 
   with_marks(text, first.marks)
 }
 
-fn within_names(pattern: Pattern, names: [Name], words: Vocabulary) -> Text {
+fn within_names(pattern: Pattern, names: [Name], words: Vocabulary, eras: Eras) -> Text {
   article = if names[0].unit is :decade(..) | :century(..) { "the " } else { "" }
-  list = article + either(shortened(names))
+  list = article + either(shortened(names, eras))
   if pattern.is_plain() { return list }
   if pattern.has_months() and names[0].kind == :year {
     return "{day_in_year(pattern, true, words)} of {list}"
@@ -130,12 +154,11 @@ fn within_bounds(pattern: Pattern, bounds: Str, words: Vocabulary) -> Text {
   "{day_in_year(pattern, true, words)} of an unknown year {bounds}"
 }
 
-fn one_sided(pattern: Pattern, bound: Name, side: Str, limit: Str, words: Vocabulary) -> Text {
-  text = spell(pieces(bound))
+fn one_sided(pattern: Pattern, bound: Str, side: Str, limit: Str, words: Vocabulary) -> Text {
   if pattern.is_plain() {
-    "{text} or {side}"
+    "{bound} or {side}"
   } else {
-    within_bounds(pattern, "{limit} {text}", words)
+    within_bounds(pattern, "{limit} {bound}", words)
   }
 }
 
@@ -173,12 +196,12 @@ fn ordinal_days(days: Range) -> Text {
 
 // Spells each name, leaving off the ending that it shares with the next if that's of the same kind.
 // A definition of several words, such as "first half of the", can't do without its ending.
-fn shortened(names: [Name]) -> List<Text> {
+fn shortened(names: [Name], eras: Eras) -> List<Text> {
   List.filled_by(names.size, at => {
-    var mine = pieces(names[at])
+    var mine = pieces(names[at], eras)
     is_long = names[at].word is some(word) and word.chars.any(letter => letter.is_space())
     if not is_long and names.get(at + 1) is some(next) and next.kind == names[at].kind {
-      var theirs = pieces(next)
+      var theirs = pieces(next, eras)
       while mine.size > 1 and mine.last() == theirs.last() {
         _ = mine.pop()
         _ = theirs.pop()
@@ -189,14 +212,14 @@ fn shortened(names: [Name]) -> List<Text> {
   })
 }
 
-fn pieces(name: Name) -> List<Text> {
+fn pieces(name: Name, eras: Eras) -> List<Text> {
   unit: List<Text> = match name.unit {
-    :day(day) => ["{day.day}", month_name(day.month), year_text(day.year)]
-    :month(year, month) => [month_name(month), year_text(year)]
-    :year(year) => [year_text(year)]
-    :turn_of_year(year) => [turn_of_year_text(year)]
-    :decade(era, lowest) => [decade_text(era, lowest)]
-    :century(era, number) => [ordinal(number), "century{era_suffix(era, number == 1)}"]
+    :day(day) => ["{day.day}", month_name(day.month), year_text(day.year, eras)]
+    :month(year, month) => [month_name(month), year_text(year, eras)]
+    :year(year) => [year_text(year, eras)]
+    :turn_of_year(year) => [turn_of_year_text(year, eras)]
+    :decade(era, lowest) => [decade_text(era, lowest, eras)]
+    :century(era, number) => [ordinal(number), "century{era_suffix(era, eras, number == 1)}"]
   }
 
   if name.word is some(word) { [word] + unit } else { unit }
@@ -220,26 +243,27 @@ fn either(choices: [Text]) -> Text {
 fn month_name(month: Int) -> Text { month_names[month - 1] }
 
 // Without its era, a short year could be taken for a day, or for a year of this century.
-fn year_text(year: Int) -> Text {
+fn year_text(year: Int, eras: Eras) -> Text {
   (era, number) = name.written_year(year)
-  "{number}{era_suffix(era, number < 1000)}"
+  "{number}{era_suffix(era, eras, number < 1000)}"
 }
 
-fn turn_of_year_text(year: Int) -> Text {
-  is_short = year >= 1000 and year % 100 != 99
-  next = if is_short { ((year + 1) % 100).zero_pad(2) } else { year_text(year + 1) }
-  "{year_text(year)}–{next}"
+fn turn_of_year_text(year: Int, eras: Eras) -> Text {
+  is_short = eras == :where_unclear and year >= 1000 and year % 100 != 99
+  next = if is_short { ((year + 1) % 100).zero_pad(2) } else { year_text(year + 1, eras) }
+  "{year_text(year, eras)}–{next}"
 }
 
 // Most readers take "the late 1900s" for the end of the century, which would leave out the date.
-fn decade_text(era: Era, lowest: Int) -> Text {
-  "{lowest}s{era_suffix(era, lowest < 1000)}{if lowest % 100 == 0 { " decade" } else { "" }}"
+fn decade_text(era: Era, lowest: Int, eras: Eras) -> Text {
+  "{lowest}s{era_suffix(era, eras, lowest < 1000)}{if lowest % 100 == 0 { " decade" } else { "" }}"
 }
 
-table era_suffix(era: Era, is_unclear: Bool) -> Str {
-  :bc | _     => " BC"
-  :ad | true  => " AD"
-  :ad | false => ""
+table era_suffix(era: Era, eras: Eras, is_unclear: Bool) -> Str {
+  :bc | _              | _     => " BC"
+  :ad | :always        | _     => " AD"
+  :ad | :where_unclear | true  => " AD"
+  :ad | :where_unclear | false => ""
 }
 
 fn ordinal(number: Int) -> Text {

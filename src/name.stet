@@ -33,6 +33,8 @@ internal type Unit =
 // The word is the caller's, and is there only if the name is a part of its unit.
 internal data Name { kind: Kind, unit: Unit, word: Text? = none, span: Range }
 
+internal fn Name.starts_bc(self) -> Bool { @span.first < position_of(1, 1, 1) }
+
 // Every name that includes the day. The ones that need no word come first.
 internal fn names_around(day: Day, words: Vocabulary) -> List<Name> {
   decade = decade_of(day.year)

@@ -163,17 +163,14 @@ fn Style.period_in_full(self, start: Date, end: Date) -> PeriodWording fails Dat
   proof either_keeps_marks(to.admitted, merged_end, given_end, ends, start)
   early = no_later_than(from.admitted, to.admitted).without(starts)
   late = no_earlier_than(to.admitted, from.admitted).without(ends)
+  texts = english.period(from.terms, to.terms, @words)
   PeriodWording {
-    text: english.period(from.terms, to.terms, @words),
+    text: texts.whole,
     key: key.of_period(starts, ends),
     is_surely_tightest: (early is none and late is none)
       or (from.is_surely_tightest and to.is_surely_tightest),
-    start: EndWording {
-      text: english.phrase(from.terms, @words),
-      admitted: from.admitted,
-      extra: early,
-    },
-    end: EndWording { text: english.phrase(to.terms, @words), admitted: to.admitted, extra: late },
+    start: EndWording { text: texts.start, admitted: from.admitted, extra: early },
+    end: EndWording { text: texts.end, admitted: to.admitted, extra: late },
   }
 }
 

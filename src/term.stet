@@ -38,6 +38,14 @@ internal fn Stretch.span(self) -> Range {
   }
 }
 
+// The stretch's name, or those of its bounds.
+internal fn Stretch.names(self) -> List<Name> {
+  match self {
+    :named(name) => [name]
+    :bounds(first, last) => [first, last].filter_map(bound => bound)
+  }
+}
+
 internal fn Stretch.is_all_time(self) -> Bool { self is :bounds(none, none) }
 
 // The days that the term's words admit.

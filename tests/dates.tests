@@ -139,7 +139,7 @@ test "the furthest years" {
   expect say(Date(999_999, 12, 31)) == "31 December 999999"
   expect say(Date.after(Date(999_999))) == "1000000 or later"
   expect say(Date.before(Date(-999_999))) == "1000001 BC or earlier"
-  expect say(years(-999_999, 999_999)) == "between 1000000 BC and 999999"
+  expect say(years(-999_999, 999_999)) == "between 1000000 BC and 999999 AD"
 }
 
 fn any_year(years: [Int]) -> Date { Date.one_of(years.map(year => Date(year))) }
