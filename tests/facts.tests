@@ -29,12 +29,12 @@ test "an end doesn't borrow the other end's month or day" {
 }
 
 // The second year of a winter, as in 1901–02, is left out.
-fn words_of(text: Str) -> List<Text> {
+pub fn words_of(text: Str) -> List<Text> {
   text.replace("-", " ").replace(",", "").words().map(word => "{word.cut_text("–").0}")
 }
 
 // A number is a day unless it's a year, which has an era if it's small, or a century.
-fn days_named(text: Str) -> List<Int> {
+pub fn days_named(text: Str) -> List<Int> {
   words = words_of(text) + [""]
   var days = List<Int>()
   for at, word in words {

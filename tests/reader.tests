@@ -78,9 +78,15 @@ fn Dialect.clause(self, whole: Str) -> Clause? {
     }
   }
 
-  var text: Str = before_notes.trim_prefix("sometime in ")
+  var text: Str = before_notes
   if text.starts_with("possibly ") { marks.push((:uncertain, :whole)) }
   text = text.trim_prefix("possibly ")
+  text = if text.starts_with("sometime around ") {
+    text.trim_prefix("sometime ")
+  } else {
+    text.trim_prefix("sometime in ")
+  }
+
   if text.starts_with("around ") or text.starts_with("roughly ") {
     marks.push((:approximate, :whole))
   }
