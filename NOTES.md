@@ -49,6 +49,9 @@
 - Phrases with an open end or no year are compared by their days in about a million years each way.
 - A name that ends one run of alternatives and starts the next is written once, and counts twice
   toward `max_names`. So "1850, 1851 or 1852" takes four names if it's two overlapping pairs.
+- Years or months with no "possibly" or "around" get "sometime in" after any clause that isn't just
+  names of the same kind, whatever its size: "the early 1920s, or sometime in 1950". A period's end
+  doesn't get it on account of the start.
 - When alternatives are merged, the merged phrase has the marks of all of them.
 - A doubt about a field is kept even if the phrase no longer states that field.
 - Months with no year that fit no season are given as a run: "March to May of an unknown year". It

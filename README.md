@@ -114,6 +114,12 @@ and ends in 1945 is "from the mid-20th century to 1945". An alternative that the
 never adds extra time to a sure period, so `[1890..1960,1990]/1925` is "from a date between 1890 and
 1960 to 1925".
 
+**"Sometime in"** keeps a name from seeming to share the day or month before it, as in "5 March 1921,
+or possibly sometime in 1923". A clause that's just names gets it if the clause before states
+anything of a smaller size. The three sizes are a day or a part of a month; a month, a season or a
+part of a year; and a year or anything longer. An approximate one says "sometime around". Bounds
+never get it.
+
 **Eras.** Years and decades before 1000, and the 1st century, say "AD". If a phrase gives any year,
 decade or century BC, then every one that's AD says so: "from 1500 BC to 1200 AD". For a period, a
 BC at either end counts for the whole text and for both ends' own texts.
@@ -266,6 +272,7 @@ one test, nearly all have at most one mark on each alternative.
 - That the English admits the days that `admitted` does, keeps every mark, has none that you didn't
   give, and keeps to `max_names`. An independent reader parses generated phrases back, and compares
   them with their descriptions day by day. It knows only definitions of one word.
+- That "sometime in" is on just the clauses that need it.
 - That a phrase which says BC gives every era, for years up to about 15,000.
 - That `before` and `after` accept a bound that has the limit they need.
 - That no unknown month or day is stated as fact. Each clause of a date or a period has to be true

@@ -1,7 +1,7 @@
 // Puts terms into English. Nothing here chooses which days a phrase admits.
 import ./calendar
 import ./date { Doubt, Field, Mark }
-import ./name { Era, Name }
+import ./name { Era, Grain, Name }
 import ./term { Pattern, Stretch, Term }
 import ./vocabulary { Vocabulary, without_hyphen }
 import ./window { Range }
@@ -31,7 +31,7 @@ fn joined_clauses(terms: [Term], words: Vocabulary, eras: Eras) -> Text {
     if end < terms.size and share_a_clause(terms[end - 1], terms[end]) { continue }
     text = clause(terms[start..end], words, eras)
     is_set_apart = start > 0 and could_borrow_words(terms[start - 1], terms[start])
-    clauses.push(if is_set_apart { "sometime in {text}" } else { text })
+    clauses.push(with_marks(text, terms[start].marks, is_set_apart))
     start = end
   }
 
@@ -88,20 +88,31 @@ fn list_well(a: Pattern, b: Pattern) -> Bool {
   a.has_days() and b.has_days() and a.months.is_single() and b.months.is_single()
 }
 
-// "5 March 1921, or 1923" could be read as stating a day in 1923.
+// "5 March 1921, or possibly 1923" could be read as stating a day in 1923. A year or a month with
+// no doubt before it is set apart from any other kind of clause, too.
 fn could_borrow_words(previous: Term, term: Term) -> Bool {
   name = plain_name(term) else return false
+  if states_anything_finer(previous, name.kind.grain) { return true }
   if has_doubt_before_it(term.marks) or name.kind is not (:month | :year) { return false }
   plain_name(previous)?.kind != name.kind
+}
+
+// The terms of a clause all have the same shape, so any of them can answer for it.
+fn states_anything_finer(term: Term, grain: Grain) -> Bool {
+  var stated = term.stretch.names().map(name => name.kind.grain)
+  if term.pattern.has_months() { stated.push(:months) }
+  if term.pattern.has_days() { stated.push(:days) }
+  stated.any(each => Int(each) < Int(grain))
 }
 
 fn plain_name(term: Term) -> Name? {
   if term.stretch is :named(name) and term.pattern.is_plain() { name } else { none }
 }
 
+// Leaves out the clause's doubts.
 fn clause(terms: [Term], words: Vocabulary, eras: Eras) -> Text {
   first = terms[0]
-  text = match first.stretch {
+  match first.stretch {
     :named(_) => {
       names = terms.flat_map(term => term.stretch.names())
       within_names(first.pattern, names, words, eras)
@@ -116,8 +127,6 @@ fn clause(terms: [Term], words: Vocabulary, eras: Eras) -> Text {
     :bounds(none, some(to)) =>
       one_sided(first.pattern, spell(pieces(to, eras)), "earlier", "no later than", words)
   }
-
-  with_marks(text, first.marks)
 }
 
 fn within_names(pattern: Pattern, names: [Name], words: Vocabulary, eras: Eras) -> Text {
@@ -282,10 +291,12 @@ const around = Mark { doubt: :approximate, field: :whole }
 fn has_doubt_before_it(marks: Set<Mark>) -> Bool { marks.has(possibly) or marks.has(around) }
 
 // A doubt about a field is kept even if the phrase no longer states that field.
-fn with_marks(text: Str, marks: Set<Mark>) -> Text {
+fn with_marks(text: Str, marks: Set<Mark>, is_set_apart: Bool) -> Text {
   var marked = ""
   if marks.has(possibly) { marked.add("possibly ") }
-  if marks.has(around) {
+  if is_set_apart {
+    marked.add(if marks.has(around) { "sometime around " } else { "sometime in " })
+  } else if marks.has(around) {
     marked.add(if text.starts_with("between ") { "roughly " } else { "around " })
   }
 

@@ -3,7 +3,7 @@ import ./calendar { Day, position_of }
 import ./vocabulary { Definition, Scale, Vocabulary }
 import ./window { Range }
 
-// What a name is made of, with nothing finer left over.
+// What a name is made of, with nothing finer left over. The finest comes first.
 internal type Grain = days | months | years
 
 internal table Kind | grain: Grain {
