@@ -206,8 +206,10 @@ fn bounded_covers(run: DaySet, language: Dialect) -> List<Cover> {
   day = run.ends()?.first else panic("a run has a day")
   var patterns = patterns_within(:of_years, day, language)
 
-  // Months with no year that fit no season are given as a run.
-  seasons = language.meanings.filter(each => each.scale == :season)
+  // Months with no year that fit no season of under twelve months are given as a run.
+  seasons = language.meanings.filter(
+    each => each.scale == :season and (each.last - each.first).floor_mod(12) + 1 < 12
+  )
   if run.span() == all_time
       and not seasons.any(season => fits(run, Fields { months: (season.first, season.last) })) {
     for first in 1..=12 {

@@ -1,6 +1,7 @@
 // A season of all twelve months names a stretch of time, but says nothing about the month.
-import circa { Style }
+import circa { Date, Mode, Style }
 import ./from_edtf { date, thirds }
+import ./samples { DayNumber, MonthNumber }
 
 fn with_fiscal_year() -> Style {
   var style = thirds
@@ -24,4 +25,28 @@ test "and a shorter season still names its months" {
   var style = with_fiscal_year()
   style.words.define("spring", :season, 3, 5)
   expect date("[XXXX-03,XXXX-04,XXXX-05]", style).text == "spring of an unknown year"
+}
+
+type OneToFour = Int where 1 <= it <= 4
+type OneToSix = Int where 1 <= it <= 6
+
+test "no season of twelve months changes any answer for months with no year" (
+  known: [(MonthNumber, DayNumber?); 6],
+  count: OneToSix,
+  first: MonthNumber,
+  has_winter: Bool,
+  mode: Mode,
+  max_names: OneToFour,
+) {
+  dates = known[..count].filter_map(
+    ((month, day)) => Date(month: month, day: day) catch :no_such_day { none }
+  )
+  months = Date.one_of(dates) catch :no_alternatives { return }
+  var plain = Style { ..thirds, mode, max_names }
+  if has_winter { plain.words.define("winter", :season, 12, 2) }
+
+  var style = copy plain
+  style.words.define("fiscal year", :season, first, if first == 1 { 12 } else { first - 1 })
+  expect style.describe(months) == plain.describe(months)
+  expect style.describe_period(months, Date(1950)) == plain.describe_period(months, Date(1950))
 }
