@@ -57,7 +57,7 @@
 - Months with no year that fit no season are given as a run: "March to May of an unknown year". It
   goes the way round the year that has fewer days, so March and September are "September to March".
   A run counts as one name. Runs of two are listed, as in "March or April", if there are names
-  enough for all of them.
+  enough for all of them. A season of all twelve months doesn't count as one that they fit.
 - A period may start and end on the same day.
 - Each end of a period keeps the phrase that it would have alone, unless another pair adds less
   time.

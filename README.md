@@ -76,6 +76,9 @@ Definitions may overlap or leave gaps. A word that ends in a hyphen joins what f
 definition may have several words. A decade or a century gets "the" in front, so define "first half
 of the" to get "the first half of the 20th century".
 
+A season of all twelve months, such as a fiscal year from 4 to 3, names a stretch: "fiscal year
+1923–24". Months with no year are worded as if it weren't defined.
+
 ## What you get
 `style.describe(date)` returns:
 - `text`, the phrase.
@@ -272,6 +275,7 @@ one test, nearly all have at most one mark on each alternative.
 - That the English admits the days that `admitted` does, keeps every mark, has none that you didn't
   give, and keeps to `max_names`. An independent reader parses generated phrases back, and compares
   them with their descriptions day by day. It knows only definitions of one word.
+- That a season of twelve months changes no answer for months with no year.
 - That "sometime in" is on just the clauses that need it.
 - That a phrase which says BC gives every era, for years up to about 15,000.
 - That `before` and `after` accept a bound that has the limit they need.

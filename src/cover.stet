@@ -86,7 +86,7 @@ fn joint_span(stretches: [Stretch]) -> Range {
 internal fn patterns_for(outline: Outline, words: Vocabulary) -> List<Pattern> {
   var month_choices: List<Range> = [all_months]
   for each in words.definitions {
-    if each.scale == :season and outline.fits_months(each.range) { month_choices.push(each.range) }
+    if each.is_short_season() and outline.fits_months(each.range) { month_choices.push(each.range) }
   }
 
   if outline.only_month() is some(month) {

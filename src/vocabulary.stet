@@ -83,6 +83,11 @@ internal fn Vocabulary.season(self, word: Str) -> Range? {
   @definitions.first_where(each => each.scale == :season and each.reads_like(word, :season))?.range
 }
 
+// A season of all twelve months, such as a fiscal year, names a stretch but rules out no month.
+internal fn Definition.is_short_season(self) -> Bool {
+  @scale == :season and @range.first != @range.last % 12 + 1
+}
+
 fn Definition.reads_like(self, word: Str, scale: Scale) -> Bool {
   is_same_place = @scale == scale or (goes_before_a_year(@scale) and goes_before_a_year(scale))
   is_same_place and without_hyphen(@word) == without_hyphen(word)
