@@ -117,8 +117,8 @@ and ends in 1945 is "from the mid-20th century to 1945". An alternative that the
 never adds extra time to a sure period, so `[1890..1960,1990]/1925` is "from a date between 1890 and
 1960 to 1925".
 
-**"Sometime in"** keeps a name from seeming to share the day or month before it, as in "5 March 1921,
-or possibly sometime in 1923". A clause that's just names gets it if the clause before states
+**"Sometime in"** keeps a name from seeming to share the day or month before it, as in "5 March
+1921, or possibly sometime in 1923". A clause that's just names gets it if the clause before states
 anything of a smaller size. The three sizes are a day or a part of a month; a month, a season or a
 part of a year; and a year or anything longer. An approximate one says "sometime around". Bounds
 never get it.
@@ -128,12 +128,14 @@ decade or century BC, then every one that's AD says so: "from 1500 BC to 1200 AD
 BC at either end counts for the whole text and for both ends' own texts.
 
 **An exact phrase** is the conventional one if that adds nothing. Otherwise it uses as many names
-and bounds as it needs.
+and bounds as it needs. Each end of an exact period is worded by itself, so its words may differ
+from the conventional period's even where that adds nothing.
 
 A date takes about 10 µs to word. Time grows with the square of its alternatives, to about a second
 for 5,000. It's much slower with a `max_names` of 3 or more: 2,000 alternatives with three names, or
 1,000 that are all listed, take up to 9 s. Alternatives that lie within others can take a second
-search, and the worst lists of 5,000 that were tried took 7 s with two names.
+search, and the worst lists of 5,000 that were tried took 7 s with two names. A period may also be
+searched twice if it lists an alternative that its other end rules out.
 
 With `max_names` of 3 or more, the search for the tightest phrase stops after a fixed amount of
 work, which takes up to a second or so. That has been seen from about ten alternatives up, where

@@ -1,4 +1,7 @@
 # Reviews
+Each review describes the commit that it names. Of their bugs, only the first review's 2 and 3 are
+still open. Of their items for the owner, the ones still open are the doubt that comes back with
+years only, the time that long lists take, and the doubt that moves from an impossible date.
 
 ## 8 January 2027, at 85ac3ef
 Tried, through a caller that isn't committed:
