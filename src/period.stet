@@ -126,6 +126,12 @@ fn Style.period_in_years(self, start: Date, end: Date) -> PeriodWording fails Da
 
 // Whether each alternative that whole years let in lies within the years of one that's possible.
 fn has_same_reach(date: Date, possible: Range, widened: Range) -> Bool fails DateError {
+  claim every day: Day {
+    if date.allows(day) and possible.has(day.position()) and widened.has(day.position()) {
+      succeeds
+    }
+  }
+
   is_within_years_of(date.reaching(widened), date.reaching(possible))
 }
 
