@@ -104,8 +104,9 @@ the Style. A name is a day, month, year, decade or century, or one of your words
 and it keeps a month, season or day that all of its dates share. Each run of alternatives, in date
 order, gets one name or two neighbors of the same kind. Of all such phrases, the one that admits the
 fewest days is chosen, and a day that two names admit counts once. Where no name reaches a run, the
-phrase gives bounds: "between 1890 and 1960". An alternative is never split or taken out of its
-order, so the same days can get a looser phrase if they're described in another way.
+phrase gives bounds: "between 1890 and 1960". It gives them nowhere else, so one name can be tighter
+than two. An alternative is never split or taken out of its order, so the same days can get a looser
+phrase if they're described in another way.
 
 **An alternative that lies within another** never adds extra time to a sure phrase, since its run
 may leave it out. So "before 1900, March of any year, or 1850" is "1899 or earlier, or March of an
@@ -120,8 +121,10 @@ never adds extra time to a sure period, so `[1890..1960,1990]/1925` is "from a d
 **"Sometime in"** keeps a name from seeming to share the day or month before it, as in "5 March
 1921, or possibly sometime in 1923". A clause that's just names gets it if the clause before states
 anything of a smaller size. The three sizes are a day or a part of a month; a month, a season or a
-part of a year; and a year or anything longer. An approximate one says "sometime around". Bounds
-never get it.
+part of a year; and a year or anything longer. Years or months with no "possibly" or "around" get it
+after any clause that isn't just names of the same kind: "the early 1920s, or sometime in 1950". An
+approximate one says "sometime around". Bounds never get it, and a period's end doesn't get it on
+account of the start.
 
 **Eras.** Years and decades before 1000, and the 1st century, say "AD". If a phrase gives any year,
 decade or century BC, then every one that's AD says so: "from 1500 BC to 1200 AD". For a period, a
