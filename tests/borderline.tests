@@ -1,6 +1,6 @@
 // Answers that lie just on one side of a rule, and that a small change could tip over.
-import circa { Date, Mode, Style, Vocabulary, read_edtf }
-import ./from_edtf { date, period, thirds }
+import circa { Mode, Style, Vocabulary, read_edtf }
+import ./helpers/from_edtf { date, period, thirds }
 
 test "one name can be tighter than two, since bounds are given only where no name reaches" {
   one = date("[1899..1902]", Style { ..thirds, max_names: 1 })

@@ -2,8 +2,8 @@
 import circa {
   Date, Day, Doubt, Field, Style, Vocabulary, read_edtf, write_edtf, write_edtf_period,
 }
-import ./reader { Ymd }
-import ./samples { Piece, Sample, World, crowded_pieces, dialect, real_day }
+import ./helpers/samples { Piece, Sample, World, crowded_pieces, dialect, real_day }
+import ./models/reader { Ymd }
 
 fn read_back(text: Str) -> Date {
   :date(date) = read_edtf(text, Vocabulary.new()) else panic("{text} was read as a period")

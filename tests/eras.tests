@@ -1,8 +1,8 @@
 // Once a phrase says BC, a reader takes any date with no era to be BC as well.
 import circa { Date, Mode, Style }
 import random
-import ./from_edtf { date, period, thirds }
-import ./samples { dialect }
+import ./helpers/from_edtf { date, period, thirds }
+import ./helpers/samples { dialect }
 
 test "a date AD says so beside one BC" {
   expect date("[-1499..1200]").text == "between 1500 BC and 1200 AD"

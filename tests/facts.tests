@@ -1,8 +1,9 @@
 // A month or a day that wasn't known is never stated as fact.
 import circa { Date, Mode, Style, Vocabulary }
-import ./day_set { DaySet }
-import ./reader { Dialect, Span, all_time, month_names }
-import ./samples { Piece, Sample, World, crowded_pieces, dialect }
+import ./helpers/phrase_words { days_named, months_named }
+import ./helpers/samples { Piece, Sample, World, crowded_pieces, dialect }
+import ./models/day_set { DaySet }
+import ./models/reader { Dialect, Span, all_time }
 
 const style = Style { words: Vocabulary.thirds() }
 const exact = Style { ..style, mode: :exact }
@@ -27,31 +28,6 @@ test "an end doesn't borrow the other end's month or day" {
   expect each(style, exact).describe_period(Date(month: 3), Date(1923, 3)).text
     == "from March of an unknown year to March 1923"
 }
-
-// The second year of a winter, as in 1901–02, is left out.
-pub fn words_of(text: Str) -> List<Text> {
-  text.replace("-", " ").replace(",", "").words().map(word => "{word.cut_text("–").0}")
-}
-
-// A number is a day unless it's a year, which has an era if it's small, or a century.
-pub fn days_named(text: Str) -> List<Int> {
-  words = words_of(text) + [""]
-  var days = List<Int>()
-  for at, word in words {
-    number = word.trim_chars(ascii_set("stndrh")).to_int() else continue
-    is_era = words[at + 1] == "AD" or words[at + 1] == "BC"
-    if number <= 31 and not is_era and not is_century(words[at..]) { days.push(number) }
-  }
-
-  days
-}
-
-// In "the 1st or 2nd century", both numbers are centuries.
-fn is_century(words: [Text]) -> Bool {
-  words.first_where(word => word == "century" or word == "of" or month_names.has(word)) == "century"
-}
-
-fn months_named(text: Str) -> List<Text> { words_of(text).filter(word => month_names.has(word)) }
 
 // What was known of the dates that a clause is about.
 data Known { days: List<Int> = [], has_month: Bool = false, has_day_as_limit: Bool = false }

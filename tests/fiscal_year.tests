@@ -1,7 +1,7 @@
 // A season of all twelve months names a stretch of time, but says nothing about the month.
 import circa { Date, Mode, Style }
-import ./from_edtf { date, thirds }
-import ./samples { DayNumber, MonthNumber }
+import ./helpers/from_edtf { date, thirds }
+import ./helpers/samples { DayNumber, MonthNumber }
 
 fn with_fiscal_year() -> Style {
   var style = thirds

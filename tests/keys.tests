@@ -1,7 +1,7 @@
 import circa { Date, Mode, Style, Vocabulary, bc }
-import ./day_set
-import ./reader { Span, Ymd, all_time }
-import ./samples { Piece, Sample, World, crowded_pieces }
+import ./helpers/samples { Piece, Sample, World, crowded_pieces }
+import ./models/day_set
+import ./models/reader { Span, Ymd, all_time }
 
 fn key(date: Date) -> Int { Style { words: Vocabulary.thirds() }.describe(date).key }
 

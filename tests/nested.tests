@@ -1,10 +1,10 @@
 // An alternative is nested if its days all lie within one other alternative. It adds no extra time.
 import circa { Date, Style, Vocabulary }
-import ./conventional { alternatives_of }
-import ./day_set { DaySet }
-import ./reader { Clause, Span, all_time }
-import ./repeats { growing_lists }
-import ./samples { Piece, Sample, World, dialect }
+import ./helpers/repeats { growing_lists }
+import ./helpers/samples { Piece, Sample, World, dialect }
+import ./models/conventional { alternatives_of }
+import ./models/day_set { DaySet }
+import ./models/reader { Clause, Span, all_time }
 
 const style = Style { words: Vocabulary.thirds() }
 

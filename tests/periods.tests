@@ -1,6 +1,8 @@
 import circa { Date, Mode, Style, Vocabulary }
-import ./reader { Clause, Ymd }
-import ./samples { Piece, Sample, World, crowded_pieces, dialect, expect_marks_kept, real_day }
+import ./helpers/samples {
+  Piece, Sample, World, crowded_pieces, dialect, expect_marks_kept, real_day,
+}
+import ./models/reader { Clause, Ymd }
 
 const style = Style { words: Vocabulary.thirds() }
 

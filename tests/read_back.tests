@@ -1,7 +1,9 @@
 // The rules, checked against what the words of a phrase say.
-import circa { Date, Mode, Style }
-import ./reader { month_names }
-import ./samples { Piece, Sample, World, crowded_pieces, dialect, expect_marks_kept, real_day }
+import circa { Mode, Style }
+import ./helpers/samples {
+  Piece, Sample, World, crowded_pieces, dialect, expect_marks_kept, real_day,
+}
+import ./models/reader { month_names }
 
 type FewNames = Int where 1 <= it <= 4
 

@@ -1,8 +1,8 @@
 // An alternative is ruled out if the period's other end leaves none of its days possible.
 import circa { Date, PeriodWording, Style }
 import random
-import ./from_edtf { period, thirds }
-import ./samples { dialect }
+import ./helpers/from_edtf { period, thirds }
+import ./helpers/samples { dialect }
 
 fn is_exact(wording: PeriodWording) -> Bool {
   wording.start.extra is none and wording.end.extra is none and wording.is_surely_tightest

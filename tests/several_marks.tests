@@ -1,11 +1,11 @@
 // A day's doubts may come from several alternatives, and end up on several names.
 import circa { Date, Doubt, Field, Mode, Style, write_edtf }
 import random
-import ./day_set { DaySet, since, until }
-import ./from_edtf { date, ends_of, period, thirds }
-import ./reader { Clause, Span, all_time, years }
-import ./repeats { growing_lists }
-import ./samples { Piece, World, days_in, dialect, real_day }
+import ./helpers/from_edtf { date, ends_of, period, thirds }
+import ./helpers/repeats { growing_lists }
+import ./helpers/samples { Piece, World, days_in, dialect, real_day }
+import ./models/day_set { DaySet, since, until }
+import ./models/reader { Clause, Span, all_time, years }
 
 test "one alternative's two doubts can go on different names" {
   style = Style { ..thirds, mode: each(Mode.all) }

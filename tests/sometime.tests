@@ -1,10 +1,10 @@
 // A name mustn't seem to share the day or the month of the clause before it.
 import circa { Mode, Style }
 import random
-import ./facts { days_named, words_of }
-import ./from_edtf { date, period, thirds }
-import ./reader { Dialect, month_names }
-import ./samples { Sample, World, crowded_pieces, dialect }
+import ./helpers/from_edtf { date, period, thirds }
+import ./helpers/phrase_words { days_named, words_of }
+import ./helpers/samples { Sample, World, crowded_pieces, dialect }
+import ./models/reader { Dialect, month_names }
 
 test "a doubted name is set apart from a finer one" {
   expect date("[1921-03-05,1923?]").text == "5 March 1921, or possibly sometime in 1923"

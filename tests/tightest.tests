@@ -1,10 +1,10 @@
 // Compares the search with one that tries every conventional phrase.
 import circa { Doubt, Field, Style }
 import random
-import ./conventional { Phrase, alternatives_of }
-import ./day_set { DaySet }
-import ./repeats { growing_lists }
-import ./samples { Piece, Point, Sample, World, crowded_pieces, dialect }
+import ./helpers/repeats { growing_lists }
+import ./helpers/samples { Piece, Point, Sample, World, crowded_pieces, dialect }
+import ./models/conventional { Phrase, alternatives_of }
+import ./models/day_set { DaySet }
 
 // The fewest days that any of the phrases admits, and then the fewest that it doubts. A day counts
 // once for each of its marks.

@@ -1,10 +1,10 @@
 // Compares a period's wording with every pair of conventional phrases for its ends.
 import circa { Date, Style }
-import ./conventional { Alternative, alternatives_of }
-import ./day_set { DaySet, since, size_of_period, until }
-import ./reader { Clause, Dialect, Fields, Span }
-import ./repeats { growing_lists }
-import ./samples { Piece, Point, Sample, World, crowded_pieces, dialect }
+import ./helpers/repeats { growing_lists }
+import ./helpers/samples { Piece, Point, Sample, World, crowded_pieces, dialect }
+import ./models/conventional { Alternative, alternatives_of }
+import ./models/day_set { DaySet, since, size_of_period, until }
+import ./models/reader { Clause, Dialect, Fields, Span }
 
 // An end may be worded by the days that are possible, or by the whole of each alternative that has
 // any.

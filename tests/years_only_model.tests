@@ -1,8 +1,8 @@
 // Compares "years only" with the same style's wording of whole years that are built by hand.
 import circa { Date, Mode, Style }
-import ./day_set { DaySet, since, until }
-import ./reader { Clause, Dialect, Fields, all_time, years }
-import ./samples { Piece, Sample, World, crowded_pieces, dialect, real_day }
+import ./helpers/samples { Piece, Sample, World, crowded_pieces, dialect }
+import ./models/day_set { DaySet, since, until }
+import ./models/reader { Dialect, Fields, all_time, years }
 
 fn Piece.by_hand_in_years(self, world: World) -> Date {
   span = DaySet.of([@clause(world)], world).span()

@@ -1,6 +1,6 @@
 // Sets of days as plain bits, so that a model can join and count them without the package.
+import ../helpers/samples { Sample, World, month_length }
 import ./reader { Clause, Span, Ymd }
-import ./samples { Sample, World, month_length }
 
 // The names around a sample stay within this many years of its world's.
 const reach = 101

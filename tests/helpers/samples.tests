@@ -1,7 +1,7 @@
 // Generated descriptions, and what each means, worked out without the package.
 import circa { Date, Day, Doubt, Field, Scale }
 import random
-import ./reader { Clause, Dialect, Fields, Meaning, Span, Ymd }
+import ../models/reader { Clause, Dialect, Fields, Meaning, Span, Ymd }
 
 // Samples lie around the turn of a century, or of the era, where most can go wrong.
 pub table World | year: Int {

@@ -1,9 +1,9 @@
 // README.md's definition of a conventional phrase, as a slow search that shares no code with the
 // package.
 import circa { Doubt, Field }
+import ../helpers/samples { Sample }
 import ./day_set { DaySet }
 import ./reader { Clause, Dialect, Fields, Span, Ymd, all_time, days_of, months_of, years }
-import ./samples { Sample }
 
 pub data Alternative { days: DaySet, mark: (Doubt, Field)?, fields: Fields }
 

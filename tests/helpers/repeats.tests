@@ -1,7 +1,7 @@
 // Generated lists in which some pieces only repeat what another allows.
 import circa { Doubt, Field }
 import random
-import ./day_set { DaySet }
+import ../models/day_set { DaySet }
 import ./samples { Piece, World, crowded_pieces }
 
 fn Piece.days(self, world: World) -> DaySet { DaySet.of([@clause(world)], world) }
