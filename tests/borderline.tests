@@ -1,6 +1,7 @@
 // Answers that lie just on one side of a rule, and that a small change could tip over.
 import circa { Mode, Style, Vocabulary, read_edtf }
-import ./helpers/from_edtf { date, period, thirds }
+import ./helpers/common { thirds }
+import ./helpers/from_edtf { date, period }
 
 test "one name can be tighter than two, since bounds are given only where no name reaches" {
   one = date("[1899..1902]", Style { ..thirds, max_names: 1 })

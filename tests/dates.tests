@@ -1,4 +1,5 @@
 import circa { Date, Style, Vocabulary, bc }
+import ./helpers/common { thirds, years }
 
 fn with_seasons() -> Vocabulary {
   var words = Vocabulary.thirds()
@@ -10,8 +11,6 @@ fn with_seasons() -> Vocabulary {
 fn say(date: Date, max_names: Int = 2) -> Text {
   Style { words: with_seasons(), max_names }.describe(date).text
 }
-
-fn years(first: Int, last: Int) -> Date { Date.between(Date(first), Date(last)) }
 
 test "known fields are stated, and no others" {
   expect say(Date(1923, 3, 5)) == "5 March 1923"
@@ -53,9 +52,8 @@ test "bounds are given where no name reaches, and no finer than they were known"
 }
 
 test "a bound that's open on its own side sets no limit" {
-  style = Style { words: Vocabulary.thirds() }
   birth = Date.before(Date(1850))
-  wording = style.describe(Date.between(birth, Date(1900)))
+  wording = thirds.describe(Date.between(birth, Date(1900)))
   expect wording.text == "1900 or earlier" and wording.extra is none
   expect say(Date.between(birth.marked(:uncertain), Date(1900))) == "possibly 1900 or earlier"
   expect say(Date.between(Date(1850), Date.after(Date(1900)))) == "1850 or later"
@@ -92,8 +90,7 @@ test "two months that touch are listed only if there are names to spare" {
   expect say(any_month([3, 4, 9]), max_names: 3) == "March, April or September of an unknown year"
 
   // With no winter to fit them, these make a run over the new year.
-  expect Style { words: Vocabulary.thirds() }.describe(any_month([1, 12])).text
-    == "December or January of an unknown year"
+  expect thirds.describe(any_month([1, 12])).text == "December or January of an unknown year"
 }
 
 test "a run of months goes the way round the year that has fewer days" {
@@ -121,10 +118,9 @@ test "a definition of several words keeps what it's a part of" {
 }
 
 test "the extra time is what the wording adds" {
-  style = Style { words: Vocabulary.thirds() }
-  extra = style.describe(years(1921, 1929)).extra else panic("1920 is extra")
-  expect extra.day_count() == 366 and style.describe(extra).text == "1920"
-  expect style.describe(years(1927, 1929)).extra is none
+  extra = thirds.describe(years(1921, 1929)).extra else panic("1920 is extra")
+  expect extra.day_count() == 366 and thirds.describe(extra).text == "1920"
+  expect thirds.describe(years(1927, 1929)).extra is none
 }
 
 test "doubts survive shortening" {
@@ -164,7 +160,7 @@ test "too many alternatives are grouped where that adds least" {
 
 test "days that two names both admit count once" {
   overlapping = Date.one_of([years(1850, 1851), years(1851, 1852)])
-  wording = Style { words: Vocabulary.thirds(), max_names: 4 }.describe(overlapping)
+  wording = Style { ..thirds, max_names: 4 }.describe(overlapping)
   expect wording.text == "1850, 1851 or 1852" and wording.admitted.day_count() == 1096
 
   // Each run is charged for the name that they share.
@@ -174,7 +170,7 @@ test "days that two names both admit count once" {
 test "overlaps are found among a hundred other alternatives" {
   others = any_year(List.filled_by(100, at => 1700 + 3 * at + if at < 45 { 0 } else { 30 }))
   date = Date.one_of([years(1850, 1851), others, years(1851, 1852)])
-  expect Style { words: Vocabulary.thirds(), max_names: 104 }.describe(date).extra is none
+  expect Style { ..thirds, max_names: 104 }.describe(date).extra is none
 }
 
 test "a date can be narrowed by many sources whose alternatives overlap" {
@@ -262,5 +258,5 @@ test "a list of dates of several kinds is worded in good time, however many name
     }
   }))
 
-  expect Style { words: Vocabulary.thirds(), max_names: 100 }.describe(date).extra is not none
+  expect Style { ..thirds, max_names: 100 }.describe(date).extra is not none
 }

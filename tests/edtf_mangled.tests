@@ -87,7 +87,7 @@ fn form_by_hand(text: Str) -> Date {
     [year, "21"] => Date.between(Date(year_of(year), 3), Date(year_of(year), 5))
     [year, "24"] => Date.between(Date(year_of(year), 12), Date(year_of(year) + 1, 2))
     else => Date(month: number_of(values.get(1) else "XX"), day: number_of(values.get(2) else "XX"))
-      .narrowed_to(years_of(values[0]))
+      .narrowed_to(years_by_hand(values[0]))
   }
 
   for (doubt, field) in marks { date = date.marked(doubt, field) }
@@ -113,7 +113,7 @@ fn year_of(text: Str) -> Int {
   year
 }
 
-fn years_of(text: Str) -> Date {
+fn years_by_hand(text: Str) -> Date {
   if text == "XXXX" { return Date.unknown() }
   if not text.contains("X") { return Date(year_of(text)) }
   rest = text.bytes[text.find_or_end('X')..]

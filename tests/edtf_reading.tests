@@ -1,6 +1,5 @@
 import circa { Date, ReadError, ReadProblem, Style, Vocabulary, read_edtf }
-
-const thirds = Vocabulary.thirds()
+import ./helpers/common { thirds, years }
 
 fn seasons() -> Vocabulary {
   var words = Vocabulary.thirds()
@@ -11,26 +10,24 @@ fn seasons() -> Vocabulary {
   words
 }
 
-fn date_of(text: Str, words: Vocabulary = thirds) -> Date {
+fn date_of(text: Str, words: Vocabulary = thirds.words) -> Date {
   :date(date) = read_edtf(text, words) else panic("{text} was read as a period")
   date
 }
 
-fn say(text: Str, words: Vocabulary = thirds) -> Text {
+fn say(text: Str, words: Vocabulary = thirds.words) -> Text {
   Style { words }.describe(date_of(text, words)).text
 }
 
 fn say_period(text: Str) -> Text {
-  :period(start, end) = read_edtf(text, thirds) else panic("{text} was read as a date")
-  Style { words: thirds }.describe_period(start, end).text
+  :period(start, end) = read_edtf(text, thirds.words) else panic("{text} was read as a date")
+  thirds.describe_period(start, end).text
 }
 
-fn refusal(text: Str, words: Vocabulary = thirds) -> (ReadProblem, Int)? {
+fn refusal(text: Str, words: Vocabulary = thirds.words) -> (ReadProblem, Int)? {
   _ = read_edtf(text, words) catch error { return (error.problem, error.offset) }
   none
 }
-
-fn years(first: Int, last: Int) -> Date { Date.between(Date(first), Date(last)) }
 
 test "a plain form is the date with those fields" {
   expect date_of("1923") == Date(1923) and date_of("1923-03") == Date(1923, 3)
@@ -134,8 +131,8 @@ test "a slash makes a period, and an end that's empty or two dots is unknown" {
   expect say_period("[1927..1929]/1931-03?") == "from the late 1920s to possibly March 1931"
   expect say_period(each("1923/", "1923/..", " 1923/ ")) == "from 1923 to an unknown date"
   expect say_period(each("/1923", " ../1923")) == "from an unknown date to 1923"
-  expect read_edtf(each("/", "../.."), thirds) == :period(Date.unknown(), Date.unknown())
-  expect read_edtf("[1920,1930]/1925", thirds)
+  expect read_edtf(each("/", "../.."), thirds.words) == :period(Date.unknown(), Date.unknown())
+  expect read_edtf("[1920,1930]/1925", thirds.words)
     == :period(Date.one_of([Date(1920), Date(1930)]), Date(1925))
 }
 

@@ -2,6 +2,7 @@
 import circa {
   Date, Day, Doubt, Field, Style, Vocabulary, read_edtf, write_edtf, write_edtf_period,
 }
+import ./helpers/common { has_day, thirds }
 import ./helpers/samples { Piece, Sample, World, crowded_pieces, dialect, real_day }
 import ./models/reader { Ymd }
 
@@ -11,7 +12,6 @@ fn read_back(text: Str) -> Date {
 }
 
 fn days_of(world: World) -> List<Day> { world.days().filter_map(day => real_day(day)) }
-fn is_in(date: Date?, day: Day) -> Bool { date is some(days) and days.allows(day) }
 
 fn check_date(date: Date, world: World) {
   writing = write_edtf(date)
@@ -20,7 +20,7 @@ fn check_date(date: Date, world: World) {
   for day in days_of(world) {
     (is_allowed, is_admitted) = (date.allows(day), back.allows(day))
     expect is_admitted or not is_allowed
-    expect is_in(writing.extra, day) == (is_admitted and not is_allowed)
+    expect has_day(writing.extra, day) == (is_admitted and not is_allowed)
   }
 }
 
@@ -86,7 +86,7 @@ test "a period is refused just when its wording is, and otherwise reads back end
   start = Sample.of(starts, world)?.date else return
   end = Sample.of(ends, world)?.date else return
   text = "{write_edtf(start).text}/{write_edtf(end).text}"
-  _ = Style { words: Vocabulary.thirds() }.describe_period(start, end) catch _ {
+  _ = thirds.describe_period(start, end) catch _ {
     expect write_edtf_period(start, end) fails :contradiction
     expect read_edtf(text, Vocabulary.new()) fails _
     return
@@ -96,9 +96,9 @@ test "a period is refused just when its wording is, and otherwise reads back end
   (from, to) = (writing.start.admitted, writing.end.admitted)
   expect writing.text == text and read_edtf(text, Vocabulary.new()) == :period(from, to)
   for day in days_of(world) {
-    expect is_in(writing.start.extra, day)
+    expect has_day(writing.start.extra, day)
       == (may_start(from, to, day) and not may_start(start, end, day))
-    expect is_in(writing.end.extra, day)
+    expect has_day(writing.end.extra, day)
       == (may_end(from, to, day) and not may_end(start, end, day))
   }
 }
@@ -154,6 +154,5 @@ test "an alternative gets the shortest form that a search finds, or is listed if
 test "and so do those that fill a decade, or nearly" {
   (first, last) = each((-10, -1), (-9, 0), (0, 9), (1, 9), (0, 10), (4, 8))
   (month, day) = each((none, none), (3, none), (none, 31), (2, 29))
-  bounds: samples.Bounds = :between(samples.Point { offset: first }, samples.Point { offset: last })
-  check_form(Piece { bounds, month, day, mark: none }, each(World.all))
+  check_form(Piece { ..Piece.between_offsets(first, last), month, day }, each(World.all))
 }

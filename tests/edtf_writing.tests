@@ -1,8 +1,5 @@
 import circa { Date, Day, ReadError, Style, Vocabulary, read_edtf, write_edtf, write_edtf_period }
-
-const thirds = Vocabulary.thirds()
-
-fn years(first: Int, last: Int) -> Date { Date.between(Date(first), Date(last)) }
+import ./helpers/common { thirds, years }
 
 // The text of a date that's written with no extra time.
 fn exact(date: Date) -> Text {
@@ -11,7 +8,7 @@ fn exact(date: Date) -> Text {
   writing.text
 }
 
-fn rewritten(text: Str, words: Vocabulary = thirds) -> Text {
+fn rewritten(text: Str, words: Vocabulary = thirds.words) -> Text {
   :date(date) = read_edtf(text, words) else panic("{text} was read as a period")
   exact(date)
 }
@@ -90,8 +87,8 @@ test "a field's mark goes before it, even if it isn't known" {
 test "a range has its marks on each limit, and inferred is written as uncertain" {
   text = exact(Date.before(Date(1912)).marked(:inferred))
   expect text == "[..1911?]"
-  expect read_edtf(text, thirds) is :date(back)
-    and Style { words: thirds }.describe(back).text == "possibly 1911 or earlier"
+  expect read_edtf(text, thirds.words) is :date(back)
+    and thirds.describe(back).text == "possibly 1911 or earlier"
   expect exact(Date.between(Date(1931, 6, 10), Date(1931, 8)).marked(:approximate))
     == "[1931-06-10~..1931-08~]"
   expect exact(years(1921, 1925).marked(:uncertain, :month)) == "[1921-?XX..1925-?XX]"
@@ -148,9 +145,11 @@ test "a day that a text adds is extra, unless another alternative has it" {
 
 test "what's just beyond the last year or the first is written exactly, and reads back" {
   after = Date.after(Date(999_999)).marked(:uncertain, :day)
-  expect exact(after) == "[Y1000000-XX-?XX..]" and read_edtf(exact(after), thirds) == :date(after)
+  expect exact(after) == "[Y1000000-XX-?XX..]"
+    and read_edtf(exact(after), thirds.words) == :date(after)
   before = Date.before(Date(-999_999))
-  expect exact(before) == "[..Y-1000000]" and read_edtf(exact(before), thirds) == :date(before)
+  expect exact(before) == "[..Y-1000000]"
+    and read_edtf(exact(before), thirds.words) == :date(before)
   expect read_edtf(
     each(
       "[Y1000001..]",
@@ -159,12 +158,12 @@ test "what's just beyond the last year or the first is written exactly, and read
       "[Y1000000..Y1000000]",
       "[Y-1000000..]",
     ),
-    thirds,
+    thirds.words,
   ) fails ReadError { problem: :impossible(:year_out_of_range(_)), .. }
 }
 
 test "any other end in a year that can't be read is left open, and that's reported" {
-  wording = Style { words: thirds }.describe(years(999_967, 999_999))
+  wording = thirds.describe(years(999_967, 999_999))
   writing = write_edtf(wording.admitted)
   expect wording.text == "the late 10000th century" and writing.text == "[Y999967..]"
   expect writing.extra is some(extra) and extra.earliest() == Day.of(1_000_001, 1, 1)
@@ -176,7 +175,7 @@ test "any other end in a year that can't be read is left open, and that's report
 }
 
 fn rewritten_period(text: Str) -> Text {
-  :period(start, end) = read_edtf(text, thirds) else panic("{text} was read as a date")
+  :period(start, end) = read_edtf(text, thirds.words) else panic("{text} was read as a date")
   writing = write_edtf_period(start, end)
   expect writing.start.extra is none and writing.end.extra is none
   writing.text
@@ -199,7 +198,7 @@ test "an end's extra time is only the days on which the other end lets it fall" 
 }
 
 test "so an end that's left open adds to the other" {
-  end = Style { words: thirds }.describe(years(999_967, 999_999)).admitted
+  end = thirds.describe(years(999_967, 999_999)).admitted
   writing = write_edtf_period(Date.not_before(Date(1923)), end)
   expect writing.text == "[1923..]/[Y999967..]"
   expect writing.start.extra is some(extra) and extra.earliest() == Day.of(1_000_001, 1, 1)

@@ -1,7 +1,8 @@
 // Once a phrase says BC, a reader takes any date with no era to be BC as well.
 import circa { Date, Mode, Style }
 import random
-import ./helpers/from_edtf { date, period, thirds }
+import ./helpers/common { thirds, years }
+import ./helpers/from_edtf { date, period }
 import ./helpers/samples { dialect }
 
 test "a date AD says so beside one BC" {
@@ -40,15 +41,15 @@ test "with no BC in the words, there's no need" {
 fn any_date(edit rng: random.Rng) -> Date {
   reach = [20, 300, 2500, 20_000][rng.below(4)]
   (year, month) = (rng.below(reach) - reach / 3, 1 + rng.below(12))
-  years = Date.between(Date(year), Date(year + rng.below([3, 12, 100, 2000][rng.below(4)])))
+  range = years(year, year + rng.below([3, 12, 100, 2000][rng.below(4)]))
   drawn = match rng.below(9) {
     0 => Date(year, month, 1 + rng.below(28))
     1 => Date(year, month)
     2 => Date.between(Date(year, 12), Date(year + 1, 1 + rng.below(2)))
     3 => Date.before(Date(year, month))
     4 => Date.after(Date(year))
-    5 => Date(month: month).narrowed_to(years)
-    else => years
+    5 => Date(month: month).narrowed_to(range)
+    else => range
   }
 
   if rng.below(4) == 0 { drawn.marked(:approximate) } else { drawn }

@@ -1,31 +1,31 @@
 // A month or a day that wasn't known is never stated as fact.
-import circa { Date, Mode, Style, Vocabulary }
+import circa { Date, Mode, Style }
+import ./helpers/common { OneToFour, thirds }
 import ./helpers/phrase_words { days_named, months_named }
 import ./helpers/samples { Piece, Sample, World, crowded_pieces, dialect }
 import ./models/day_set { DaySet }
 import ./models/reader { Dialect, Span, all_time }
 
-const style = Style { words: Vocabulary.thirds() }
-const exact = Style { ..style, mode: :exact }
+const exact = Style { ..thirds, mode: :exact }
 
 test "a day in an unknown month gives a limit, which doesn't say what the month was" {
   fifth = Date(1923, day: 5)
-  expect style.describe(Date.after(fifth)).text == "6 December 1923 or later"
-  expect style.describe(Date.not_before(fifth)).text == "5 January 1923 or later"
-  expect style.describe(Date.before(fifth)).text == "4 January 1923 or earlier"
-  expect style.describe(Date.between(fifth, Date(1925))).text == "the early or mid-1920s"
+  expect thirds.describe(Date.after(fifth)).text == "6 December 1923 or later"
+  expect thirds.describe(Date.not_before(fifth)).text == "5 January 1923 or later"
+  expect thirds.describe(Date.before(fifth)).text == "4 January 1923 or earlier"
+  expect thirds.describe(Date.between(fifth, Date(1925))).text == "the early or mid-1920s"
   expect exact.describe(Date.between(fifth, fifth)).text == "between 5 January and 5 December 1923"
-  expect Style { ..style, max_names: 1 }.describe(Date.one_of([fifth, Date(2023)])).text
+  expect Style { ..thirds, max_names: 1 }.describe(Date.one_of([fifth, Date(2023)])).text
     == "between 5 January 1923 and 2023"
 }
 
 test "an end doesn't borrow the other end's month or day" {
   fifth = Date(1923, day: 5)
-  expect each(style, exact).describe_period(fifth, Date(1923, 3, 5)).text
+  expect each(thirds, exact).describe_period(fifth, Date(1923, 3, 5)).text
     == "from the 5th of an unknown month in 1923 to 5 March 1923"
-  expect each(style, exact).describe_period(Date(1923, 3, 5), Date(1923, 3)).text
+  expect each(thirds, exact).describe_period(Date(1923, 3, 5), Date(1923, 3)).text
     == "from 5 March 1923 to March 1923"
-  expect each(style, exact).describe_period(Date(month: 3), Date(1923, 3)).text
+  expect each(thirds, exact).describe_period(Date(month: 3), Date(1923, 3)).text
     == "from March of an unknown year to March 1923"
 }
 
@@ -107,8 +107,6 @@ fn check_period(a: [Piece], b: [Piece], world: World, is_tidy: Bool, mode: Mode,
   ends = "{wording.start.text} {wording.end.text}"
   expect Set.of(months_named(wording.text)) == Set.of(months_named(ends))
 }
-
-type OneToFour = Int where 1 <= it <= 4
 
 test "each clause names only the months and days that were known of its own alternatives" (
   pieces: List<Piece>,

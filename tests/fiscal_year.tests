@@ -1,6 +1,7 @@
 // A season of all twelve months names a stretch of time, but says nothing about the month.
 import circa { Date, Mode, Style }
-import ./helpers/from_edtf { date, thirds }
+import ./helpers/common { OneToFour, OneToSix, thirds }
+import ./helpers/from_edtf { date }
 import ./helpers/samples { DayNumber, MonthNumber }
 
 fn with_fiscal_year() -> Style {
@@ -26,9 +27,6 @@ test "and a shorter season still names its months" {
   style.words.define("spring", :season, 3, 5)
   expect date("[XXXX-03,XXXX-04,XXXX-05]", style).text == "spring of an unknown year"
 }
-
-type OneToFour = Int where 1 <= it <= 4
-type OneToSix = Int where 1 <= it <= 6
 
 test "no season of twelve months changes any answer for months with no year" (
   known: [(MonthNumber, DayNumber?); 6],

@@ -1,9 +1,10 @@
 import circa { Date, Mode, Style, Vocabulary, bc }
+import ./helpers/common { thirds }
 import ./helpers/samples { Piece, Sample, World, crowded_pieces }
 import ./models/day_set
 import ./models/reader { Span, Ymd, all_time }
 
-fn key(date: Date) -> Int { Style { words: Vocabulary.thirds() }.describe(date).key }
+fn key(date: Date) -> Int { thirds.describe(date).key }
 
 test "keys follow the order of a catalog" {
   dates = [
@@ -102,12 +103,10 @@ fn check_order(pieces: [Piece], world: World, style: Style) {
 }
 
 test "dates and periods sort in one order" (pieces: [Piece; 8], world: World, mode: Mode) {
-  check_order(pieces, world, Style { words: Vocabulary.thirds(), mode })
+  check_order(pieces, world, Style { ..thirds, mode })
 }
 
 test "even where many start on the same day" {
   seed = each(0..100)
-  check_order(crowded_pieces(10, u64(seed)), World.all[seed % 2], Style {
-    words: Vocabulary.thirds(),
-  })
+  check_order(crowded_pieces(10, u64(seed)), World.all[seed % 2], thirds)
 }

@@ -2,8 +2,7 @@
 // most, and a fraction of a second in a built program, so it's the time limit that's tested.
 import circa { Date, Mode, Style, Vocabulary, read_edtf, write_edtf }
 import random
-
-fn years(first: Int, count: Int) -> Date { Date.between(Date(first), Date(first + count)) }
+import ./helpers/common { thirds, years }
 
 // Each field may be known, bounded or missing, so the names for these cross each other.
 fn scattered_date(edit rng: random.Rng) -> Date {
@@ -12,9 +11,9 @@ fn scattered_date(edit rng: random.Rng) -> Date {
     0 => Date(year, month, day)
     1 => Date(month: month, day: day)
     2 => Date(year, day: day)
-    3 => years(year, rng.below(12))
-    4 => Date(month: month).narrowed_to(years(year, rng.below(30)))
-    else => Date(month: month, day: day).narrowed_to(years(year, rng.below(30)))
+    3 => years(year, year + rng.below(12))
+    4 => Date(month: month).narrowed_to(years(year, year + rng.below(30)))
+    else => Date(month: month, day: day).narrowed_to(years(year, year + rng.below(30)))
   }
 
   if rng.below(4) == 0 { date.marked(:uncertain) } else { date }
@@ -31,7 +30,7 @@ test "a date or a period with dozens of alternatives is worded in good time" {
   seed = each(0..12)
   var rng = random.new(u64(seed))
   count = 20 + 15 * (seed % 3)
-  style = Style { words: Vocabulary.thirds(), mode: Mode.all[seed / 3 % 2], max_names: 2 * count }
+  style = Style { ..thirds, mode: Mode.all[seed / 3 % 2], max_names: 2 * count }
   date = scattered_list(count, edit rng)
   text = if seed < 6 {
     style.describe(date).text
@@ -49,13 +48,13 @@ test "hundreds of nested alternatives add nothing, and two names are still sure 
     date = if rng.below(2) == 0 {
       Date(1800 + rng.below(200), 3)
     } else {
-      years(1800, rng.below(99))
+      years(1800, 1800 + rng.below(99))
     }
 
     dates.push(if rng.below(4) == 0 { date.marked(:uncertain) } else { date })
   }
 
-  wording = Style { words: Vocabulary.thirds() }.describe(Date.one_of(dates))
+  wording = thirds.describe(Date.one_of(dates))
   expect wording.text == "possibly 1899 or earlier, or possibly March of an unknown year"
   expect wording.extra is none and wording.is_surely_tightest
 }
@@ -76,7 +75,7 @@ test "thousands of days in a few years are worded in good time with years only" 
     days.push(Date(1920 + rng.below(10), 1 + rng.below(12), 1 + rng.below(28)))
   }
 
-  style = Style { words: Vocabulary.thirds(), mode: each(Mode.all), years_only: true }
+  style = Style { ..thirds, mode: each(Mode.all), years_only: true }
   wording = style.describe(Date.one_of(days))
   expect if style.mode == :exact { wording.extra is none } else { wording.text == "the 1920s" }
 }

@@ -1,18 +1,11 @@
 // An alternative is nested if its days all lie within one other alternative. It adds no extra time.
-import circa { Date, Style, Vocabulary }
+import circa { Date, Style }
+import ./helpers/common { extra_days, thirds, years }
 import ./helpers/repeats { growing_lists }
 import ./helpers/samples { Piece, Sample, World, dialect }
 import ./models/conventional { alternatives_of }
 import ./models/day_set { DaySet }
 import ./models/reader { Clause, Span, all_time }
-
-const style = Style { words: Vocabulary.thirds() }
-
-fn years(first: Int, last: Int) -> Date { Date.between(Date(first), Date(last)) }
-
-fn extra_days(extra: Date?) -> Int? {
-  if extra is some(days) { days.day_count() } else { 0 }
-}
 
 fn early_or_march(others: [Date]) -> Date {
   Date.one_of([Date.before(Date(1900)), Date(month: 3)] + others)
@@ -23,55 +16,55 @@ fn in_the_nineties() -> Date {
 }
 
 test "a year that's already allowed changes nothing, but for its doubt" {
-  plain = style.describe(early_or_march([Date(1850)]))
+  plain = thirds.describe(early_or_march([Date(1850)]))
   expect plain.text == "1899 or earlier, or March of an unknown year" and plain.extra is none
 
-  doubted = style.describe(early_or_march([Date(1850).marked(:uncertain)]))
+  doubted = thirds.describe(early_or_march([Date(1850).marked(:uncertain)]))
   expect doubted.text == "possibly 1899 or earlier, or March of an unknown year"
   expect doubted.extra is none
 }
 
 test "nor does it add to a phrase that has extra time" {
-  wording = style.describe(in_the_nineties())
+  wording = thirds.describe(in_the_nineties())
   expect wording.text == "the early 1890s, or March of an unknown year in the 1890s"
   expect extra_days(wording.extra) == 124 and wording.is_surely_tightest
 }
 
 test "nor to a period" {
-  wording = style.describe_period(in_the_nineties(), Date(1920))
+  wording = thirds.describe_period(in_the_nineties(), Date(1920))
   expect wording.text == "from the early 1890s, or March of an unknown year in the 1890s, to 1920"
   expect wording.is_surely_tightest
 }
 
 test "a nested alternative keeps its own name where that adds nothing" {
-  expect style.describe(Date.one_of([Date(1923), Date(1923, 3).marked(:uncertain)])).text
+  expect thirds.describe(Date.one_of([Date(1923), Date(1923, 3).marked(:uncertain)])).text
     == "1923, or possibly March 1923"
 }
 
 test "and may get one while another is left out" {
   june = Date(1950, 6).marked(:uncertain)
   date = early_or_march([Date(1850), Date(1923), Date(1930, 3), Date(1950), june])
-  expect Style { ..style, max_names: 5 }.describe(date).text
+  expect Style { ..thirds, max_names: 5 }.describe(date).text
     == "1899 or earlier, or March of an unknown year, or sometime in 1923 or 1950, or possibly June 1950"
 }
 
 test "doubted ones can share bounds that stop short of a sure one" {
   doubted = [1650, 1750, 1800].map(year => Date(year).marked(:uncertain))
   date = early_or_march(doubted + [Date(1850), Date(1923), Date(1930, 3), Date(1950)])
-  expect Style { ..style, max_names: 5 }.describe(date).text
+  expect Style { ..thirds, max_names: 5 }.describe(date).text
     == "1899 or earlier, or March of an unknown year, or possibly between 1650 and 1800, or sometime in 1923 or 1950"
 }
 
 test "a doubt with no name of its own goes on the smallest name that covers it" {
-  expect style.describe(early_or_march([Date(1850), Date(1860, 3).marked(:uncertain)])).text
+  expect thirds.describe(early_or_march([Date(1850), Date(1860, 3).marked(:uncertain)])).text
     == "1899 or earlier, or possibly March of an unknown year"
 }
 
 // Each list is tighter for one of its nested alternatives, so it won't do to leave out all or none.
 fn expect_unchanged(listed: [Date], added: Date, text: Str) {
-  expect style.describe(Date.one_of(listed)).text == text
+  expect thirds.describe(Date.one_of(listed)).text == text
   at = each(0..=listed.size)
-  expect style.describe(Date.one_of(listed[..at] + [added] + listed[at..])).text == text
+  expect thirds.describe(Date.one_of(listed[..at] + [added] + listed[at..])).text == text
 }
 
 test "one nested alternative can be kept for its bounds while another is left out" {
@@ -92,19 +85,19 @@ test "a copy can be the one that's left out, wherever it's listed" {
 }
 
 test "a nested alternative that the other end rules out adds no time, and keeps its doubt" {
-  one_name = Style { ..style, max_names: 1 }
+  one_name = Style { ..thirds, max_names: 1 }
   (wide, early) = (years(1895, 1960), Date(1898))
   expect one_name.describe_period(wide, early).start.extra is none
   expect one_name.describe_period(Date.one_of([wide, Date(1950)]), early).start.extra is none
 
   doubted = Date.one_of([years(1920, 1929), Date(1928).marked(:uncertain)])
-  expect style.describe_period(doubted, Date(1925)).text
+  expect thirds.describe_period(doubted, Date(1925)).text
     == "from possibly the early or mid-1920s to 1925"
 }
 
 test "and its end is still narrowed where that's just as tight" {
   start = Date.one_of([Date.unknown(), Date(1950)])
-  expect each(style, Style { ..style, mode: :exact }).describe_period(start, Date(1894)).text
+  expect each(thirds, Style { ..thirds, mode: :exact }).describe_period(start, Date(1894)).text
     == "from 1894 or earlier to 1894"
 }
 

@@ -1,13 +1,11 @@
-import circa { Date, Mode, Style, Vocabulary }
+import circa { Date, Mode, Style }
+import ./helpers/common { OneOrTwo, OneToFour, thirds, years }
 import ./helpers/samples {
   Piece, Sample, World, crowded_pieces, dialect, expect_marks_kept, real_day,
 }
 import ./models/reader { Clause, Ymd }
 
-const style = Style { words: Vocabulary.thirds() }
-
-fn say(start: Date, end: Date) -> Text { style.describe_period(start, end).text }
-fn years(first: Int, last: Int) -> Date { Date.between(Date(first), Date(last)) }
+fn say(start: Date, end: Date) -> Text { thirds.describe_period(start, end).text }
 
 test "each end is worded with its own precision and doubts" {
   expect say(years(1927, 1929), Date(1931, 3)) == "from the late 1920s to March 1931"
@@ -38,14 +36,14 @@ test "one end narrows the other, and passes on its doubt if it does" {
 }
 
 test "a period can't end before it starts" {
-  expect style.describe_period(Date(1925), Date(1924)) fails :contradiction
+  expect thirds.describe_period(Date(1925), Date(1924)) fails :contradiction
   expect say(Date(1925, 3, 5), Date(1925, 3, 5)) == "from 5 March 1925 to 5 March 1925"
 }
 
 test "a start that would come after the end isn't extra time" {
-  wording = style.describe_period(years(1921, 1929), Date(1925))
+  wording = thirds.describe_period(years(1921, 1929), Date(1925))
   expect wording.text == "from the 1920s to 1925" and wording.end.extra is none
-  expect wording.start.extra is some(extra) and style.describe(extra).text == "1920"
+  expect wording.start.extra is some(extra) and thirds.describe(extra).text == "1920"
 }
 
 test "a wider name is chosen if the other end rules out all that it adds" {
@@ -60,12 +58,12 @@ test "but not where that gains nothing" {
 
 test "periods sort among dates" {
   keys = [
-    style.describe_period(Date.not_after(Date(1900)), Date(1950)).key,
-    style.describe_period(Date(1923), Date(1950)).key,
-    style.describe_period(Date(1923), Date(1930)).key,
-    style.describe(Date(1923)).key,
-    style.describe_period(Date.unknown(), Date(1940)).key,
-    style.describe_period(Date(month: 3), Date(month: 6)).key,
+    thirds.describe_period(Date.not_after(Date(1900)), Date(1950)).key,
+    thirds.describe_period(Date(1923), Date(1950)).key,
+    thirds.describe_period(Date(1923), Date(1930)).key,
+    thirds.describe(Date(1923)).key,
+    thirds.describe_period(Date.unknown(), Date(1940)).key,
+    thirds.describe_period(Date(month: 3), Date(month: 6)).key,
   ]
 
   for at in 1..keys.size { expect keys[at - 1] < keys[at] }
@@ -97,8 +95,9 @@ fn check_words(a: [Piece], b: [Piece], world: World, is_tidy: Bool, mode: Mode, 
 
   // The far years stand in for an open end.
   inner = world.days()
-  days =
-    samples.days_in(reader.years(-4000, -4000)) + inner + samples.days_in(reader.years(4000, 4000))
+  days = samples.days_in(reader.years_of(-4000, -4000))
+    + inner
+    + samples.days_in(reader.years_of(4000, 4000))
   given_starts = days.filter(day => start.allows(day))
   given_ends = days.filter(day => end.allows(day))
   (starts, ends) = possible(given_starts, given_ends)
@@ -131,9 +130,6 @@ fn check_words(a: [Piece], b: [Piece], world: World, is_tidy: Bool, mode: Mode, 
     if ends.has(day) { expect_marks_kept(end, to, day) }
   }
 }
-
-type OneOrTwo = Int where 1 <= it <= 2
-type OneToFour = Int where 1 <= it <= 4
 
 test "the words admit every possible period, and just the extra time that's reported" (
   a: [Piece; 2],

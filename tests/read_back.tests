@@ -1,11 +1,10 @@
 // The rules, checked against what the words of a phrase say.
 import circa { Mode, Style }
+import ./helpers/common { OneToFour }
 import ./helpers/samples {
   Piece, Sample, World, crowded_pieces, dialect, expect_marks_kept, real_day,
 }
 import ./models/reader { month_names }
-
-type FewNames = Int where 1 <= it <= 4
 
 fn check_words(sample: Sample, is_tidy: Bool, mode: Mode, max_names: Int) {
   language = dialect(is_tidy)
@@ -43,7 +42,7 @@ test "the words admit the date, its doubts and just the extra time that's report
   world: World,
   is_tidy: Bool,
   mode: Mode,
-  max_names: FewNames,
+  max_names: OneToFour,
 ) {
   sample = Sample.of(pieces, world) else return
   check_words(sample, is_tidy, mode, max_names)
@@ -55,7 +54,7 @@ test "the same holds of plain ranges and lists" (
   world: World,
   is_tidy: Bool,
   mode: Mode,
-  max_names: FewNames,
+  max_names: OneToFour,
 ) {
   pieces = ranges.map(((first, last)) => {
     Piece { bounds: :between(first, last else first), month: none, day: none, mark: none }
@@ -76,7 +75,7 @@ test "and of any months with no year" (
   months: List<samples.MonthNumber>,
   day: samples.DayNumber?,
   is_tidy: Bool,
-  max_names: FewNames,
+  max_names: OneToFour,
 ) {
   pieces = months.map(month => Piece { bounds: :open, month, day, mark: none })
   sample = Sample.of(pieces, :modern) else return
@@ -95,7 +94,7 @@ test "a month or a day appears only if the description has one" (
   knows_months: Bool,
   is_tidy: Bool,
   mode: Mode,
-  max_names: FewNames,
+  max_names: OneToFour,
 ) {
   coarse = pieces.map(piece => piece.coarsened(knows_months))
   sample = Sample.of(coarse, :modern) else return

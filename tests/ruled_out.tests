@@ -1,7 +1,8 @@
 // An alternative is ruled out if the period's other end leaves none of its days possible.
 import circa { Date, PeriodWording, Style }
 import random
-import ./helpers/from_edtf { period, thirds }
+import ./helpers/common { extra_days, thirds }
+import ./helpers/from_edtf { period }
 import ./helpers/samples { dialect }
 
 fn is_exact(wording: PeriodWording) -> Bool {
@@ -62,10 +63,10 @@ fn month_at(count: Int) -> Date { Date(1900 + count.floor_div(12), 1 + count.flo
 // In months. Some ranges have to be too long for any name, and others to end in the same year.
 fn gap(edit rng: random.Rng) -> Int { rng.below([3, 30, 150, 1200][rng.below(4)]) }
 
-fn extra_days(wording: PeriodWording) -> Int {
-  [wording.start.extra, wording.end.extra]
-    .filter_map(extra => extra)
-    .sum(extra => extra.day_count() else panic("these periods have limits"))
+fn total_extra_days(wording: PeriodWording) -> Int {
+  [wording.start.extra, wording.end.extra].sum(
+    extra => extra_days(extra) else panic("these periods have limits")
+  )
 }
 
 // This needs no model of what a conventional phrase is.
@@ -95,8 +96,13 @@ test "listing what the other end rules out never adds to a sure period's extra t
   for _ in 0..4 {
     (start, end) = if is_mirrored { (other, list) } else { (list, other) }
     wording = style.describe_period(start, end)
-    expect if wording.is_surely_tightest { extra_days(wording) <= fewest } else { style.years_only }
-    fewest = min(fewest, extra_days(wording))
+    expect if wording.is_surely_tightest {
+      total_extra_days(wording) <= fewest
+    } else {
+      style.years_only
+    }
+
+    fewest = min(fewest, total_extra_days(wording))
 
     first = last + 1 + gap(edit rng)
     list = Date.one_of([list, any_of([(first, first + gap(edit rng))], is_mirrored, edit rng)])

@@ -1,11 +1,12 @@
 // A day's doubts may come from several alternatives, and end up on several names.
 import circa { Date, Doubt, Field, Mode, Style, write_edtf }
 import random
-import ./helpers/from_edtf { date, ends_of, period, thirds }
+import ./helpers/common { thirds }
+import ./helpers/from_edtf { date, ends_of, period }
 import ./helpers/repeats { growing_lists }
 import ./helpers/samples { Piece, World, days_in, dialect, real_day }
 import ./models/day_set { DaySet, since, until }
-import ./models/reader { Clause, Span, all_time, years }
+import ./models/reader { Clause, Span, all_time, years_of }
 
 test "one alternative's two doubts can go on different names" {
   style = Style { ..thirds, mode: each(Mode.all) }
@@ -27,7 +28,7 @@ test "or a doubt of its own and one that it takes from the end" {
   wording = period(text, Style { ..thirds, max_names: 3 })
   starts = start.narrowed_to(Date.not_after(Date(1924, 12, 5)))
   for (given, admitted) in [(starts, wording.start.admitted), (end, wording.end.admitted)] {
-    for day in days_in(years(1915, 1930)).filter_map(real_day) {
+    for day in days_in(years_of(1915, 1930)).filter_map(real_day) {
       expect admitted.allows(day) or not given.allows(day)
       expect Doubt.all.all(
         doubt => admitted.is_marked(day, doubt) or not given.is_marked(day, doubt)

@@ -1,7 +1,8 @@
 // A name mustn't seem to share the day or the month of the clause before it.
 import circa { Mode, Style }
 import random
-import ./helpers/from_edtf { date, period, thirds }
+import ./helpers/common { thirds }
+import ./helpers/from_edtf { date, period }
 import ./helpers/phrase_words { days_named, words_of }
 import ./helpers/samples { Sample, World, crowded_pieces, dialect }
 import ./models/reader { Dialect, month_names }

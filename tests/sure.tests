@@ -1,11 +1,12 @@
 // An answer says whether its phrase is sure to be the tightest.
-import circa { Date, Style, Vocabulary }
+import circa { Date, Style }
 import random
+import ./helpers/common { thirds, years }
 
-fn with_names(max_names: Int) -> Style { Style { words: Vocabulary.thirds(), max_names } }
+fn with_names(max_names: Int) -> Style { Style { ..thirds, max_names } }
 
 fn any_range(ranges: [(Int, Int)]) -> Date {
-  Date.one_of(ranges.map(((first, last)) => Date.between(Date(first), Date(last))))
+  Date.one_of(ranges.map(((first, last)) => years(first, last)))
 }
 
 fn size(date: Date) -> Int { date.day_count() else panic("these dates have both ends") }

@@ -1,8 +1,9 @@
 // Compares the search with one that tries every conventional phrase.
 import circa { Doubt, Field, Style }
 import random
+import ./helpers/common { OneToFive }
 import ./helpers/repeats { growing_lists }
-import ./helpers/samples { Piece, Point, Sample, World, crowded_pieces, dialect }
+import ./helpers/samples { Piece, Sample, World, crowded_pieces, dialect }
 import ./models/conventional { Phrase, alternatives_of }
 import ./models/day_set { DaySet }
 
@@ -38,8 +39,6 @@ fn check_tightest(pieces: [Piece], world: World, max_names: Int, is_tidy: Bool) 
   expect fewest == (size, doubted) and wording.is_surely_tightest
   if wording.admitted.day_count() is some(count) { expect count == size }
 }
-
-type OneToFive = Int where 1 <= it <= 5
 
 test "one alternative gets its tightest cover" (
   piece: Piece,
@@ -104,13 +103,8 @@ test "nor where some lie within others" {
   check_tightest(pieces, world, 2 + seed / 16 % 3, seed / 8 % 2 == 0)
 }
 
-fn years(first: Int, last: Int) -> Piece {
-  bounds = samples.Bounds.between(Point { offset: first }, Point { offset: last })
-  Piece { bounds, month: none, day: none, mark: none }
-}
-
 test "nor for any two short ranges of years" {
   (a, b) = (each(-3..=0), each(-3..=0))
-  pieces = [years(a, a + each(0..3)), years(b, b + each(0..3))]
+  pieces = [Piece.between_offsets(a, a + each(0..3)), Piece.between_offsets(b, b + each(0..3))]
   check_tightest(pieces, :modern, each(2, 4), true)
 }

@@ -1,7 +1,8 @@
 // Compares a period's wording with every pair of conventional phrases for its ends.
-import circa { Date, Style }
+import circa { Style }
+import ./helpers/common { OneOrTwo, OneToThree, extra_days }
 import ./helpers/repeats { growing_lists }
-import ./helpers/samples { Piece, Point, Sample, World, crowded_pieces, dialect }
+import ./helpers/samples { Piece, Sample, World, crowded_pieces, dialect }
 import ./models/conventional { Alternative, alternatives_of }
 import ./models/day_set { DaySet, since, size_of_period, until }
 import ./models/reader { Clause, Dialect, Fields, Span }
@@ -23,10 +24,6 @@ fn wordings(
   Set.of(phrases.map(phrase => phrase.days)).keys()
 }
 
-fn extra_size(extra: Date?) -> Int? {
-  if extra is some(days) { days.day_count() } else { 0 }
-}
-
 fn check_tightest(a: [Piece], b: [Piece], world: World, max_names: Int, is_tidy: Bool) {
   start = Sample.of(a, world) else return
   end = Sample.of(b, world) else return
@@ -42,14 +39,11 @@ fn check_tightest(a: [Piece], b: [Piece], world: World, max_names: Int, is_tidy:
   (from, to) = language.read_period(wording.text)
   size = size_of_period(DaySet.of(from, world), DaySet.of(to, world))
   expect size == fewest and wording.is_surely_tightest
-  if extra_size(wording.start.extra) is some(early)
-      and extra_size(wording.end.extra) is some(late) {
+  if extra_days(wording.start.extra) is some(early)
+      and extra_days(wording.end.extra) is some(late) {
     expect early + late == size - size_of_period(start_days, end_days)
   }
 }
-
-type OneOrTwo = Int where 1 <= it <= 2
-type OneToThree = Int where 1 <= it <= 3
 
 test "no other pair of conventional phrases is tighter" (
   a: [Piece; 2],
@@ -81,16 +75,14 @@ test "nor where some alternatives lie within others" {
   check_tightest(a, b, world, 1 + seed / 16 % 3, seed / 8 % 2 == 0)
 }
 
-fn years(first: Int, last: Int) -> Piece {
-  bounds = samples.Bounds.between(Point { offset: first }, Point { offset: last })
-  Piece { bounds, month: none, day: none, mark: none }
-}
-
 // No one name reaches over the turn of a century, but one may reach what the other end leaves.
 test "nor where a range that needs bounds is listed with a year that may be ruled out" {
   (far, near) = (each(-11, 11), each(-2..=2))
-  list: List<Piece> = [years(each(-5, -1), each(2, 6)), years(far, far)]
-  other: List<Piece> = [years(near, near + each(0, 2))]
+  list: List<Piece> = [
+    Piece.between_offsets(each(-5, -1), each(2, 6)),
+    Piece.between_offsets(far, far),
+  ]
+  other: List<Piece> = [Piece.between_offsets(near, near + each(0, 2))]
   (a, b) = if far > 0 { (list, other) } else { (other, list) }
   check_tightest(a, b, each(World.all), 1, each(true, false))
 }
@@ -101,7 +93,7 @@ fn in_years(sample: Sample, possible: Span) -> List<Alternative> {
     days = each.days.within(possible)
     if days.size() == 0 { return none }
     Span { first, last } = days.span()
-    clause = Clause { fields: [Fields {}], spans: [reader.years(first.year, last.year)] }
+    clause = Clause { fields: [Fields {}], spans: [reader.years_of(first.year, last.year)] }
     Alternative { ..each, days: DaySet.of([clause], sample.world), fields: Fields {} }
   })
 }

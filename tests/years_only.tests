@@ -1,7 +1,7 @@
 import circa { Date, Day, PeriodWording, Style, Vocabulary, read_edtf }
+import ./helpers/common { thirds }
 
-const full = Style { words: Vocabulary.thirds() }
-const style = Style { ..full, years_only: true }
+const style = Style { ..thirds, years_only: true }
 const exact = Style { ..style, mode: :exact }
 
 fn date_of(text: Str, words: Vocabulary = style.words) -> Date {
@@ -18,7 +18,9 @@ fn period(text: Str, chosen: Style = style) -> PeriodWording {
   chosen.describe_period(start, end)
 }
 
-test "the setting is off unless it's asked for" { expect say("1923-03-05", full) == "5 March 1923" }
+test "the setting is off unless it's asked for" {
+  expect say("1923-03-05", thirds) == "5 March 1923"
+}
 
 test "a day or a month is given as its year" {
   expect say(each("1923-03-05", "1923-03", "1923-XX-05", "[1923-03,1923-06]")) == "1923"
@@ -36,7 +38,7 @@ test "longer stretches are named as their years would be" {
   expect say("[1927-06-10..1929-02]") == "the late 1920s"
   expect say("[1890-06-10..1960-02]") == "between 1890 and 1960"
   expect say("192X-03") == "the 1920s"
-  expect say("190X-02-29") == say("[1904..1908]", full)
+  expect say("190X-02-29") == say("[1904..1908]", thirds)
   expect say(each("XXXX-03", "XXXX-02-29", "[XXXX-03,XXXX-06]")) == "an unknown date"
 }
 
@@ -73,8 +75,8 @@ test "the rest of the year is extra time" {
 
 test "an exact phrase gives years only just where that adds no time" {
   expect say("1923-03-05", exact) == "5 March 1923"
-  expect say("[1921,1923-03]", exact) == say("[1921,1923-03]", Style { ..full, mode: :exact })
-  expect say("[1923-01..1923-06?,1923-07..1923-12]", exact) == say("[1923?,1923]", full)
+  expect say("[1921,1923-03]", exact) == say("[1921,1923-03]", Style { ..thirds, mode: :exact })
+  expect say("[1923-01..1923-06?,1923-07..1923-12]", exact) == say("[1923?,1923]", thirds)
   expect say("[1923,1923-03]", exact) == "1923"
 }
 
@@ -90,7 +92,7 @@ test "a period that runs backward within a year is still refused" {
 
 test "a period's key and extra time go by its months and days" {
   war = period("1914-07-28/1918-11-11")
-  expect war.key == period("1914-07-28/1918-11-11", full).key and war.is_surely_tightest
+  expect war.key == period("1914-07-28/1918-11-11", thirds).key and war.is_surely_tightest
   expect war.start.text == "1914" and war.start.extra?.day_count() == 364
   expect war.end.text == "1918" and war.end.extra?.day_count() == 364
 
@@ -115,5 +117,5 @@ test "an exact period gives years only just where that adds no time" {
   expect period("1914-07-28/1918", exact).text == "from 28 July 1914 to 1918"
   expect period("1914/1918-11-11", exact).text == "from 1914 to 11 November 1918"
   expect period("[1921,1930-03]/[1900-05..1925]", exact).text
-    == period("[1921,1930]/[1900..1925]", Style { ..full, mode: :exact }).text
+    == period("[1921,1930]/[1900..1925]", Style { ..thirds, mode: :exact }).text
 }

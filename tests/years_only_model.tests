@@ -1,8 +1,9 @@
 // Compares "years only" with the same style's wording of whole years that are built by hand.
 import circa { Date, Mode, Style }
+import ./helpers/common { OneToFour }
 import ./helpers/samples { Piece, Sample, World, crowded_pieces, dialect }
 import ./models/day_set { DaySet, since, until }
-import ./models/reader { Dialect, Fields, all_time, years }
+import ./models/reader { Dialect, Fields, all_time, years_of }
 
 fn Piece.by_hand_in_years(self, world: World) -> Date {
   span = DaySet.of([@clause(world)], world).span()
@@ -23,7 +24,7 @@ fn Sample.by_hand_in_years(self) -> Date {
 fn expect_only_years(text: Str, language: Dialect) {
   for clause in language.read(text) {
     expect clause.fields == [Fields {}]
-    expect clause.spans.all(span => span == years(span.first.year, span.last.year))
+    expect clause.spans.all(span => span == years_of(span.first.year, span.last.year))
   }
 
   expect not reader.month_names.any(name => text.contains(name))
@@ -98,8 +99,6 @@ fn check_period(a: [Piece], b: [Piece], world: World, is_tidy: Bool, mode: Mode,
 fn possible(start: DaySet, end: DaySet) -> (DaySet, DaySet) {
   (start.within(until(end)), end.within(since(start)))
 }
-
-type OneToFour = Int where 1 <= it <= 4
 
 test "a date is worded as its whole years are, and keeps its key" (
   pieces: List<Piece>,

@@ -1,7 +1,6 @@
 // Words what's given as EDTF, which is the shortest way to write a case.
 import circa { Date, PeriodWording, Style, Vocabulary, Wording, read_edtf }
-
-pub const thirds = Style { words: Vocabulary.thirds() }
+import ./common { thirds }
 
 pub fn date(text: Str, style: Style = thirds) -> Wording {
   :date(given) = read_edtf(text, style.words) else panic("{text} was read as a period")

@@ -73,7 +73,7 @@ pub fn month_length(year: Int, month: Int) -> Int {
 pub fn World.days(self) -> List<Ymd> {
   far = [-101, -100, -99, -98, -34, -33, -32, 32, 33, 34, 99, 100, 101]
   years = (List.filled_by(41, at => at - 20) + far).sorted()
-  years.flat_map(offset => days_in(reader.years(@year + offset, @year + offset)))
+  years.flat_map(offset => days_in(reader.years_of(@year + offset, @year + offset)))
 }
 
 pub type Offset = Int where -11 <= it <= 11
@@ -103,6 +103,12 @@ pub type Bounds =
   | open
 
 pub data Piece { bounds: Bounds, month: MonthNumber?, day: DayNumber?, mark: (Doubt, Field)? }
+
+// Whole years, counted from the world's.
+pub fn Piece.between_offsets(first: Offset, last: Offset) -> Piece {
+  bounds = Bounds.between(Point { offset: first }, Point { offset: last })
+  Piece { bounds, month: none, day: none, mark: none }
+}
 
 // A span may end on a day that the month doesn't have, such as its 0th or its 32nd.
 fn Piece.span(self, world: World) -> Span {

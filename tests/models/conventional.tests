@@ -3,7 +3,7 @@
 import circa { Doubt, Field }
 import ../helpers/samples { Sample }
 import ./day_set { DaySet }
-import ./reader { Clause, Dialect, Fields, Span, Ymd, all_time, days_of, months_of, years }
+import ./reader { Clause, Dialect, Fields, Span, Ymd, all_time, days_of, months_of, years_of }
 
 pub data Alternative { days: DaySet, mark: (Doubt, Field)?, fields: Fields }
 
@@ -100,10 +100,10 @@ data Name { kind: Text, made: Made, span: Span }
 fn part_around(year: Int, size: Int, offset: Int, first: Int, last: Int) -> Span {
   if year >= 1 {
     start = (year - offset) / size * size + offset
-    years(max(start + first, 1), start + last)
+    years_of(max(start + first, 1), start + last)
   } else {
     highest = (1 - year - offset) / size * size + offset + size - 1
-    years(1 - highest + first, min(1 - highest + last, 0))
+    years_of(1 - highest + first, min(1 - highest + last, 0))
   }
 }
 
@@ -113,7 +113,7 @@ fn names_with(day: Ymd, language: Dialect) -> List<Name> {
   var names: List<Name> = [
     Name { kind: "day", made: :of_days, span: Span { first: day, last: day } },
     Name { kind: "month", made: :of_months, span: months_of(year, month, month) },
-    Name { kind: "year", made: :of_years, span: years(year, year) },
+    Name { kind: "year", made: :of_years, span: years_of(year, year) },
     Name { kind: "decade", made: :of_years, span: part_around(year, 10, 0, 0, 9) },
     Name { kind: "century", made: :of_years, span: part_around(year, 100, offset, 0, 99) },
   ]

@@ -8,7 +8,7 @@ pub Ymd is Ordered
 pub data Span { first: Ymd, last: Ymd }
 pub fn Span.has(self, day: Ymd) -> Bool { @first <= day <= @last }
 
-pub const all_time = years(-9_999_999, 9_999_999)
+pub const all_time = years_of(-9_999_999, 9_999_999)
 
 pub data Meaning { word: Text, scale: Scale, first: Int, last: Int }
 pub data Dialect { centuries_start_in: Int, meanings: List<Meaning> }
@@ -215,7 +215,7 @@ fn Dialect.name(self, tokens: [Text]) -> Span? {
 
   number = try year(last.cut_text("–").0)
   match front {
-    [] => years(number, number)
+    [] => years_of(number, number)
     [word] => {
       part = @meaning(word, :part_of_year).map(months => (months.first, months.last))
       (from, to) = try (part else @months(word))
@@ -236,13 +236,13 @@ fn Dialect.part_of_years(self, words: [Text], scale: Scale, lowest: Int, is_bc: 
   }
 
   if not is_bc {
-    return years(max(lowest + first - scale.least, 1), lowest + last - scale.least)
+    return years_of(max(lowest + first - scale.least, 1), lowest + last - scale.least)
   }
 
-  years(1 - (lowest + scale.most - first), min(1 - (lowest + scale.most - last), 0))
+  years_of(1 - (lowest + scale.most - first), min(1 - (lowest + scale.most - last), 0))
 }
 
-pub fn years(first: Int, last: Int) -> Span {
+pub fn years_of(first: Int, last: Int) -> Span {
   Span {
     first: Ymd { year: first, month: 1, day: 1 },
     last: Ymd { year: last, month: 12, day: 31 },
