@@ -1,7 +1,7 @@
 // Answers that lie just on one side of a rule, and that a small change could tip over.
-import circa { Mode, Style, Vocabulary, read_edtf }
+import circa { Mode, Style, Vocabulary }
 import ./helpers/common { thirds }
-import ./helpers/from_edtf { date, period }
+import ./helpers/from_edtf { date, error_in, period }
 
 test "one name can be tighter than two, since bounds are given only where no name reaches" {
   one = date("[1899..1902]", Style { ..thirds, max_names: 1 })
@@ -29,17 +29,17 @@ test "a narrowed end takes a doubt even from an impossible alternative of the ot
   expect wording.start.extra is none and wording.end.extra is none
 }
 
-const years_only = Style { ..thirds, years_only: true }
+const in_years = Style { ..thirds, years_only: true }
 
 test "years only can bring back a doubt that was ruled out" {
   expect period("[1923-01,1923-08?]/1923-03").text == "from January to March 1923"
 
-  wording = period("[1923-01,1923-08?]/1923-03", years_only)
+  wording = period("[1923-01,1923-08?]/1923-03", in_years)
   expect wording.text == "from possibly 1923 to 1923" and wording.is_surely_tightest
 }
 
 test "years only is unsure where it takes two alternatives to make the years possible" {
-  wording = period("[192X-08,1923]/1923-03", years_only)
+  wording = period("[192X-08,1923]/1923-03", in_years)
   expect wording.text == "from the 1920s to 1923" and not wording.is_surely_tightest
 }
 
@@ -64,8 +64,7 @@ test "a day of the month can be kept in a season that runs over the new year" {
 }
 
 fn printed_refusal(text: Str, words: Vocabulary) -> Text? {
-  _ = read_edtf(text, words) catch error { return "{error}" }
-  none
+  error_in(text, words).map(error => "{error}")
 }
 
 test "a mark of doubt doesn't let a period run backward" {

@@ -3,13 +3,12 @@ import circa {
   Date, Day, Doubt, Field, Style, Vocabulary, read_edtf, write_edtf, write_edtf_period,
 }
 import ./helpers/common { has_day, thirds }
+import ./helpers/from_edtf { date_of }
 import ./helpers/samples { Piece, Sample, World, crowded_pieces, dialect, real_day }
 import ./models/reader { Ymd }
 
-fn read_back(text: Str) -> Date {
-  :date(date) = read_edtf(text, Vocabulary.new()) else panic("{text} was read as a period")
-  date
-}
+// What's written has to read back with no words defined.
+fn read_back(text: Str) -> Date { date_of(text, Vocabulary.new()) }
 
 fn days_of(world: World) -> List<Day> { world.days().filter_map(day => real_day(day)) }
 

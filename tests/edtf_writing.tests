@@ -1,5 +1,6 @@
 import circa { Date, Day, ReadError, Style, Vocabulary, read_edtf, write_edtf, write_edtf_period }
 import ./helpers/common { thirds, years }
+import ./helpers/from_edtf { date_of, ends_of }
 
 // The text of a date that's written with no extra time.
 fn exact(date: Date) -> Text {
@@ -8,10 +9,7 @@ fn exact(date: Date) -> Text {
   writing.text
 }
 
-fn rewritten(text: Str, words: Vocabulary = thirds.words) -> Text {
-  :date(date) = read_edtf(text, words) else panic("{text} was read as a period")
-  exact(date)
-}
+fn rewritten(text: Str, words: Vocabulary = thirds.words) -> Text { exact(date_of(text, words)) }
 
 test "a plain form is written back as it came" {
   text = each(
@@ -175,7 +173,7 @@ test "any other end in a year that can't be read is left open, and that's report
 }
 
 fn rewritten_period(text: Str) -> Text {
-  :period(start, end) = read_edtf(text, thirds.words) else panic("{text} was read as a date")
+  (start, end) = ends_of(text)
   writing = write_edtf_period(start, end)
   expect writing.start.extra is none and writing.end.extra is none
   writing.text
