@@ -4,6 +4,7 @@ import circa {
 }
 import ./helpers/common { has_day, thirds }
 import ./helpers/from_edtf { date_of }
+import ./helpers/grid { Grid }
 import ./helpers/samples { Piece, Sample, World, crowded_pieces, dialect, real_day }
 import ./models/reader { Ymd }
 
@@ -57,10 +58,15 @@ test "a date reads back with its days and doubts, and just the extra time that's
 
 test "and so do crowded ones, and the admitted and extra dates of their answers" {
   set_time_limit(120s)
-  seed = each(0..48)
-  sample = Sample.of(crowded_pieces(1 + seed % 4, u64(seed)), World.all[seed / 4 % 2]) else return
+  var grid = Grid.new()
+  count = grid.each([1, 2, 3, 4])
+  world = grid.each(World.all)
+  language = dialect(grid.each([true, false]))
+  seed = grid.seeds(3)
+
+  sample = Sample.of(crowded_pieces(count, seed), world) else return
   check_sample(sample)
-  wording = Style { words: dialect(seed / 8 % 2 == 0).vocabulary() }.describe(sample.date)
+  wording = Style { words: language.vocabulary() }.describe(sample.date)
   check_date(wording.admitted, sample.world)
   for extra in [wording.extra, write_edtf(sample.date).extra] {
     if extra is some(date) { check_date(date, sample.world) }

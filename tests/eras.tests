@@ -3,6 +3,7 @@ import circa { Date, Mode, Style }
 import random
 import ./helpers/common { thirds, years }
 import ./helpers/from_edtf { date, period }
+import ./helpers/grid { Grid }
 import ./helpers/samples { dialect }
 
 test "a date AD says so beside one BC" {
@@ -81,15 +82,15 @@ fn expect_eras(text: Str, says_bc: Bool) {
 
 test "a phrase that says BC gives every era, and any other gives only those of early years" {
   set_time_limit(120s)
-  seed = each(0..600)
-  var rng = random.new(u64(seed))
+  var grid = Grid.new()
   style = Style {
-    words: dialect(seed % 2 == 0).vocabulary(),
-    mode: Mode.all[seed / 2 % 2],
-    max_names: 1 + seed / 4 % 3,
-    years_only: seed / 12 % 4 == 0,
+    words: dialect(grid.each([true, false])).vocabulary(),
+    mode: grid.each(Mode.all),
+    max_names: grid.each([1, 2, 3]),
+    years_only: grid.each([true, false, false, false]),
   }
 
+  var rng = random.new(grid.seeds(13))
   (start, end) = (any_list(edit rng), any_list(edit rng))
   alone = style.describe(start).text
   expect_eras(alone, alone.contains("BC"))

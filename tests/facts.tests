@@ -1,6 +1,7 @@
 // A month or a day that wasn't known is never stated as fact.
 import circa { Date, Mode, Style }
 import ./helpers/common { OneToFour, thirds }
+import ./helpers/grid { Grid }
 import ./helpers/phrase_words { days_named, months_named }
 import ./helpers/samples { Piece, Sample, World, crowded_pieces, dialect }
 import ./models/day_set { DaySet }
@@ -132,10 +133,14 @@ test "so does each end of a period" (
 
 test "and so do dates and periods that crowd together" {
   set_time_limit(120s)
-  seed = each(0..400)
-  pieces = crowded_pieces(2 + seed % 3, u64(seed))
-  (world, is_tidy, mode) = (World.all[seed / 3 % 2], seed / 6 % 2 == 0, Mode.all[seed / 12 % 2])
-  max_names = 1 + seed / 24 % 3
+  var grid = Grid.new()
+  count = grid.each([2, 3, 4])
+  world = grid.each(World.all)
+  is_tidy = grid.each([true, false])
+  mode = grid.each(Mode.all)
+  max_names = grid.each([1, 2, 3])
+  pieces = crowded_pieces(count, grid.seeds(6))
+
   half = pieces.size / 2
   check_date(pieces, world, is_tidy, mode, max_names)
   check_period(pieces[..half], pieces[half..], world, is_tidy, mode, max_names)

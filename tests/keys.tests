@@ -1,5 +1,6 @@
 import circa { Date, Mode, Style, Vocabulary, bc }
 import ./helpers/common { thirds }
+import ./helpers/grid { Grid }
 import ./helpers/samples { Piece, Sample, World, crowded_pieces }
 import ./models/day_set
 import ./models/reader { Span, Ymd, all_time }
@@ -107,6 +108,7 @@ test "dates and periods sort in one order" (pieces: [Piece; 8], world: World, mo
 }
 
 test "even where many start on the same day" {
-  seed = each(0..100)
-  check_order(crowded_pieces(10, u64(seed)), World.all[seed % 2], thirds)
+  var grid = Grid.new()
+  world = grid.each(World.all)
+  check_order(crowded_pieces(10, grid.seeds(50)), world, thirds)
 }

@@ -3,6 +3,7 @@
 import circa { Date, Mode, Style, Vocabulary, read_edtf, write_edtf }
 import random
 import ./helpers/common { thirds, years }
+import ./helpers/grid { Grid }
 
 // Each field may be known, bounded or missing, so the names for these cross each other.
 fn scattered_date(edit rng: random.Rng) -> Date {
@@ -27,12 +28,14 @@ fn scattered_list(count: Int, edit rng: random.Rng) -> Date {
 
 test "a date or a period with dozens of alternatives is worded in good time" {
   set_time_limit(30s)
-  seed = each(0..12)
-  var rng = random.new(u64(seed))
-  count = 20 + 15 * (seed % 3)
-  style = Style { ..thirds, mode: Mode.all[seed / 3 % 2], max_names: 2 * count }
+  var grid = Grid.new()
+  count = grid.each([20, 35, 50])
+  style = Style { ..thirds, mode: grid.each(Mode.all), max_names: 2 * count }
+  is_date = grid.each([true, false])
+  var rng = random.new(grid.seeds(1))
+
   date = scattered_list(count, edit rng)
-  text = if seed < 6 {
+  text = if is_date {
     style.describe(date).text
   } else {
     style.describe_period(date, scattered_list(count, edit rng)).text

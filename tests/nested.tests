@@ -1,6 +1,7 @@
 // An alternative is nested if its days all lie within one other alternative. It adds no extra time.
 import circa { Date, Style }
 import ./helpers/common { extra_days, thirds, years }
+import ./helpers/grid { Grid }
 import ./helpers/repeats { growing_lists }
 import ./helpers/samples { Piece, Sample, World, dialect }
 import ./models/conventional { alternatives_of }
@@ -121,11 +122,15 @@ fn expect_doubts(sample: Sample, clauses: [Clause], possible: Span) {
 // These two need no model of what a conventional phrase is.
 test "listing what's already allowed never loosens a sure phrase, or loses a doubt" {
   set_time_limit(120s)
-  seed = each(0..400)
-  (world, language) = (World.all[seed / 4 % 2], dialect(seed / 8 % 2 == 0))
-  chosen = Style { words: language.vocabulary(), max_names: 2 + seed / 16 % 3 }
+  var grid = Grid.new()
+  count = grid.each([2, 3, 4, 5])
+  world = grid.each(World.all)
+  language = dialect(grid.each([true, false]))
+  chosen = Style { words: language.vocabulary(), max_names: grid.each([2, 3, 4]) }
+  seed = grid.seeds(9)
+
   var fewest = Int.max_value()
-  for pieces in growing_lists(2 + seed % 4, 8, world, u64(seed)) {
+  for pieces in growing_lists(count, 8, world, seed) {
     sample = sample_of(pieces, world)
     wording = chosen.describe(sample.date)
     clauses = language.read(wording.text)
@@ -139,15 +144,19 @@ test "listing what's already allowed never loosens a sure phrase, or loses a dou
 
 test "the same holds of a period's two ends together" {
   set_time_limit(120s)
-  seed = each(0..300)
-  (world, language) = (World.all[seed / 6 % 2], dialect(seed / 12 % 2 == 0))
-  chosen = Style { words: language.vocabulary(), max_names: 1 + seed / 24 % 3 }
-  count = 1 + seed % 3
-  other = sample_of(growing_lists(count + 1, 0, world, u64(seed))[0][count..], world)
+  var grid = Grid.new()
+  count = grid.each([1, 2, 3])
+  is_start = grid.each([true, false])
+  world = grid.each(World.all)
+  language = dialect(grid.each([true, false]))
+  chosen = Style { words: language.vocabulary(), max_names: grid.each([1, 2, 3]) }
+  seed = grid.seeds(5)
+
+  other = sample_of(growing_lists(count + 1, 0, world, seed)[0][count..], world)
   var fewest = Int.max_value()
-  for pieces in growing_lists(count, 5, world, u64(seed)) {
+  for pieces in growing_lists(count, 5, world, seed) {
     sample = sample_of(pieces, world)
-    (start, end) = if seed / 3 % 2 == 0 { (sample, other) } else { (other, sample) }
+    (start, end) = if is_start { (sample, other) } else { (other, sample) }
     (first, last) = (day_set.of_sample(start).span().first, day_set.of_sample(end).span().last)
     if last < first { return }
 

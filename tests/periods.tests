@@ -1,5 +1,6 @@
 import circa { Date, Mode, Style }
 import ./helpers/common { OneOrTwo, OneToFour, thirds, years }
+import ./helpers/grid { Grid }
 import ./helpers/samples {
   Piece, Sample, World, crowded_pieces, dialect, expect_marks_kept, real_day,
 }
@@ -145,9 +146,14 @@ test "the words admit every possible period, and just the extra time that's repo
 
 test "the same holds where the ends crowd together" {
   set_time_limit(120s)
-  seed = each(0..96)
-  pieces = crowded_pieces(2 + seed % 3 * 2, u64(seed))
-  (world, is_tidy, mode) = (World.all[seed / 3 % 2], seed / 6 % 2 == 0, Mode.all[seed / 12 % 2])
+  var grid = Grid.new()
+  count = grid.each([2, 4, 6])
+  world = grid.each(World.all)
+  is_tidy = grid.each([true, false])
+  mode = grid.each(Mode.all)
+  max_names = grid.each([1, 2, 3, 4])
+  pieces = crowded_pieces(count, grid.seeds(1))
+
   half = pieces.size / 2
-  check_words(pieces[..half], pieces[half..], world, is_tidy, mode, 1 + seed / 24 % 4)
+  check_words(pieces[..half], pieces[half..], world, is_tidy, mode, max_names)
 }

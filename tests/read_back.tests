@@ -1,6 +1,7 @@
 // The rules, checked against what the words of a phrase say.
 import circa { Mode, Style }
 import ./helpers/common { OneToFour }
+import ./helpers/grid { Grid }
 import ./helpers/samples {
   Piece, Sample, World, crowded_pieces, dialect, expect_marks_kept, real_day,
 }
@@ -66,9 +67,16 @@ test "the same holds of plain ranges and lists" (
 
 test "and of alternatives that crowd together" {
   set_time_limit(120s)
-  seed = each(0..96)
-  sample = Sample.of(crowded_pieces(2 + seed % 3, u64(seed)), World.all[seed / 3 % 2]) else return
-  check_words(sample, seed / 6 % 2 == 0, Mode.all[seed / 12 % 2], 2 + seed / 24 % 4)
+  var grid = Grid.new()
+  count = grid.each([2, 3, 4])
+  world = grid.each(World.all)
+  is_tidy = grid.each([true, false])
+  mode = grid.each(Mode.all)
+  max_names = grid.each([2, 3, 4, 5])
+  seed = grid.seeds(1)
+
+  sample = Sample.of(crowded_pieces(count, seed), world) else return
+  check_words(sample, is_tidy, mode, max_names)
 }
 
 test "and of any months with no year" (

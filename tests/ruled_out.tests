@@ -1,8 +1,9 @@
 // An alternative is ruled out if the period's other end leaves none of its days possible.
-import circa { Date, PeriodWording, Style }
+import circa { Date, Mode, PeriodWording, Style }
 import random
 import ./helpers/common { extra_days, thirds }
 import ./helpers/from_edtf { period }
+import ./helpers/grid { Grid }
 import ./helpers/samples { dialect }
 
 fn is_exact(wording: PeriodWording) -> Bool {
@@ -72,14 +73,17 @@ fn total_extra_days(wording: PeriodWording) -> Int {
 // This needs no model of what a conventional phrase is.
 test "listing what the other end rules out never adds to a sure period's extra time" {
   set_time_limit(120s)
-  seed = each(0..1200)
-  var rng = random.new(u64(seed))
+  var grid = Grid.new()
   style = Style {
-    words: dialect(seed % 2 == 0).vocabulary(),
-    mode: if seed / 2 % 5 == 0 { :exact } else { :conventional },
-    max_names: 1 + seed / 10 % 3,
-    years_only: seed / 30 % 2 == 0,
+    words: dialect(grid.each([true, false])).vocabulary(),
+    mode: grid.each([Mode.exact, :conventional, :conventional, :conventional, :conventional]),
+    max_names: grid.each([1, 2, 3]),
+    years_only: grid.each([true, false]),
   }
+
+  // In a mirrored period, it's an end that's ruled out.
+  is_mirrored = grid.each([true, false])
+  var rng = random.new(grid.seeds(10))
 
   // No start can come after this month.
   last = rng.below(480)
@@ -89,8 +93,6 @@ test "listing what the other end rules out never adds to a sure period's extra t
     starts.push((first, max(first, last + gap(edit rng) - rng.below(30))))
   }
 
-  // Half of the periods are mirrored, so that it's an end that's ruled out.
-  is_mirrored = seed / 60 % 2 == 0
   other = any_of([(last - gap(edit rng), last)], is_mirrored, edit rng)
   var list = any_of(starts, is_mirrored, edit rng), fewest = Int.max_value()
   for _ in 0..4 {

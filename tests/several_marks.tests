@@ -3,6 +3,7 @@ import circa { Date, Doubt, Field, Mode, Style, write_edtf }
 import random
 import ./helpers/common { thirds }
 import ./helpers/from_edtf { date, ends_of, period }
+import ./helpers/grid { Grid }
 import ./helpers/repeats { growing_lists }
 import ./helpers/samples { Piece, World, days_in, dialect, real_day }
 import ./models/day_set { DaySet, since, until }
@@ -76,21 +77,23 @@ fn Doubted.expect_kept(self, said: [Clause], possible: Span) {
 
 test "a date or a period keeps all its days and doubts in any style, however many marks it has" {
   set_time_limit(120s)
-  seed = each(0..480)
-  var rng = random.new(u64(seed))
-  (world, language) = (World.all[seed % 2], dialect(seed / 2 % 2 == 0))
+  var grid = Grid.new()
+  world = grid.each(World.all)
+  language = dialect(grid.each([true, false]))
   style = Style {
     words: language.vocabulary(),
-    mode: Mode.all[seed / 4 % 2],
-    max_names: 1 + seed / 8 % 4,
-    years_only: seed / 32 % 3 == 0,
+    mode: grid.each(Mode.all),
+    max_names: grid.each([1, 2, 3, 4]),
+    years_only: grid.each([true, false, false]),
   }
 
-  list = Doubted.new(growing_lists(2 + seed % 3, 5, world, u64(seed))[5], world, edit rng)
+  seed = grid.seeds(5)
+  var rng = random.new(seed)
+  list = Doubted.new(growing_lists(each(2, 3, 4), 5, world, seed)[5], world, edit rng)
   list.expect_kept(language.read(style.describe(list.date).text), all_time)
   expect not write_edtf(list.date).text.is_empty()
 
-  other = Doubted.new(growing_lists(6, 0, world, u64(seed))[0][4..], world, edit rng)
+  other = Doubted.new(growing_lists(6, 0, world, seed)[0][4..], world, edit rng)
   for (start, end) in [(list, other), (other, list)] {
     if end.days().span().last < start.days().span().first { continue }
     (from, to) = language.read_period(style.describe_period(start.date, end.date).text)

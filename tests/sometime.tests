@@ -3,6 +3,7 @@ import circa { Mode, Style }
 import random
 import ./helpers/common { thirds }
 import ./helpers/from_edtf { date, period }
+import ./helpers/grid { Grid }
 import ./helpers/phrase_words { days_named, words_of }
 import ./helpers/samples { Sample, World, crowded_pieces, dialect }
 import ./models/reader { Dialect, month_names }
@@ -93,21 +94,22 @@ fn expect_set_apart(text: Str, language: Dialect) {
 
 test "a clause says sometime just where its words and those before it call for that" {
   set_time_limit(120s)
-  seed = each(0..800)
-  var pieces = crowded_pieces(2, u64(seed)) + crowded_pieces(2, u64(seed + 1000))
-  var rng = random.new(u64(seed))
+  var grid = Grid.new()
+  world = grid.each(World.all)
+  language = dialect(grid.each([true, false]))
+  style = Style {
+    words: language.vocabulary(),
+    mode: grid.each(Mode.all),
+    max_names: grid.each([2, 3, 4]),
+  }
+
+  seed = grid.seeds(34)
+  var pieces = crowded_pieces(2, seed) + crowded_pieces(2, seed + 1000), rng = random.new(seed)
   for edit piece in pieces {
     if rng.below(4) == 0 { piece.mark = (:approximate, :whole) }
   }
 
-  sample = Sample.of(pieces, World.all[seed % 2]) else return
-  language = dialect(seed / 2 % 2 == 0)
-  style = Style {
-    words: language.vocabulary(),
-    mode: Mode.all[seed / 4 % 2],
-    max_names: 2 + seed / 8 % 3,
-  }
-
+  sample = Sample.of(pieces, world) else return
   expect_set_apart(style.describe(sample.date).text, language)
 
   wording = style.describe_period(sample.date, sample.date)

@@ -2,6 +2,7 @@
 import circa { Date, Style }
 import random
 import ./helpers/common { thirds, years }
+import ./helpers/grid { Grid }
 
 fn with_names(max_names: Int) -> Style { Style { ..thirds, max_names } }
 
@@ -66,22 +67,26 @@ fn answer(dates: [Date], max_names: Int) -> (Int, Bool) {
   (size(wording.admitted), wording.is_surely_tightest)
 }
 
+// Whether a list is a date by itself, or one end of a period.
+type Place = alone | start | end
+
 // These lists are too long for the model. But from two names up, a phrase with fewer names is still
 // allowed with more.
 test "no phrase with fewer names is tighter than one that's sure" {
   set_time_limit(120s)
-  seed = each(0..24)
-  var rng = random.new(u64(seed)), ranges = List<(Int, Int)>()
+  var grid = Grid.new()
+  place = grid.each(Place.all)
+  var rng = random.new(grid.seeds(8)), ranges = List<(Int, Int)>()
   for _ in 0..20 {
     first = 1800 + rng.below(100)
     ranges.push((first, first + rng.below(11)))
   }
 
   list = any_range(ranges)
-  dates: List<Date> = match seed % 3 {
-    0 => [list]
-    1 => [list, Date(1950)]
-    else => [Date(1750), list]
+  dates: List<Date> = match place {
+    :alone => [list]
+    :start => [list, Date(1950)]
+    :end => [Date(1750), list]
   }
 
   var fewest = Int.max_value()

@@ -2,6 +2,7 @@
 import circa { Doubt, Field, Style }
 import random
 import ./helpers/common { OneToFive }
+import ./helpers/grid { Grid }
 import ./helpers/repeats { growing_lists }
 import ./helpers/samples { Piece, Sample, World, crowded_pieces, dialect }
 import ./models/conventional { Phrase, alternatives_of }
@@ -71,36 +72,46 @@ test "no other conventional phrase is tighter" (
   check_tightest(choices[..count], world, max_names, is_tidy)
 }
 
-// Each seed also picks the style, and the seeds are fixed so that the rare overlaps are always
-// tried.
 test "nor is one where the alternatives crowd together" {
   set_time_limit(120s)
-  seed = each(0..600)
-  pieces = crowded_pieces(2 + seed % 5, u64(seed))
-  check_tightest(pieces, World.all[seed / 5 % 2], 2 + seed / 20 % 6, seed / 10 % 2 == 0)
+  var grid = Grid.new()
+  count = grid.each([2, 3, 4, 5, 6])
+  world = grid.each(World.all)
+  is_tidy = grid.each([true, false])
+  max_names = grid.each([2, 3, 4, 5, 6, 7])
+  check_tightest(crowded_pieces(count, grid.seeds(5)), world, max_names, is_tidy)
 }
 
 test "nor where they have different doubts" {
   set_time_limit(120s)
-  seed = each(0..200)
+  var grid = Grid.new()
+  count = grid.each([2, 3, 4, 5])
+  world = grid.each(World.all)
+  is_tidy = grid.each([true, false])
+  max_names = grid.each([2, 3, 4, 5, 6])
+  seed = grid.seeds(3)
+
   marks: List<(Doubt, Field)?> = [
     (:uncertain, :whole),
     (:approximate, :whole),
     (:uncertain, :day),
     none,
   ]
-  var pieces = crowded_pieces(2 + seed % 4, u64(seed)), rng = random.new(u64(seed))
+  var pieces = crowded_pieces(count, seed), rng = random.new(seed)
   for edit piece in pieces { piece.mark = marks[rng.below(marks.size)] }
-  check_tightest(pieces, World.all[seed / 4 % 2], 2 + seed / 16 % 5, seed / 8 % 2 == 0)
+  check_tightest(pieces, world, max_names, is_tidy)
 }
 
 test "nor where some lie within others" {
   set_time_limit(120s)
-  seed = each(0..400)
-  world = World.all[seed / 4 % 2]
-  added = 2 + seed % 2
-  pieces = growing_lists(2 + seed / 2 % 2, added, world, u64(seed))[added]
-  check_tightest(pieces, world, 2 + seed / 16 % 3, seed / 8 % 2 == 0)
+  var grid = Grid.new()
+  added = grid.each([2, 3])
+  count = grid.each([2, 3])
+  world = grid.each(World.all)
+  is_tidy = grid.each([true, false])
+  max_names = grid.each([2, 3, 4])
+  pieces = growing_lists(count, added, world, grid.seeds(9))[added]
+  check_tightest(pieces, world, max_names, is_tidy)
 }
 
 test "nor for any two short ranges of years" {

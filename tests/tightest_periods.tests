@@ -1,6 +1,7 @@
 // Compares a period's wording with every pair of conventional phrases for its ends.
 import circa { Style }
 import ./helpers/common { OneOrTwo, OneToThree, extra_days }
+import ./helpers/grid { Grid }
 import ./helpers/repeats { growing_lists }
 import ./helpers/samples { Piece, Sample, World, crowded_pieces, dialect }
 import ./models/conventional { Alternative, alternatives_of }
@@ -58,21 +59,30 @@ test "no other pair of conventional phrases is tighter" (
 
 test "nor is one where the ends crowd together" {
   set_time_limit(120s)
-  seed = each(0..600)
-  count = 1 + seed % 3
-  pieces = crowded_pieces(count + 1 + seed / 3 % 3, u64(seed))
-  world = World.all[seed / 9 % 2]
-  check_tightest(pieces[..count], pieces[count..], world, 1 + seed / 36 % 3, seed / 18 % 2 == 0)
+  var grid = Grid.new()
+  starts = grid.each([1, 2, 3])
+  ends = grid.each([1, 2, 3])
+  world = grid.each(World.all)
+  is_tidy = grid.each([true, false])
+  max_names = grid.each([1, 2, 3])
+  pieces = crowded_pieces(starts + ends, grid.seeds(6))
+  check_tightest(pieces[..starts], pieces[starts..], world, max_names, is_tidy)
 }
 
 test "nor where some alternatives lie within others" {
   set_time_limit(120s)
-  seed = each(0..300)
-  world = World.all[seed / 4 % 2]
-  pieces = growing_lists(1 + seed / 2 % 2, 2, world, u64(seed))[2]
-  other = growing_lists(3, 0, world, u64(seed))[0][2..]
-  (a, b) = if seed % 2 == 0 { (pieces, other) } else { (other, pieces) }
-  check_tightest(a, b, world, 1 + seed / 16 % 3, seed / 8 % 2 == 0)
+  var grid = Grid.new()
+  is_start = grid.each([true, false])
+  count = grid.each([1, 2])
+  world = grid.each(World.all)
+  is_tidy = grid.each([true, false])
+  max_names = grid.each([1, 2, 3])
+  seed = grid.seeds(7)
+
+  pieces = growing_lists(count, 2, world, seed)[2]
+  other = growing_lists(3, 0, world, seed)[0][2..]
+  (a, b) = if is_start { (pieces, other) } else { (other, pieces) }
+  check_tightest(a, b, world, max_names, is_tidy)
 }
 
 // No one name reaches over the turn of a century, but one may reach what the other end leaves.
@@ -100,15 +110,19 @@ fn in_years(sample: Sample, possible: Span) -> List<Alternative> {
 
 test "with years only, no pair of phrases for the possible years is tighter than a sure one" {
   set_time_limit(120s)
-  seed = each(0..600)
-  (count, world, max_names) = (1 + seed % 3, World.all[seed / 9 % 2], 1 + seed / 36 % 3)
-  pieces = crowded_pieces(count + 1 + seed / 3 % 3, u64(seed))
-  start = Sample.of(pieces[..count], world) else return
-  end = Sample.of(pieces[count..], world) else return
+  var grid = Grid.new()
+  starts = grid.each([1, 2, 3])
+  ends = grid.each([1, 2, 3])
+  world = grid.each(World.all)
+  language = dialect(grid.each([true, false]))
+  max_names = grid.each([1, 2, 3])
+  pieces = crowded_pieces(starts + ends, grid.seeds(6))
+
+  start = Sample.of(pieces[..starts], world) else return
+  end = Sample.of(pieces[starts..], world) else return
   (start_days, end_days) = (day_set.of_sample(start), day_set.of_sample(end))
   if end_days.span().last < start_days.span().first { return }
 
-  language = dialect(seed / 18 % 2 == 0)
   froms = wordings(in_years(start, until(end_days)), reader.all_time, max_names, language)
   tos = wordings(in_years(end, since(start_days)), reader.all_time, max_names, language)
   style = Style { words: language.vocabulary(), max_names, years_only: true }

@@ -1,6 +1,7 @@
 // Compares "years only" with the same style's wording of whole years that are built by hand.
 import circa { Date, Mode, Style }
 import ./helpers/common { OneToFour }
+import ./helpers/grid { Grid }
 import ./helpers/samples { Piece, Sample, World, crowded_pieces, dialect }
 import ./models/day_set { DaySet, since, until }
 import ./models/reader { Dialect, Fields, all_time, years_of }
@@ -123,10 +124,15 @@ test "so is a period, which is refused just as it was" (
 
 test "and so are both where the alternatives crowd into a few years" {
   set_time_limit(120s)
-  seed = each(0..480)
-  pieces = crowded_pieces(2 + seed % 5, u64(seed))
-  (world, is_tidy, mode) = (World.all[seed / 5 % 2], seed / 10 % 2 == 0, Mode.all[seed / 20 % 2])
-  (half, max_names) = (pieces.size / 2, 1 + seed / 40 % 4)
+  var grid = Grid.new()
+  count = grid.each([2, 3, 4, 5, 6])
+  world = grid.each(World.all)
+  is_tidy = grid.each([true, false])
+  mode = grid.each(Mode.all)
+  max_names = grid.each([1, 2, 3, 4])
+  pieces = crowded_pieces(count, grid.seeds(3))
+
+  half = pieces.size / 2
   check_date(pieces, world, is_tidy, mode, max_names)
   check_period(pieces[..half], pieces[half..], world, is_tidy, mode, max_names)
 }
