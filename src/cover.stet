@@ -1,11 +1,12 @@
 // Finds the tightest terms for one set of days.
 import ./calendar { Day }
 import ./date { Mark }
+import ./month_run { MonthRun, calendar_year }
 import ./name { Name }
 import ./outline { Outline }
 import ./term { Pattern, Stretch, Term }
 import ./vocabulary { Vocabulary }
-import ./window { Range, Window, all_months, only }
+import ./window { Range, Window, only }
 
 // A pattern in one stretch, or in two neighboring names of one kind. It admits size days.
 internal data Cover { pattern: Pattern, stretches: List<Stretch>, size: Int }
@@ -48,7 +49,8 @@ internal fn Cover.can_replace(self, other: Cover) -> Bool {
 // trimmed.
 internal fn exact_cover(days: Window, words: Vocabulary) -> Cover {
   outline = Outline.of(days)
-  patterns = patterns_for(outline, words) + [Pattern { months: days.months, days: days.days }]
+  own_months = MonthRun { first: days.months.first, last: days.months.last }
+  patterns = patterns_for(outline, words) + [Pattern { months: own_months, days: days.days }]
   named = named_covers(outline, patterns, words).sorted_by(cover => cover.names())
   (named + patterns.map(pattern => bounded_cover(outline, pattern))).min_by(cover => cover.rank())
     else panic("the window's own pattern always fits")
@@ -84,13 +86,16 @@ fn joint_span(stretches: [Stretch]) -> Range {
 
 // Every conventional pattern that all of the outline's days fit.
 internal fn patterns_for(outline: Outline, words: Vocabulary) -> List<Pattern> {
-  var month_choices: List<Range> = [all_months]
+  var month_choices: List<MonthRun> = [calendar_year]
   for each in words.definitions {
-    if each.is_short_season() and outline.fits_months(each.range) { month_choices.push(each.range) }
+    // A season of all twelve months, such as a fiscal year, names a stretch but rules out no month.
+    if each.meaning is :season(run) and not run.has_every_month() and outline.fits_months(run) {
+      month_choices.push(run)
+    }
   }
 
   if outline.only_month() is some(month) {
-    month_choices.push_unique(only(month))
+    month_choices.push_unique(MonthRun.single(month))
   } else if outline.span == window.all_time and month_choices.size == 1 {
     // If the months are all that's known, any run of them says more than "an unknown date".
     month_choices.extend(outline.month_runs())
@@ -102,8 +107,8 @@ internal fn patterns_for(outline: Outline, words: Vocabulary) -> List<Pattern> {
     if outline.only_day() is some(day) { patterns.push(Pattern { months, days: only(day) }) }
     if not months.is_single() { continue }
     for each in words.definitions {
-      if each.scale == :part_of_month and outline.fits_days(each.range) {
-        patterns.push(Pattern { months, days: each.range })
+      if each.meaning is :part_of_month(days) and outline.fits_days(days) {
+        patterns.push(Pattern { months, days })
       }
     }
   }

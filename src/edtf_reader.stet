@@ -242,8 +242,7 @@ fn Form.season(self, word: Str, offset: Size, words: Vocabulary) -> Date fails R
 
   months = words.season(word) else fail ReadError { problem: :undefined_season(word), offset }
   if not (-max_year <= year <= max_year) { fail impossible(:year_out_of_range(year), @offset) }
-  last_year = if months.last < months.first { year + 1 } else { year }
-  Date.between(Date(year, months.first), Date(last_year, months.last)) catch error {
+  Date.between(Date(year, months.first), Date(months.last_year(year), months.last)) catch error {
     fail impossible(error, @offset)
   }
 }

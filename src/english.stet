@@ -1,8 +1,9 @@
 // Puts terms into English. Nothing here chooses which days a phrase admits.
 import ./calendar
 import ./date { Doubt, Field, Mark }
+import ./month_run { MonthRun }
 import ./name { Era, Grain, Name }
-import ./term { Pattern, Stretch, Term }
+import ./term { Pattern, Term }
 import ./vocabulary { Vocabulary, without_hyphen }
 import ./window { Range }
 
@@ -182,17 +183,21 @@ fn day_in_year(pattern: Pattern, has_years: Bool, words: Vocabulary) -> Text {
 
   last = min(days.last, calendar.longest_month_length(pattern.months.first))
   if days.first == last { return "{last} {months}" }
-  if words.word_for(days, :part_of_month) is some(word) { return spell([word, months]) }
+  if words.word_for(:part_of_month(days)) is some(word) { return spell([word, months]) }
   "{days.first} to {last} {months}"
 }
 
 fn months_text(pattern: Pattern, has_years: Bool, words: Vocabulary) -> Text {
-  Range { first, last } = pattern.months
+  MonthRun { first, last } = pattern.months
   if first == last { return month_name(first) }
-  if words.word_for(pattern.months, :season) is some(word) {
+  if words.word_for(:season(pattern.months)) is some(word) {
     // A pattern keeps to calendar years, which "winter of 1923" wouldn't be taken to do.
     season = without_hyphen(word)
-    return if pattern.is_over_new_year() and has_years { "the {season} months" } else { season }
+    return if pattern.months.is_over_new_year() and has_years {
+      "the {season} months"
+    } else {
+      season
+    }
   }
 
   "{month_name(first)} to {month_name(last)}"

@@ -60,9 +60,9 @@ test "bounds" {
 }
 
 test "patterns" {
-  march = Term { pattern: Pattern { months: only(3) }, stretch: :bounds(none, none) }
+  march = Term { pattern: Pattern { months: MonthRun.single(3) }, stretch: :bounds(none, none) }
   fifth = Term { ..march, pattern: Pattern { days: only(5) } }
-  winter = Term { ..march, pattern: Pattern { months: Range { first: 12, last: 2 } } }
+  winter = Term { ..march, pattern: Pattern { months: MonthRun { first: 12, last: 2 } } }
   expect say([march]) == "March of an unknown year"
   expect say([march, winter]) == "March or winter of an unknown year"
   expect say([fifth]) == "the 5th of an unknown month and year"

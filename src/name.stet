@@ -1,6 +1,7 @@
 // Stretches of time that have a name, such as March 1923, winter 1923-24 or the late 1920s.
 import ./calendar { Day, position_of }
-import ./vocabulary { Definition, Scale, Vocabulary }
+import ./month_run { MonthRun }
+import ./vocabulary { Definition, Vocabulary }
 import ./window { Range }
 
 // What a name is made of, with nothing finer left over. The finest comes first.
@@ -43,18 +44,18 @@ internal fn names_around(day: Day, words: Vocabulary) -> List<Name> {
   if decade is some(years) { names.push(years.whole(:decade)) }
   names.push(century.whole(:century))
 
-  for Definition { word, scale, range } in words.definitions {
-    match scale {
-      :part_of_month => names.push(part_of_month(day, word, range))
-      :part_of_year => names.push(months_from(day.year, :part_of_year, word, range))
-      :season => {
-        year = if day.month < range.first { day.year - 1 } else { day.year }
-        names.push(months_from(year, :season, word, range))
+  for Definition { word, meaning } in words.definitions {
+    match meaning {
+      :part_of_month(days) => names.push(part_of_month(day, word, days))
+      :part_of_year(run) => names.push(months_from(day.year, :part_of_year, word, run))
+      :season(run) => {
+        year = if day.month < run.first { day.year - 1 } else { day.year }
+        names.push(months_from(year, :season, word, run))
       }
-      :part_of_decade => if decade is some(years) {
+      :part_of_decade(range) => if decade is some(years) {
         names.push(years.part(:part_of_decade, word, range.first, range.last))
       }
-      :part_of_century => {
+      :part_of_century(range) => {
         names.push(century.part(:part_of_century, word, range.first - 1, range.last - 1))
       }
     }
@@ -80,16 +81,14 @@ fn part_of_month(day: Day, word: Str, days: Range) -> Name {
   Name { ..month_name(day), kind: :part_of_month, word, span: days_span(day, days) }
 }
 
-fn months_from(year: Int, kind: Kind, word: Str, months: Range) -> Name {
-  is_over_new_year = months.last < months.first
-  last_year = if is_over_new_year { year + 1 } else { year }
+fn months_from(year: Int, kind: Kind, word: Str, run: MonthRun) -> Name {
   Name {
     kind,
-    unit: if is_over_new_year { :turn_of_year(year) } else { :year(year) },
+    unit: if run.is_over_new_year() { :turn_of_year(year) } else { :year(year) },
     word,
     span: Range {
-      first: position_of(year, months.first, 1),
-      last: position_of(last_year, months.last, 31),
+      first: position_of(year, run.first, 1),
+      last: position_of(run.last_year(year), run.last, 31),
     },
   }
 }

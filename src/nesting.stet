@@ -145,7 +145,7 @@ fn endless_outlines(least: Outline, optional: [Outline]) -> Set<Outline> {
   for first in 1..=12 {
     for last in 1..=12 {
       for days in day_choices {
-        pattern = Pattern { months: Range { first, last }, days }
+        pattern = Pattern { months: MonthRun { first, last }, days }
         if not least.fits(pattern) { continue }
         var outline = least
         for _, each in kinds {

@@ -1,7 +1,8 @@
 // All that the choice of a term depends on: where a set of days starts and ends, and which months
 // and days of the month occur in it.
 import ./calendar { Day, dawn, dusk, positions_per_month, positions_per_year }
-import ./term { Pattern, Term }
+import ./month_run { MonthRun }
+import ./term { Pattern }
 import ./window { Range, Window, only }
 
 // The months and the days are bit sets, in which bit n stands for the number n.
@@ -51,19 +52,18 @@ internal fn Outline.fits(self, pattern: Pattern) -> Bool {
   @fits_months(pattern.months) and @fits_days(pattern.days)
 }
 
-internal fn Outline.fits_months(self, months: Range) -> Bool {
-  (@months & ~month_bits(months)) == 0
-}
+internal fn Outline.fits_months(self, run: MonthRun) -> Bool { (@months & ~month_bits(run)) == 0 }
 
 internal fn Outline.fits_days(self, days: Range) -> Bool { (@days & ~bits(days)) == 0 }
 
 // The runs of months that have all of the outline's, and start and end with one of them. Each
 // leaves out one of the gaps between those months, so it may run over the new year.
-internal fn Outline.month_runs(self) -> List<Range> {
-  var runs = List<Range>(), last = 31 - Int(@months.leading_zeros())
+internal fn Outline.month_runs(self) -> List<MonthRun> {
+  var runs = List<MonthRun>(), last = 31 - Int(@months.leading_zeros())
   for first in 1..=12 {
     if (@months & bits(only(first))) == 0 { continue }
-    if first != last % 12 + 1 { runs.push(Range { first, last }) }
+    run = MonthRun { first, last }
+    if not run.has_every_month() { runs.push(run) }
     last = first
   }
 
@@ -80,9 +80,9 @@ fn only_bit(set: u32) -> Int? {
   if set.count_ones() == 1 { Int(set.trailing_zeros()) } else { none }
 }
 
-fn month_bits(months: Range) -> u32 {
-  if not months.is_empty() { return bits(months) }
-  bits(Range { first: months.first, last: 12 }) | bits(Range { first: 1, last: months.last })
+fn month_bits(run: MonthRun) -> u32 {
+  (early, late) = run.ranges()
+  bits(early) | (late.map(bits) else 0)
 }
 
 fn bits(range: Range) -> u32 { u32((2 << range.last) - (1 << range.first)) }

@@ -4,6 +4,7 @@ part nesting
 import ./calendar { dawn, dusk }
 import ./cover { Cover, useful_covers }
 import ./date { Alternative, Date, Mark }
+import ./month_run { MonthRun }
 import ./outline { Outline }
 import ./term { Pattern, Term }
 import ./vocabulary { Vocabulary }
@@ -170,13 +171,11 @@ internal fn Lineup.terms(self, runs: [Run], max_names: Int) -> List<Term> {
 // "March or April" reads better than "March to April", but takes another name.
 fn month_by_month(term: Term, words: Vocabulary) -> List<Term> {
   months = term.pattern.months
-  if months.last != months.first % 12 + 1 or words.word_for(months, :season) is not none {
-    return [term]
-  }
+  if not months.is_pair() or words.word_for(:season(months)) is not none { return [term] }
 
   [months.first, months.last].map(month => Term {
     ..term,
-    pattern: Pattern { ..term.pattern, months: only(month) },
+    pattern: Pattern { ..term.pattern, months: MonthRun.single(month) },
   })
 }
 

@@ -1,29 +1,26 @@
 // A phrase before it's put into words is a list of terms, any of which may hold the date.
-import ./calendar { Day, dawn, dusk }
+import ./calendar { dawn, dusk }
 import ./date { Date, Mark }
+import ./month_run { MonthRun, calendar_year }
 import ./name { Name }
-import ./window { Range, Window, all_days, all_months }
+import ./window { Range, Window, all_days }
 
-// The months, and the days of them, that a term keeps in every year of its stretch. The months run
-// over the new year if the last is less than the first.
-internal data Pattern { months: Range = all_months, days: Range = all_days }
+// The months, and the days of them, that a term keeps in every year of its stretch.
+internal data Pattern { months: MonthRun = calendar_year, days: Range = all_days }
 
 // A bound is included, and none means that there isn't one.
 internal type Stretch = named(Name) | bounds(Name?, Name?)
 
 internal data Term { pattern: Pattern = Pattern {}, stretch: Stretch, marks: Set<Mark> = Set() }
 
-internal fn Pattern.has_months(self) -> Bool { @months != all_months }
+internal fn Pattern.has_months(self) -> Bool { @months != calendar_year }
 internal fn Pattern.has_days(self) -> Bool { @days != all_days }
 internal fn Pattern.is_plain(self) -> Bool { not @has_months() and not @has_days() }
-internal fn Pattern.is_over_new_year(self) -> Bool { @months.last < @months.first }
 
 internal fn Pattern.windows(self, span: Range) -> List<Window> {
-  if not @is_over_new_year() { return [Window { span, months: @months, days: @days }] }
-  [
-    Window { span, months: Range { first: 1, last: @months.last }, days: @days },
-    Window { span, months: Range { first: @months.first, last: 12 }, days: @days },
-  ]
+  (early, late) = @months.ranges()
+  first = Window { span, months: early, days: @days }
+  if late is some(range) { [first, Window { ..first, months: range }] } else { [first] }
 }
 
 internal fn Pattern.count(self, span: Range) -> Int { @windows(span).sum(each => each.count()) }

@@ -1,5 +1,6 @@
 // The caller's definitions of words such as early, late and summer.
 import unicode
+import ./month_run { MonthRun }
 import ./window { Range }
 
 // What a word divides up, and the numbers that its definition may use. The years of a decade or a
@@ -27,8 +28,36 @@ VocabularyError is Shown {
   }
 }
 
-// Only a season's range can end before it starts, which means that it runs into the next year.
-internal data Definition { word: Text, scale: Scale, range: Range }
+// What a word stands for, on each scale.
+internal type Meaning =
+  | part_of_month(Range)
+  | part_of_year(MonthRun)
+  | season(MonthRun)
+  | part_of_decade(Range)
+  | part_of_century(Range)
+
+// The numbers have to be on the scale, and only a season's may run backward.
+fn Meaning.new(scale: Scale, first: Int, last: Int) -> Meaning {
+  match scale {
+    :part_of_month => :part_of_month(Range { first, last })
+    :part_of_year => :part_of_year(MonthRun { first, last })
+    :season => :season(MonthRun { first, last })
+    :part_of_decade => :part_of_decade(Range { first, last })
+    :part_of_century => :part_of_century(Range { first, last })
+  }
+}
+
+// What comes after a word in a phrase.
+type Whole = month | year | decade | century
+
+table whole_of(meaning: Meaning) -> Whole {
+  :part_of_month(_)              => :month
+  :part_of_year(_) or :season(_) => :year
+  :part_of_decade(_)             => :decade
+  :part_of_century(_)            => :century
+}
+
+internal data Definition { word: Text, meaning: Meaning }
 
 pub type Vocabulary { internal century_start: CenturyStart, internal definitions: List<Definition> }
 
@@ -49,9 +78,9 @@ pub fn Vocabulary.thirds(century_start: CenturyStart = :year_01) -> Vocabulary {
 
 fn thirds_of(scale: Scale, mid_first: Int, mid_last: Int) -> List<Definition> {
   [
-    Definition { word: "early", scale, range: Range { first: scale.least, last: mid_first - 1 } },
-    Definition { word: "mid-", scale, range: Range { first: mid_first, last: mid_last } },
-    Definition { word: "late", scale, range: Range { first: mid_last + 1, last: scale.most } },
+    Definition { word: "early", meaning: Meaning(scale, scale.least, mid_first - 1) },
+    Definition { word: "mid-", meaning: Meaning(scale, mid_first, mid_last) },
+    Definition { word: "late", meaning: Meaning(scale, mid_last + 1, scale.most) },
   ]
 }
 
@@ -69,30 +98,28 @@ pub fn Vocabulary.define(edit self, word: Str, scale: Scale, first: Int, last: I
   if not (numbers.has(first) and numbers.has(last) and is_forward) { fail :bad_range(trimmed) }
 
   // A reader couldn't tell which meaning a phrase had.
-  if @definitions.any(each => each.reads_like(trimmed, scale)) { fail :defined_twice(trimmed) }
+  added = Definition { word: trimmed, meaning: Meaning(scale, first, last) }
+  if @definitions.any(each => each.reads_like(added)) { fail :defined_twice(trimmed) }
 
-  @definitions.push(Definition { word: trimmed, scale, range: Range { first, last } })
+  @definitions.push(added)
 }
 
-internal fn Vocabulary.word_for(self, range: Range, scale: Scale) -> Text? {
-  @definitions.first_where(each => each.scale == scale and each.range == range)?.word
+internal fn Vocabulary.word_for(self, meaning: Meaning) -> Text? {
+  @definitions.first_where(each => each.meaning == meaning)?.word
 }
 
 // The months of the season that has this name.
-internal fn Vocabulary.season(self, word: Str) -> Range? {
-  @definitions.first_where(each => each.scale == :season and each.reads_like(word, :season))?.range
+internal fn Vocabulary.season(self, word: Str) -> MonthRun? {
+  for each in @definitions {
+    if each.meaning is :season(run) and without_hyphen(each.word) == word { return run }
+  }
+
+  none
 }
 
-// A season of all twelve months, such as a fiscal year, names a stretch but rules out no month.
-internal fn Definition.is_short_season(self) -> Bool {
-  @scale == :season and @range.first != @range.last % 12 + 1
+fn Definition.reads_like(self, other: Definition) -> Bool {
+  whole_of(@meaning) == whole_of(other.meaning)
+    and without_hyphen(@word) == without_hyphen(other.word)
 }
-
-fn Definition.reads_like(self, word: Str, scale: Scale) -> Bool {
-  is_same_place = @scale == scale or (goes_before_a_year(@scale) and goes_before_a_year(scale))
-  is_same_place and without_hyphen(@word) == without_hyphen(word)
-}
-
-fn goes_before_a_year(scale: Scale) -> Bool { scale is :part_of_year | :season }
 
 internal fn without_hyphen(word: Str) -> Str { word.trim_suffix("-") }

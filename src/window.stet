@@ -1,7 +1,8 @@
 // Sets of days that have a simple shape. Descriptions and phrases are both unions of these.
 import ./calendar { Day, Position, dawn, dusk, position_of }
 
-// Both ends are included. It's empty if last is less than first.
+// Both ends are included. It's empty if last is less than first, even if it's a range of months.
+// Those that go over the new year are a MonthRun.
 pub data Range { first: Int, last: Int }
 
 pub const all_time = Range { first: dawn, last: dusk }
