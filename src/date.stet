@@ -54,7 +54,7 @@ pub fn Date.new(year: Int? = none, month: Int? = none, day: Int? = none) -> Date
 
   if month is some(known) { window.months = only(known) }
   if day is some(known) { window.days = only(known) }
-  of_window(window, Set()) else fail DateError.no_such_day
+  Date { alternatives: [Alternative.trimmed(window, Set()) else fail DateError.no_such_day] }
 }
 
 spec fn has_fields(candidate: Day, year: Int?, month: Int?, day: Int?) -> Bool {
@@ -116,7 +116,7 @@ pub fn Date.not_before(bound: Date) -> Date fails DateError {
   claim if succeeds { result.has_marks_of(bound) }
 
   if bound.span() == window.all_time { fail DateError.bound_has_no_year }
-  bound.marking(Range { first: bound.span().first, last: dusk })
+  Date.of_span(Range { first: bound.span().first, last: dusk }, marks_from: bound)
 }
 
 // On or before the latest day that the bound may be. A bound that has only an earliest day rules
@@ -130,7 +130,7 @@ pub fn Date.not_after(bound: Date) -> Date fails DateError {
   claim if succeeds { result.has_marks_of(bound) }
 
   if bound.span() == window.all_time { fail DateError.bound_has_no_year }
-  bound.marking(Range { first: dawn, last: bound.span().last })
+  Date.of_span(Range { first: dawn, last: bound.span().last }, marks_from: bound)
 }
 
 pub spec fn Date.has_a_limit(self) -> Bool { @earliest() is not none or @latest() is not none }
@@ -155,7 +155,7 @@ pub fn Date.after(bound: Date) -> Date fails DateError {
   claim if succeeds { result.has_marks_of(bound) }
 
   last = bound.latest() else fail DateError.bound_has_no_year
-  bound.marking(Range { first: last.position() + 1, last: dusk })
+  Date.of_span(Range { first: last.position() + 1, last: dusk }, marks_from: bound)
 }
 
 // Earlier than every day that the bound may be.
@@ -168,7 +168,7 @@ pub fn Date.before(bound: Date) -> Date fails DateError {
   claim if succeeds { result.has_marks_of(bound) }
 
   first = bound.earliest() else fail DateError.bound_has_no_year
-  bound.marking(Range { first: dawn, last: first.position() - 1 })
+  Date.of_span(Range { first: dawn, last: first.position() - 1 }, marks_from: bound)
 }
 
 // Whether each day of this date has every mark that's on any day of the other.
@@ -178,11 +178,14 @@ pub spec fn Date.has_marks_of(self, other: Date) -> Bool {
   }
 }
 
-// A span that's worked out from a doubtful bound is as doubtful as the bound.
-internal fn Date.marking(self, span: Range) -> Date fails DateError {
-  claim if succeeds { result.has_marks_of(self) and span.has_all(result.span()) }
+// Every day of the span. One that's worked out from a doubtful bound is as doubtful as the bound.
+internal fn Date.of_span(span: Range, marks_from: Date) -> Date fails DateError {
+  claim if succeeds {
+    result.has_marks_of(marks_from) and span.has_all(result.span())
+  }
 
-  of_window(Window { span }, @all_marks()) else fail DateError.contradiction
+  days = Alternative.trimmed(Window { span }, marks_from.all_marks())
+  Date { alternatives: [days else fail DateError.contradiction] }
 }
 
 // The days that both dates allow, with the marks of both, as in March, between 1921 and 1925.
@@ -379,11 +382,11 @@ internal fn Date.without(self, other: Date) -> Date? {
     is_in(result, day) == (@allows(day) and not other.allows(day))
   }
 
-  Date.of_days(window.subtract(@windows(), other.windows()))
+  Date.of_extra_time(window.subtract(@windows(), other.windows()))
 }
 
-// The days of the windows, with no marks, or none if there are no windows.
-internal fn Date.of_days(windows: [Window]) -> Date? {
+// Extra time has no marks, and is none if there are no windows.
+internal fn Date.of_extra_time(windows: [Window]) -> Date? {
   proved require every each in windows { each.is_trimmed() }
   claim every day: Day { is_in(result, day) == any_has(windows, day) }
 
@@ -418,7 +421,7 @@ internal fn Date.merged_outside(self, range: Range) -> Date {
   outside = @alternatives.filter(each => not each.has_a_day_in(range))
   alternatives = merged_into(inside, outside)
   prove every each in @alternatives { inside.has(each) or outside.has(each) }
-  prove every each in @alternatives { alternatives.any(kept => kept.stands_for(each)) }
+  prove every each in @alternatives { alternatives.any(kept => kept.includes(each)) }
   prove every kept in alternatives { @alternatives.any(each => each.window == kept.window) }
   prove every day: Day, mark: Mark {
     if has_mark(@alternatives, day, mark) { has_mark(alternatives, day, mark) }
@@ -430,8 +433,8 @@ internal fn Date.merged_outside(self, range: Range) -> Date {
 // Gives the marks of each added alternative to the smallest host that it lies within. Those that
 // lie within none go after the hosts.
 fn merged_into(hosts: [Alternative], added: [Alternative]) -> List<Alternative> {
-  claim every each in hosts { result.any(kept => kept.stands_for(each)) }
-  claim every each in added { result.any(kept => kept.stands_for(each)) }
+  claim every each in hosts { result.any(kept => kept.includes(each)) }
+  claim every each in added { result.any(kept => kept.includes(each)) }
   claim every kept in result {
     hosts.any(each => each.window == kept.window) or added.any(each => each.window == kept.window)
   }
@@ -442,11 +445,11 @@ fn merged_into(hosts: [Alternative], added: [Alternative]) -> List<Alternative> 
   var kept = copy hosts, left = List<Alternative>()
   for done, each in added {
     invariant every at in 0..hosts.size {
-      kept[at].window == hosts[at].window and kept[at].stands_for(hosts[at])
+      kept[at].window == hosts[at].window and kept[at].includes(hosts[at])
     }
 
     invariant every at in 0..done {
-      left.has(added[at]) or kept.any(host => host.stands_for(added[at]))
+      left.has(added[at]) or kept.any(host => host.includes(added[at]))
     }
 
     outline = Outline.of(each.window)
@@ -461,7 +464,7 @@ fn merged_into(hosts: [Alternative], added: [Alternative]) -> List<Alternative> 
   kept + left
 }
 
-spec fn Alternative.stands_for(self, other: Alternative) -> Bool {
+spec fn Alternative.includes(self, other: Alternative) -> Bool {
   @window.includes(other.window) and every mark: Mark {
     if other.marks.has(mark) { @marks.has(mark) }
   }
@@ -472,7 +475,7 @@ fn Alternative.has_a_day_in(self, range: Range) -> Bool {
 }
 
 // Whether this date allows every day that the other does, with at least the same marks.
-internal fn Date.stands_for(self, other: Date) -> Bool {
+internal fn Date.has_all(self, other: Date) -> Bool {
   // Callers panic if this is false, so it mustn't ask for any more than they promise.
   claim result == @includes(other)
 
@@ -531,13 +534,14 @@ internal fn Date.all_marks(self) -> Set<Mark> {
   marks
 }
 
-// Some window has to have a day.
-internal fn of_windows(untrimmed: [(Window, Set<Mark>)]) -> Date {
-  alternatives =
-    untrimmed.filter_map(((window, marks)) => Alternative { window: try window.trimmed(), marks })
-  Date { alternatives }
+// Returns none if the window has no day.
+internal fn Alternative.trimmed(window: Window, marks: Set<Mark>) -> Alternative? {
+  Alternative { window: try window.trimmed(), marks }
 }
 
-fn of_window(untrimmed: Window, marks: Set<Mark>) -> Date? {
-  Date { alternatives: [Alternative { window: try untrimmed.trimmed(), marks }] }
+// There has to be at least one.
+internal fn Date.of_alternatives(take alternatives: List<Alternative>) -> Date {
+  proved require every each in alternatives { each.window.is_trimmed() }
+
+  Date { alternatives }
 }

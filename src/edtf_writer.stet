@@ -39,7 +39,7 @@ pub fn write_date(date: Date) -> Writing {
   Writing {
     text: if entries.size == 1 and not list.contains("..") { list } else { "[{list}]" },
     admitted: admitted_by(entries),
-    extra: Date.of_days(window.subtract(widened, date.windows())),
+    extra: Date.of_extra_time(window.subtract(widened, date.windows())),
   }
 }
 
@@ -99,7 +99,7 @@ fn Writing.as_end(self, given: Date, possible: Range, allowed: Range) -> EndWord
   ruled_out = window.subtract(given.windows(), [Window { span: possible }])
   unwanted = (@extra?.windows() else []) + ruled_out
   extra = window.trim_all(unwanted.map(days => days.overlap(Window { span: allowed })))
-  EndWording { text: @text, admitted: @admitted, extra: Date.of_days(extra) }
+  EndWording { text: @text, admitted: @admitted, extra: Date.of_extra_time(extra) }
 }
 
 // A plain form or a range, and what it's read as.
@@ -120,7 +120,7 @@ spec fn marks_day(entries: [Entry], day: Day, doubt: Doubt, field: Field) -> Boo
   entries.any(each => each.days.is_marked(day, doubt, field))
 }
 
-spec fn stand_for(entries: [Entry], alternative: Alternative) -> Bool {
+spec fn keeps_alternative(entries: [Entry], alternative: Alternative) -> Bool {
   every day: Day {
     if alternative.window.has(day) { admits(entries, day) }
   }
@@ -171,7 +171,7 @@ proof fn a_repeat_has_the_same_marks(entries: [Entry], repeat: Entry) {
 
 // Also returns the days of the entries that were widened, since only those can be extra.
 fn entries_for(date: Date) -> (List<Entry>, List<Window>) {
-  claim every each in date.alternatives { stand_for(result.0, each) }
+  claim every each in date.alternatives { keeps_alternative(result.0, each) }
   claim every day: Day {
     if not date.allows(day) { admits(result.0, day) == any_has(result.1, day) }
   }
@@ -193,16 +193,25 @@ fn entries_for(date: Date) -> (List<Entry>, List<Window>) {
 
 // Also returns whether the entries add no day to the alternative.
 fn checked_entries(alternative: Alternative) -> (List<Entry>, Bool) {
-  claim stand_for(result.0, alternative)
+  proved require alternative.window.is_trimmed()
+  claim keeps_alternative(result.0, alternative)
   claim every day: Day {
     if result.1 and admits(result.0, day) { alternative.window.has(day) }
   }
 
   marks = Set.of(alternative.marks.map(mark => Mark { ..mark, doubt: as_written(mark.doubt) }))
-  given = date.of_windows([(alternative.window, marks)])
+  given = Date.of_alternatives([Alternative { ..alternative, marks }])
+
+  // Without this step, the proof takes a long search.
+  prove every day: Day, mark: Mark {
+    if alternative.window.has(day) and alternative.marks.has(mark) {
+      given.is_marked(day, as_written(mark.doubt), mark.field)
+    }
+  }
+
   entries = texts_for(readable(alternative.window), marks).map(text => Entry(text))
   admitted = admitted_by(entries)
-  if not admitted.stands_for(given) { panic("a text lost a day or a doubt") }
+  if not admitted.has_all(given) { panic("a text lost a day or a doubt") }
   (entries, admitted.without(given) is none)
 }
 

@@ -11,7 +11,7 @@ test "every shape of window is listed exactly" {
   (first_day, last_day) = each((1, 31), (1, 28), (1, 30), (6, 31), (29, 31), (30, 31), (31, 31))
   months = Range { first: first_month, last: last_month }
   days = Window { span, months, days: Range { first: first_day, last: last_day } }
-  given = date.of_windows([(days.trimmed() else return, Set())])
+  given = Date.of_alternatives([Alternative.trimmed(days, Set()) else return])
   writing = write_date(given)
   expect writing.extra is none and writing.admitted.without(given) is none
   expect edtf_reader.read_text(writing.text, Vocabulary.new()) == :date(writing.admitted)

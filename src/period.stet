@@ -197,7 +197,7 @@ fn without_ruled_out(date: Date, possible: Range, other_end: Date) -> Date fails
 
   kept = date.reaching(possible)
   if kept.alternatives.size == date.alternatives.size { return date }
-  kept.crossed_with(other_end.marking(window.all_time))
+  kept.crossed_with(Date.of_span(window.all_time, marks_from: other_end))
 }
 
 // Fails just when describe_period would, without the work of wording the period.
@@ -336,7 +336,7 @@ fn no_later_than(start: Date, end: Date) -> Date fails DateError {
     }
   }
 
-  starts = start.crossed_with(end.marking(pairing.until(end)))
+  starts = start.crossed_with(Date.of_span(pairing.until(end), marks_from: end))
   prove if start.span().first > dawn {
     start.earliest() is some(first)
       and first.position() == start.span().first
@@ -360,5 +360,5 @@ fn no_earlier_than(end: Date, start: Date) -> Date fails DateError {
     }
   }
 
-  end.crossed_with(start.marking(pairing.since(start)))
+  end.crossed_with(Date.of_span(pairing.since(start), marks_from: start))
 }

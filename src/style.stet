@@ -104,7 +104,7 @@ fn Style.phrase_in_years(self, date: Date) -> Phrase {
 
 fn checked(take terms: List<Term>, date: Date, stopped_early: Bool) -> Phrase {
   admitted = term.admitted_by(terms)
-  if not admitted.stands_for(date) { panic("a phrase lost a day or a doubt") }
+  if not admitted.has_all(date) { panic("a phrase lost a day or a doubt") }
   extra = admitted.without(date)
   Phrase { terms, is_surely_tightest: extra is none or not stopped_early, extra, admitted }
 }

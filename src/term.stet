@@ -1,6 +1,6 @@
 // A phrase before it's put into words is a list of terms, any of which may hold the date.
 import ./calendar { dawn, dusk }
-import ./date { Date, Mark }
+import ./date { Alternative, Date, Mark }
 import ./month_run { MonthRun, calendar_year }
 import ./name { Name }
 import ./window { Range, Window, all_days }
@@ -50,5 +50,7 @@ internal fn Term.windows(self) -> List<Window> { @pattern.windows(@stretch.span(
 
 // The same days as a date, with each term's marks.
 internal fn admitted_by(terms: [Term]) -> Date {
-  date.of_windows(terms.flat_map(term => term.windows().map(window => (window, term.marks))))
+  Date.of_alternatives(terms.flat_map(term => {
+    term.windows().filter_map(window => Alternative.trimmed(window, term.marks))
+  }))
 }
