@@ -132,7 +132,7 @@ fn has_same_reach(date: Date, possible: Range, widened: Range) -> Bool fails Dat
     }
   }
 
-  is_within_years_of(date.reaching(widened), date.reaching(possible))
+  is_within_years_of(ruled_out.reaching(date, widened), ruled_out.reaching(date, possible))
 }
 
 // Whether each of the date's alternatives lies within the years of one of the other's.
@@ -145,8 +145,8 @@ fn Style.period_in_full(self, start: Date, end: Date) -> PeriodWording fails Dat
   claim if succeeds { result.keeps_marks_of(start, end) }
 
   // An alternative that's ruled out leaves its marks with any that it lies within.
-  merged_start = start.merged_outside(pairing.until(end))
-  merged_end = end.merged_outside(pairing.since(start))
+  merged_start = ruled_out.merged_outside(start, pairing.until(end))
+  merged_end = ruled_out.merged_outside(end, pairing.since(start))
   starts = no_later_than(merged_start, end)
   ends = no_earlier_than(merged_end, start)
   given_start = without_ruled_out(merged_start, pairing.until(end), end)
@@ -195,7 +195,7 @@ fn without_ruled_out(date: Date, possible: Range, other_end: Date) -> Date fails
     }
   }
 
-  kept = date.reaching(possible)
+  kept = ruled_out.reaching(date, possible)
   if kept.alternatives.size == date.alternatives.size { return date }
   kept.crossed_with(Date.of_span(window.all_time, marks_from: other_end))
 }

@@ -1,12 +1,13 @@
 // Words a date. The search only proposes a phrase, and a proved check decides whether it's used.
 part period, order
 
-import ./calendar { Day, dawn, dusk }
+import ./calendar { Day, dawn }
 import ./date { Date, DateError, Doubt, Field, is_in }
 import ./english
 import ./exact
 import ./key
 import ./pairing { End }
+import ./ruled_out
 import ./run { Scope }
 import ./search { Searcher }
 import ./term { Term }
