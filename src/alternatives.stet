@@ -205,8 +205,7 @@ internal fn has_mark(alternatives: [Alternative], day: Day, mark: Mark) -> Bool 
   alternatives.any(each => each.window.has(day) and each.marks.has(mark))
 }
 
-// Widens each alternative to the whole years from its first to its last, and keeps its marks. An
-// open end stays open, since dawn starts a year and dusk ends one.
+// Widens each alternative to the whole years from its first to its last, and keeps its marks.
 internal fn Date.in_whole_years(self) -> Date {
   claim result.span().has_all(@span())
   claim every day: Day, other: Day {
@@ -219,9 +218,7 @@ internal fn Date.in_whole_years(self) -> Date {
 
   Date {
     alternatives: @alternatives.map(each => {
-      Range { first, last } = each.window.span
-      span = name.years_span(calendar.year_at(first), calendar.year_at(last))
-      Alternative { ..each, window: Window { span } }
+      Alternative { ..each, window: Window { span: name.whole_years(each.window.span) } }
     }),
   }
 }

@@ -5,8 +5,8 @@ import ./date { Alternative, Date, DateError, Doubt, Field, Mark, is_in }
 import ./edtf_reader
 import ./name
 import ./outline { Outline }
-import ./pairing { since, until }
-import ./style { EndWording, can_end, can_start }
+import ./period_end { can_end, can_start, since, until }
+import ./style { EndWording }
 import ./vocabulary { Vocabulary }
 import ./window { Range, Window, all_days, all_months, all_time, any_has, only }
 

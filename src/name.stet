@@ -104,6 +104,12 @@ internal fn years_span(first: Int, last: Int) -> Range {
   Range { first: position_of(first, 1, 1), last: position_of(last, 12, 31) }
 }
 
+// From the start of the span's first year to the end of its last. An open end stays open, since
+// dawn starts a year and dusk ends one.
+internal fn whole_years(span: Range) -> Range {
+  years_span(calendar.year_at(span.first), calendar.year_at(span.last))
+}
+
 // The year as people write it, since there's no year 0 between 1 BC and AD 1.
 internal fn written_year(year: Int) -> (Era, Int) {
   if year >= 1 { (:ad, year) } else { (:bc, 1 - year) }

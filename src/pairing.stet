@@ -2,45 +2,28 @@
 // only if the end admits that day or a later one, so what's tightest for each depends on the other.
 import ./calendar { dawn, dusk }
 import ./date { Date }
+import ./period_end { Basis, End, since, until }
 import ./run { Scope }
 import ./search { Searcher }
 import ./term { Term }
 import ./window { Range }
 
-// An end can be worded as it was given, or narrowed to the days that the other end leaves possible.
-// Alternatives that are ruled out have been merged into the given ones around them, or else
-// dropped.
-internal data End { given: read Date, possible: read Date, is_merged: Bool, has_dropped: Bool }
+internal data Draft { terms: List<Term>, basis: Basis, admitted: Date }
 
-internal fn End.date(self, is_narrowed: Bool) -> read Date {
-  if is_narrowed { @possible } else { @given }
-}
+// An end, and the bases that one search may word it by. The first wins a tie.
+data Choices { end: read End, bases: [Basis] }
 
-fn End.is_cut(self) -> Bool { @possible.span() != @given.span() }
+fn Choices.possible(self) -> read Date { @end.possible }
 
-internal data Draft { terms: List<Term>, is_narrowed: Bool, admitted: Date }
-
-// The end as it was given comes first, and so wins a tie, as "from 1923 to 5 March 1923" says all
-// that there is to say. If it lost an alternative by merging, it has to save days.
-fn End.drafts(self, edit searcher: Searcher, scope: Scope) -> List<Draft> {
-  choices: List<Bool> = if @has_dropped {
-    [true]
-  } else if not @is_cut() {
-    [false]
-  } else if @is_merged {
-    [true, false]
-  } else {
-    [false, true]
-  }
-
-  choices.filter_map(is_narrowed => {
-    terms = try searcher.terms(@date(is_narrowed), scope)
-    Draft { admitted: term.admitted_by(terms), terms, is_narrowed }
+fn Choices.drafts(self, edit searcher: Searcher, scope: Scope) -> List<Draft> {
+  @bases.filter_map(basis => {
+    terms = try searcher.terms(@end.date(basis), scope)
+    Draft { admitted: term.admitted_by(terms), terms, basis }
   })
 }
 
 // Returns the draft that's charged for the fewest days, and how many those are.
-fn End.tightest(self, edit searcher: Searcher, scope: Scope) -> (Draft, Int)? {
+fn Choices.tightest(self, edit searcher: Searcher, scope: Scope) -> (Draft, Int)? {
   @drafts(edit searcher, scope)
     .map(draft => (draft, draft.admitted.count_in(scope.counted)))
     .min_by(((_, days)) => days)
@@ -57,28 +40,23 @@ fn Pair.new(take from: Draft, take to: Draft) -> Pair {
 
 fn Pair.size(self) -> Int { @starts + @ends }
 
-internal fn until(end: Date) -> Range { Range { first: dawn, last: end.span().last } }
-internal fn since(start: Date) -> Range { Range { first: start.span().first, last: dusk } }
-
-// An end that dropped an alternative is narrowed, unless the period is tighter as it would be had
-// that never been listed. What's left may be given by its bounds, where narrowing would let a loose
-// name reach it.
+// If an end dropped an alternative, the period is also searched as if that had never been listed.
+// What remains may then be given by its bounds, where narrowing would let a loose name reach it.
 internal fn tightest_pair(start: End, end: End, edit searcher: Searcher) -> (Draft, Draft) {
-  var best = search_pairs(start, end, edit searcher)
-  if (start.has_dropped and start.is_cut()) or (end.has_dropped and end.is_cut()) {
-    unlisted = search_pairs(
-      End { ..start, has_dropped: false },
-      End { ..end, has_dropped: false },
-      edit searcher,
-    )
+  var best = search_pairs(as_listed(start), as_listed(end), edit searcher)
+  if start.loss.needs_second_search() or end.loss.needs_second_search() {
+    unlisted = search_pairs(as_if_unlisted(start), as_if_unlisted(end), edit searcher)
     if unlisted.size() < best.size() { best = unlisted }
   }
 
   (best.from, best.to)
 }
 
+fn as_listed(end: End) -> Choices { Choices { end, bases: end.loss.bases } }
+fn as_if_unlisted(end: End) -> Choices { Choices { end, bases: end.loss.bases_if_unlisted } }
+
 // Each end keeps the phrase that it would have alone, unless another pair adds less time.
-fn search_pairs(start: End, end: End, edit searcher: Searcher) -> Pair {
+fn search_pairs(start: Choices, end: Choices, edit searcher: Searcher) -> Pair {
   tos = end.drafts(edit searcher, Scope {})
   var best = start.drafts(edit searcher, Scope {})
       .flat_map(from => tos.map(to => Pair.new(from, to)))
@@ -87,7 +65,7 @@ fn search_pairs(start: End, end: End, edit searcher: Searcher) -> Pair {
 
   // Each end is charged at first for just the days that the other can't help leaving possible.
   var scopes: List<(Scope, Scope)> = [
-    (Scope { counted: until(end.possible) }, Scope { counted: since(start.possible) }),
+    (Scope { counted: until(end.possible()) }, Scope { counted: since(start.possible()) }),
   ]
 
   // allow(may-not-terminate): scopes are replaced only by ones that count more days or allow fewer.

@@ -1,18 +1,19 @@
 // Words a date. The search only proposes a phrase, and a proved check decides whether it's used.
 part period, order
 
-import ./calendar { Day, dawn }
+import ./calendar { Day }
 import ./date { Date, DateError, Doubt, Field, is_in }
-import ./english
+import ./english { PeriodTexts }
 import ./exact
 import ./key
-import ./pairing { End }
-import ./ruled_out
+import ./name
+import ./pairing
+import ./period_end { Basis, End, Side, can_end, can_start, keeps_marks, since, until }
 import ./run { Scope }
 import ./search { Searcher }
 import ./term { Term }
 import ./vocabulary { Vocabulary }
-import ./window { Range }
+import ./window { Range, Window }
 
 // A conventional phrase is short, and may admit extra days. An exact one is as long as it has to
 // be.
