@@ -1,98 +1,159 @@
 // An alternative is nested if its days all lie within another's. A run may leave it out, since the
 // other's name covers it anyway. Leaving them all out isn't always tightest, though: one that takes
 // a run beyond the reach of every name lets the run be given by its bounds.
-part of run
+import ./calendar { dawn, dusk }
+import ./cover { Cover, useful_covers }
+import ./date { Mark }
+import ./month_run { MonthRun }
+import ./outline { Outline }
+import ./run { Lineup, Run, RunList, is_worth_wording }
+import ./term { Pattern }
+import ./vocabulary { Vocabulary }
+import ./window { Range, all_time, only }
+
+// An alternative is outer if it isn't nested. Of copies that are side by side and lie within
+// nothing else, the first stands for the rest, so it can't be left out.
+type Role = outer | first_copy | optional
 
 // The marks of a nested alternative, which can go on any run that covers it.
 data LooseMarks { outline: Outline, marks: Set<Mark> }
 
-data Nesting {
-  loose_marks: List<LooseMarks> = [],
+internal type Nesting {
+  lineup: read Lineup,
+  roles: List<Role>,
+  loose_marks: List<LooseMarks>,
 
   // The places of copies that lie only within each other, and have something else between them, as
   // two Januaries can have the 1st of any month. Any of them may be the one that's kept.
-  scattered: Map<Outline, List<Int>> = Map(),
+  scattered: Map<Outline, List<Int>>,
+}
 
-  // Whether to offer covers that save no days, but could take a doubt from a wider name.
-  is_for_doubts: Bool = false,
+// Returns none if no alternative is nested.
+internal fn Nesting.of(lineup: Lineup) -> Nesting? {
+  outlines = lineup.outlines
+  var roles = List.filled(outlines.size, Role.outer), loose_marks = List<LooseMarks>()
+  var scattered = Map<Outline, List<Int>>()
+  for at, outline in outlines {
+    containers = outlines.count(other => other.has_all(outline))
+    if containers == 1 { continue }
+
+    roles[at] = :optional
+    marks = lineup.alternatives[at].marks
+    if not marks.is_empty() { loose_marks.push(LooseMarks { outline, marks }) }
+    if outlines.get(at - 1) != outline and outlines.count(other => other == outline) == containers {
+      scattered.get_or_insert(outline, []).push(at)
+    }
+  }
+
+  if roles.all(role => role == :outer) { return none }
+  for _, copies in scattered {
+    if copies is [at] { roles[at] = :first_copy }
+  }
+
+  scattered.retain((_, copies) => copies.size > 1)
+  Nesting { lineup, roles, loose_marks, scattered }
+}
+
+// Whether any nested alternative has a doubt.
+internal fn Nesting.has_doubts(self) -> Bool { not @loose_marks.is_empty() }
+
+// For the fewest doubts, a run is also offered covers that save no days, but could take a doubt
+// from a wider name.
+internal type Goal = fewest_days | fewest_doubts
+
+// How many more nested alternatives, or covers for them, may be looked at.
+internal type Allowance = unlimited | left(Int)
+
+internal fn Allowance.is_spent(self) -> Bool { self is :left(count) and count <= 0 }
+
+fn Allowance.spend(edit self, amount: Int) {
+  if self is :left(count) { self = :left(count - amount) }
 }
 
 // Each nested alternative could give a run other bounds. All but the tightest only serve to break
 // ties over doubts, so no more than this many are tried.
 const max_for_doubts = 8
 
-// Lets runs leave nested alternatives out, or returns false if there aren't any.
-internal fn Lineup.find_nesting(edit self) -> Bool {
-  var nesting = Nesting {}, is_any_nested = false
-  for at, outline in @outlines {
-    containers = @outlines.count(other => other.has_all(outline))
-    if containers == 1 { continue }
+// The days that a run has to cover, if any, and the alternatives in it that it may leave out.
+data Members { needed: Outline? = none, optional: List<Outline> = [] }
 
-    is_any_nested = true
-    marks = replace(edit @alternatives[at].marks, Set())
-    if not marks.is_empty() { nesting.loose_marks.push(LooseMarks { outline, marks }) }
-
-    // Of copies that are side by side, the first stands for the rest.
-    @is_optional[at] = true
-    if @outlines.get(at - 1) != outline
-        and @outlines.count(other => other == outline) == containers {
-      nesting.scattered.get_or_insert(outline, []).push(at)
-    }
+fn Members.add(edit self, outline: Outline, role: Role) {
+  match role {
+    :outer | :first_copy => @needed = outline.joined(@needed else outline)
+    :optional => @optional.push(outline)
   }
-
-  for _, copies in nesting.scattered {
-    if copies is [at] { @is_optional[at] = false }
-  }
-
-  nesting.scattered.retain((_, copies) => copies.size > 1)
-  if is_any_nested { @nesting = nesting }
-  is_any_nested
 }
 
-internal fn Lineup.has_nesting(self) -> Bool { @nesting is not none }
-
-// Returns false if no nested alternative has a doubt.
-internal fn Lineup.offer_covers_for_doubts(edit self) -> Bool {
-  edit nesting = @nesting else return false
-  nesting.is_for_doubts = not nesting.loose_marks.is_empty()
-  nesting.is_for_doubts
+// Drops the optional ones that can make no difference to this run or a longer one, and puts the
+// rest in order of their last days.
+fn Members.prune(edit self) {
+  if @needed is some(days) { @optional.retain(each => not days.has_all(each)) }
+  @optional.sort_by(each => (each.span.last, each.span.first, each.months, each.days))
+  @optional.dedup()
 }
 
-// The covers for a run that has the needed days, and may keep any of the optional alternatives. It
-// keeps the one at its start, since the run before could have left that out. The first run needn't.
-// This also drops the optional ones that can make no difference to a longer run.
-fn Lineup.nested_covers(
+// Like Lineup.runs_to, but a run may leave nested alternatives out, and doesn't yet have their
+// marks. Choosing which of them to keep uses up the allowance. After that, none is kept.
+internal fn Nesting.runs_to(
   self,
-  start: Int,
-  needed: Outline?,
-  edit optional: List<Outline>,
-) -> List<Cover> {
-  nesting = @nesting else panic("only a nested alternative is optional")
-  wants_all = nesting.is_for_doubts or optional.any(each => nesting.scattered.has(each))
-  if needed is none and not wants_all { return [] }
-  if needed is some(days) { optional.retain(each => not days.has_all(each)) }
-  optional.sort_by(each => (each.span.last, each.span.first, each.months, each.days))
-  optional.dedup()
+  end: Int,
+  names: Int,
+  goal: Goal,
+  edit allowance: Allowance,
+) -> List<Run> {
+  var runs = RunList.new(@lineup, end), members = Members {}
+  for start in reverse 0..end {
+    members.add(@lineup.outlines[start], @roles[start])
+    if @roles[start] == :outer { runs.add_marks(@lineup.alternatives[start].marks) }
+    if not is_worth_wording(start, names) { continue }
 
-  first = @outlines[start]
-  least: List<Outline> = match needed {
+    if members.optional.is_empty() or allowance.is_spent() {
+      if members.needed is some(days) and @may_keep_none(start) { runs.add_tightest(start, days) }
+      continue
+    }
+
+    // A scattered copy may have to be kept though it saves no days.
+    wants_all = goal == :fewest_doubts or members.optional.any(each => @scattered.has(each))
+    if wants_all or members.needed is not none { members.prune() }
+    covers = if wants_all { @all_covers(start, members) } else { @covers_for_days(start, members) }
+    allowance.spend(1 + covers.size + members.optional.size)
+    runs.add_covers(start, covers)
+  }
+
+  runs.longest_first()
+}
+
+// A run keeps the alternative at its start, since the run before could have left that out. The
+// first run needn't.
+fn Nesting.may_keep_none(self, start: Int) -> Bool { start == 0 or @roles[start] != :optional }
+
+// Offers to keep optional alternatives only where no cover of just the needed days would do as
+// well.
+fn Nesting.covers_for_days(self, start: Int, members: Members) -> List<Cover> {
+  needed = members.needed else return []
+  tightest = useful_covers(needed, @lineup.words, true)
+  var others = @all_covers(start, members)
+  others.retain(cover => not tightest.any(each => each.can_replace(cover)))
+  if @may_keep_none(start) { tightest + others } else { others }
+}
+
+// The covers for each choice of optional alternatives to keep. The members have to be pruned.
+fn Nesting.all_covers(self, start: Int, members: Members) -> List<Cover> {
+  first = @lineup.outlines[start]
+  least: List<Outline> = match members.needed {
     some(days) => [if start > 0 { days.joined(first) } else { days }]
     none if start > 0 => [first]
     none => {
-      leading = optional.filter(each => each.span.first == first.span.first)
-      leading.filter(each => nesting.scattered.has(each)) + leading.first_items(max_for_doubts)
+      leading = members.optional.filter(each => each.span.first == first.span.first)
+      leading.filter(each => @scattered.has(each)) + leading.first_items(max_for_doubts)
     }
   }
 
   var covers = List<Cover>()
   for outline in least {
-    for cover in take covers_keeping_any(outline, optional, @words) { covers.push_unique(cover) }
-  }
-
-  if needed is some(days) and not wants_all {
-    tightest = useful_covers(days, @words, true)
-    covers.retain(cover => not tightest.any(each => each.can_replace(cover)))
-    if start == 0 or not @is_optional[start] { return tightest + covers }
+    for cover in take covers_keeping_any(outline, members.optional, @lineup.words) {
+      covers.push_unique(cover)
+    }
   }
 
   covers
@@ -162,19 +223,18 @@ fn endless_outlines(least: Outline, optional: [Outline]) -> Set<Outline> {
 
 // Returns the runs with the marks of the nested alternatives, or none if they leave out every copy
 // of a scattered one.
-internal fn Lineup.completed(self, runs: [Run]) -> List<Run>? {
-  var marked = copy runs
-  nesting = @nesting else return marked
-  for outline, copies in nesting.scattered {
-    if not copies.any(at => runs.any(run => run.keeps(at, outline))) { return none }
+internal fn Nesting.completed(self, runs: [Run]) -> List<Run>? {
+  for outline, copies in @scattered {
+    if not copies.any(at => runs.any(run => keeps(run, at, outline))) { return none }
   }
 
   // Those with the fewest choices go first, so that the others can share their runs.
   places = List.filled_by(runs.size, at => at)
-  choices = nesting.loose_marks.map(loose => {
+  choices = @loose_marks.map(loose => {
     (places.filter(at => runs[at].offer.cover.fits(loose.outline)), loose.marks)
   })
 
+  var marked = copy runs
   for (covering, marks) in choices.sorted_by(((covering, _)) => covering.size) {
     for mark in marks {
       if covering.any(at => marked[at].marks.has(mark)) { continue }
@@ -186,6 +246,6 @@ internal fn Lineup.completed(self, runs: [Run]) -> List<Run>? {
   marked
 }
 
-fn Run.keeps(self, at: Int, outline: Outline) -> Bool {
-  @start <= at < @end and @offer.cover.fits(outline)
+fn keeps(run: Run, at: Int, outline: Outline) -> Bool {
+  run.start <= at < run.end and run.offer.cover.fits(outline)
 }

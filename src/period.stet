@@ -201,7 +201,7 @@ fn Style.phrases_for_ends(self, start: End, end: End) -> (Phrase, Phrase) {
     return (@phrase_for(start.first_choice()), @phrase_for(end.first_choice()))
   }
 
-  var searcher = Searcher { words: @words, max_names: @max_names }
+  var searcher = Searcher(@words, @max_names)
   (from, to) = pairing.tightest_pair(start, end, edit searcher)
   (
     checked(from.terms, start.date(from.basis), searcher.stopped_early),

@@ -1,7 +1,4 @@
 // Runs of neighboring alternatives, and what it costs to word one with each of its covers.
-part nesting
-
-import ./calendar { dawn, dusk }
 import ./cover { Cover, useful_covers }
 import ./date { Alternative, Date, Mark }
 import ./month_run { MonthRun }
@@ -75,24 +72,19 @@ internal fn Run.cost(self, days: Int) -> Cost {
 
 // A date's alternatives, in date order.
 internal type Lineup {
-  alternatives: List<Alternative>,
-  outlines: List<Outline>,
-  words: read Vocabulary,
+  internal readonly alternatives: List<Alternative>,
+  internal readonly outlines: List<Outline>,
+  internal readonly words: read Vocabulary,
   allows_pairs: Bool,
   scope: Scope,
   has_years: Bool,
-
-  // The alternatives that a run may leave out. There are none until nesting has been looked for.
-  is_optional: List<Bool>,
-  nesting: Nesting? = none,
 }
 
 internal fn Lineup.new(date: Date, words: Vocabulary, allows_pairs: Bool, scope: Scope) -> Lineup {
   alternatives = in_date_order(date.alternatives)
   outlines = alternatives.map(each => Outline.of(each.window))
   has_years = outlines.any(outline => outline.span != all_time)
-  is_optional = List.filled(alternatives.size, false)
-  Lineup { alternatives, outlines, words, allows_pairs, scope, has_years, is_optional }
+  Lineup { alternatives, outlines, words, allows_pairs, scope, has_years }
 }
 
 internal fn Lineup.size(self) -> Int { @alternatives.size }
@@ -115,38 +107,19 @@ internal fn Lineup.count_before(self, at: Int, days: Window) -> Int {
 fn below(range: Range) -> Range { Range { first: 0, last: range.first - 1 } }
 
 // The runs that may come last when the alternatives up to end have so many names, longest first.
-// Choosing which nested alternatives to keep uses up the allowance. After that, none is kept.
-internal fn Lineup.runs_to(self, end: Int, names: Int, edit allowance: Int) -> List<Run> {
-  var runs = List<Run>(), offers = List<Frozen<Offer>>(), marks = Frozen.of(Set<Mark>())
-  var needed: Outline? = none, optional = List<Outline>()
+internal fn Lineup.runs_to(self, end: Int, names: Int) -> List<Run> {
+  var runs = RunList.new(self, end), days = @outlines[end - 1]
   for start in reverse 0..end {
-    outline = @outlines[start]
-    is_needed = not @is_optional[start]
-    if is_needed { needed = outline.joined(needed else outline) } else { optional.push(outline) }
-    added = @alternatives[start].marks
-    if not marks.has_all(added) { marks.edit_value(all => all.add_all(added)) }
-
-    // With one name, the only run worth wording is the one that reaches the beginning.
-    if start > 0 and names == 1 { continue }
-
-    if not optional.is_empty() and allowance > 0 {
-      nested = @offers(@nested_covers(start, needed, edit optional))
-      allowance -= 1 + nested.size + optional.size
-      for offer in reverse nested { runs.push(@run(start, end, marks, offer)) }
-    } else if needed is some(days) and (is_needed or start == 0) {
-      // The covers that were useful for a shorter run still are, if they all fit this one.
-      if offers.is_empty() or not offers.all(offer => offer.cover.fits(days)) {
-        offers = @offers(useful_covers(days, @words, @allows_pairs))
-      }
-
-      for offer in reverse offers { runs.push(@run(start, end, marks, offer)) }
-    }
+    days = days.joined(@outlines[start])
+    runs.add_marks(@alternatives[start].marks)
+    if is_worth_wording(start, names) { runs.add_tightest(start, days) }
   }
 
-  runs.retain(run => run.offer.is_allowed)
-  runs.reverse()
-  runs
+  runs.longest_first()
 }
+
+// With one name, the only run worth wording is the one that reaches the beginning.
+internal fn is_worth_wording(start: Int, names: Int) -> Bool { start == 0 or names > 1 }
 
 fn Lineup.offers(self, take covers: List<Cover>) -> List<Frozen<Offer>> {
   var offers = List<Frozen<Offer>>()
@@ -177,6 +150,50 @@ fn month_by_month(term: Term, words: Vocabulary) -> List<Term> {
     ..term,
     pattern: Pattern { ..term.pattern, months: MonthRun.single(month) },
   })
+}
+
+// Collects the runs that have the same end, from the shortest to the longest.
+internal type RunList {
+  lineup: read Lineup,
+  end: Int,
+  runs: List<Run>,
+
+  // The marks of the next run.
+  marks: Frozen<Set<Mark>>,
+
+  // What add_tightest offered last.
+  tightest: List<Frozen<Offer>>,
+}
+
+internal fn RunList.new(lineup: Lineup, end: Int) -> RunList {
+  RunList { lineup, end, runs: [], marks: Frozen.of(Set<Mark>()), tightest: [] }
+}
+
+internal fn RunList.add_marks(edit self, added: Set<Mark>) {
+  if not @marks.has_all(added) { @marks.edit_value(all => all.add_all(added)) }
+}
+
+// Adds a run for each useful cover of the days, which include those of the call before.
+internal fn RunList.add_tightest(edit self, start: Int, days: Outline) {
+  // The covers that were useful for a shorter run still are, if they all fit this one.
+  if @tightest.is_empty() or not @tightest.all(offer => offer.cover.fits(days)) {
+    @tightest = @lineup.offers(useful_covers(days, @lineup.words, @lineup.allows_pairs))
+  }
+
+  for offer in reverse @tightest { @runs.push(@lineup.run(start, @end, @marks, offer)) }
+}
+
+internal fn RunList.add_covers(edit self, start: Int, take covers: List<Cover>) {
+  offers = @lineup.offers(covers)
+  for offer in reverse offers { @runs.push(@lineup.run(start, @end, @marks, offer)) }
+}
+
+// Leaves out the runs that the scope doesn't allow.
+internal fn RunList.longest_first(take self) -> List<Run> {
+  var runs = take @runs
+  runs.retain(run => run.offer.is_allowed)
+  runs.reverse()
+  runs
 }
 
 internal fn in_date_order(alternatives: [Alternative]) -> List<Alternative> {

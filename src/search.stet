@@ -6,6 +6,7 @@
 // fewer than their own days add up to. The best plan by the first sum is a good phrase, and the
 // best by the second says where a better one might still be found.
 import ./date { Date }
+import ./nesting { Allowance, Goal, Nesting }
 import ./plans { Plans }
 import ./run { Cost, Lineup, Run, Scope }
 import ./term { Term }
@@ -24,7 +25,7 @@ const max_windows = 1_000_000
 // looked at this many, or at covers for them.
 const max_nested = 200_000
 
-internal data Effort { tries: Int = 0, windows: Int = 0, nested_left: Int = max_nested }
+internal data Effort { tries: Int = 0, windows: Int = 0, allowance: Allowance = :left(max_nested) }
 
 fn Effort.is_spent(self) -> Bool { @tries >= max_tries or @windows >= max_windows }
 
@@ -36,78 +37,164 @@ const max_remembered = 200
 internal data Searcher {
   words: read Vocabulary,
   max_names: Int,
-  effort: Effort = Effort {},
+  effort: Effort,
 
   // The searches that leave out nested alternatives have as much again.
-  nested_effort: Effort = Effort {},
+  nested_effort: Effort,
 
   // Whether any of them gave up on a phrase that might have admitted fewer days.
   stopped_early: Bool = false,
 }
 
-// Returns none if every phrase admits a day that the scope doesn't allow.
-internal fn Searcher.terms(edit self, date: Date, scope: Scope) -> List<Term>? {
-  var lineup = Lineup.new(date, @words, @max_names > 1, scope)
-  var found = search(lineup, @max_names, Ending.missing(), edit @effort)
-
-  // One name covers the nested alternatives whether or not it's asked to.
-  if @max_names > 1 and lineup.find_nesting() and not found.best.is_exact(date) {
-    found = search_nested(edit lineup, @max_names, found.best, edit @nested_effort)
-  }
-
-  if found.fewest_untried < found.best.cost.days { @stopped_early = true }
-  if found.best.runs.is_empty() { return none }
-  lineup.terms(found.best.runs.reversed(), @max_names)
+internal fn Searcher.new(words: Vocabulary, max_names: Int) -> Searcher {
+  nested_effort = if max_names > 2 { Effort {} } else { Effort { allowance: :unlimited } }
+  Searcher { words, max_names, effort: Effort {}, nested_effort }
 }
 
-// Leaves nested alternatives out, but only if that saves days, so the phrase that keeps them all
+// Returns none if every phrase admits a day that the scope doesn't allow.
+internal fn Searcher.terms(edit self, date: Date, scope: Scope) -> List<Term>? {
+  lineup = Lineup.new(date, @words, @max_names > 1, scope)
+  var found = search_plain(lineup, @max_names, edit @effort)
+
+  // One name covers the nested alternatives whether or not it's asked to.
+  if @max_names > 1 and Nesting.of(lineup) is some(nesting) and not found.is_exact(date) {
+    found = search_nested(lineup, nesting, @max_names, found.best, edit @nested_effort)
+  }
+
+  if found.may_have_missed_days() { @stopped_early = true }
+  best = try found.best
+  lineup.terms(best.runs.reversed(), @max_names)
+}
+
+// Keeps every alternative in its run.
+fn search_plain(lineup: Lineup, max_names: Int, edit effort: Effort) -> Found {
+  survey = Survey.new(lineup, :plain, max_names, edit effort.allowance)
+  plan = survey.best_plan() else return Found { best: none }
+  if survey.floors.cost(lineup.size(), max_names) == plan.cost { return Found { best: plan } }
+  survey.search(plan, none, edit effort)
+}
+
+// Leaves nested alternatives out, but only if that saves days, so the rival, which keeps them all,
 // wins any tie. Covers that only serve doubts come last, or they'd use up the effort.
 fn search_nested(
-  edit lineup: Lineup,
+  lineup: Lineup,
+  nesting: Nesting,
   max_names: Int,
-  take keeping_all: Ending,
+  take rival: Choice?,
   edit effort: Effort,
 ) -> Found {
-  if max_names == 2 { effort.nested_left = Int.max_value() }
+  if edit rival is some(keeping_all) { keeping_all.cost = Cost { days: keeping_all.cost.days } }
+  var found = improved(lineup, :nested(nesting, :fewest_days), max_names, rival, edit effort)
+  if effort.allowance.is_spent() { found.untried = :unknown }
 
-  days = keeping_all.cost.days
-  var found = search(lineup, max_names, Ending { ..keeping_all, cost: Cost { days } }, edit effort)
-  if effort.nested_left <= 0 { found.fewest_untried = 0 }
-  if found.best.cost.days < days and lineup.offer_covers_for_doubts() {
-    found.best = search(lineup, max_names, found.best, edit effort).best
+  if found.best is some(best) and is_cheaper(best.cost, rival) and nesting.has_doubts() {
+    found.best =
+      improved(lineup, :nested(nesting, :fewest_doubts), max_names, best, edit effort).best
   }
 
   found
 }
 
-// No phrase that the search gave up on admits fewer days than fewest_untried.
-data Found { best: Ending, fewest_untried: Int = Int.max_value() }
+// A plan's cost doesn't include the marks of nested alternatives, so no plan is taken on trust.
+fn improved(
+  lineup: Lineup,
+  pass: Pass,
+  max_names: Int,
+  take rival: Choice?,
+  edit effort: Effort,
+) -> Found {
+  survey = Survey.new(lineup, pass, max_names, edit effort.allowance)
+  plan = survey.best_plan() else return Found { best: rival }
+  survey.search(plan, rival, edit effort)
+}
 
-// The best phrase is the rival, unless one is found that costs less.
-fn search(lineup: Lineup, max_names: Int, take rival: Ending, edit effort: Effort) -> Found {
+// The runs of a whole phrase, last first, and the cost that another has to be under to replace it.
+data Choice { runs: List<Run>, cost: Cost }
+
+fn is_cheaper(cost: Cost, rival: Choice?) -> Bool {
+  not (rival is some(best) and best.cost <= cost)
+}
+
+// What's known of the phrases that a search gave up on.
+type Untried = nothing | at_least_days(Int) | unknown
+
+data Found { best: Choice?, untried: Untried = :nothing }
+
+fn Found.is_exact(self, date: Date) -> Bool {
+  best = @best else return false
+  window.subtract(best.runs.flat_map(run => run.offer.windows), date.windows()).is_empty()
+}
+
+// Whether a phrase that wasn't tried might admit fewer days than the best.
+fn Found.may_have_missed_days(self) -> Bool {
+  match @untried {
+    :nothing => false
+    :at_least_days(days) => not (@best is some(best) and best.cost.days <= days)
+    :unknown => true
+  }
+}
+
+fn Found.give_up_on(edit self, days: Int) {
+  @untried = match @untried {
+    :nothing => :at_least_days(days)
+    :at_least_days(fewest) => :at_least_days(min(fewest, days))
+    :unknown => :unknown
+  }
+}
+
+// Where a search gets its runs.
+type Pass = plain | nested(read Nesting, Goal)
+
+fn Pass.runs_to(
+  self,
+  lineup: Lineup,
+  end: Int,
+  names: Int,
+  edit allowance: Allowance,
+) -> List<Run> {
+  match self {
+    :plain => lineup.runs_to(end, names)
+    :nested(nesting, goal) => nesting.runs_to(end, names, goal, edit allowance)
+  }
+}
+
+// One pass's plans, by the sizes of their covers and by their own days, and the runs in them.
+type Survey {
+  lineup: read Lineup,
+  pass: Pass,
+  max_names: Int,
+  ceilings: Plans,
+  floors: Plans,
+  remembered: List<Frozen<List<Run>>>,
+}
+
+fn Survey.new(lineup: Lineup, pass: Pass, max_names: Int, edit allowance: Allowance) -> Survey {
   count = lineup.size()
   var ceilings = Plans.new(), floors = Plans.new(), remembered = List<Frozen<List<Run>>>()
   for end in 1..=count {
     names = if end < count { max_names - 1 } else { max_names }
-    runs = if names == 0 { [] } else { lineup.runs_to(end, names, edit effort.nested_left) }
+    runs = if names == 0 { [] } else { pass.runs_to(lineup, end, names, edit allowance) }
     ceilings.add_row(runs, max_names, run => run.offer.size)
     floors.add_row(runs, max_names, run => run.own_days)
     if end <= max_remembered or max_names == 2 { remembered.push(Frozen.of(runs)) }
   }
 
-  ceiling = ceilings.cost(count, max_names) else return Found { best: rival }
-  planned = ceilings.runs(max_names)
+  Survey { lineup, pass, max_names, ceilings, floors, remembered }
+}
 
-  // A plan's cost doesn't include the marks of nested alternatives.
-  if floors.cost(count, max_names) == ceiling and not lineup.has_nesting() {
-    return Found { best: Ending { start: 0, runs: planned, cost: ceiling } }
-  }
+// Returns none if the scope allows no phrase.
+fn Survey.best_plan(self) -> Choice? {
+  cost = try @ceilings.cost(@lineup.size(), @max_names)
+  Choice { runs: @ceilings.runs(@max_names), cost }
+}
 
-  var state = Search { lineup, max_names, floors, remembered, found: Found { best: rival }, effort }
-  state.try_whole(planned)
-  state.try_before(Ending { start: count }, Cost {})
-  effort = state.effort
-  state.found
+// Starts with the plan. The best phrase is the rival, unless one is found that costs less.
+fn Survey.search(self, plan: Choice, take rival: Choice?, edit effort: Effort) -> Found {
+  var search = Search { survey: self, found: Found { best: rival }, effort }
+  search.try_whole(plan.runs)
+  search.try_before(Ending { start: @lineup.size() }, Cost {})
+  effort = search.effort
+  search.found
 }
 
 // The runs of a phrase from the alternative at start onward, last first. Each day that they admit
@@ -118,14 +205,6 @@ data Ending {
   cost: Cost = Cost {},
   admitted: List<Window> = [],
   doubted: List<Window> = [],
-}
-
-// Stands for having no phrase yet.
-fn Ending.missing() -> Ending { Ending { start: 0, cost: Cost { days: Int.max_value() } } }
-
-fn Ending.is_exact(self, date: Date) -> Bool {
-  not @runs.is_empty()
-    and window.subtract(@runs.flat_map(run => run.offer.windows), date.windows()).is_empty()
 }
 
 fn Ending.prepend(edit self, run: Run) {
@@ -159,61 +238,62 @@ fn Ending.settled_cost(self, lineup: Lineup) -> Cost {
   }
 }
 
-type Search {
-  lineup: read Lineup,
-  max_names: Int,
-  floors: Plans,
-  remembered: List<Frozen<List<Run>>>,
-  found: Found,
-  effort: Effort,
-}
+type Search { survey: read Survey, found: Found, effort: Effort }
 
 // Tries a phrase for all the alternatives, whose runs come last first.
 fn Search.try_whole(edit self, runs: [Run]) {
-  if @lineup.has_nesting() { @effort.windows += @lineup.size() }
-  var whole = Ending { start: @lineup.size() }
-  for run in @lineup.completed(runs) else return { whole.prepend(run) }
-  if whole.cost < @found.best.cost { @found.best = whole }
+  count = @survey.lineup.size()
+  completed = match @survey.pass {
+    :plain => copy runs
+    :nested(nesting, _) => {
+      @effort.windows += count
+      nesting.completed(runs) else return
+    }
+  }
+
+  var whole = Ending { start: count }
+  for run in completed { whole.prepend(run) }
+  if @would_win(whole.cost) {
+    @found.best = Choice { cost: whole.cost, runs: take whole.runs }
+  }
 }
 
-// Whether to give up on some phrases, none of which costs less than the floor.
-fn Search.gives_up(edit self, floor: Cost) -> Bool {
-  if not @effort.is_spent() { return false }
-  @found.fewest_untried = min(@found.fewest_untried, floor.days)
-  true
-}
+fn Search.would_win(self, cost: Cost) -> Bool { is_cheaper(cost, @found.best) }
 
 // Tries each phrase that has this ending and could be better than the best, likeliest first. None
 // of them costs less than the floor.
 fn Search.try_before(edit self, ending: Ending, floor: Cost) {
-  if ending.cost >= @found.best.cost { return }
+  if not @would_win(ending.cost) { return }
   if ending.start == 0 { return @try_whole(ending.runs) }
 
   // The first choice and the last are made whatever the limits, and with two names there are no
   // others.
-  names = @max_names - ending.cost.names
+  survey = @survey
+  names = survey.max_names - ending.cost.names
   may_give_up = names > 1 and not ending.runs.is_empty()
-  if may_give_up and @gives_up(floor) { return }
-  runs = @remembered.get(ending.start - 1)
-    else Frozen.of(@lineup.runs_to(ending.start, names, edit @effort.nested_left))
+  if may_give_up and @effort.is_spent() { return @found.give_up_on(floor.days) }
+  runs = survey.remembered.get(ending.start - 1)
+    else Frozen.of(survey.pass.runs_to(survey.lineup, ending.start, names, edit @effort.allowance))
   @effort.tries += runs.size
 
-  settled = ending.settled_cost(@lineup)
+  settled = ending.settled_cost(survey.lineup)
   var hopes = List<(Cost, Int)>()
   for at, run in runs {
-    before = @floors.cost(run.start, names - run.names()) else continue
+    before = survey.floors.cost(run.start, names - run.names()) else continue
     least = before.plus(run.cost(run.own_days)).plus(settled)
-    if least < @found.best.cost { hopes.push((least, at)) }
+    if @would_win(least) { hopes.push((least, at)) }
   }
 
   for (least, at) in hopes.sorted() {
-    if least >= @found.best.cost or (may_give_up and @gives_up(least)) { break }
+    if not @would_win(least) { break }
+    if may_give_up and @effort.is_spent() { return @found.give_up_on(least.days) }
     var longer = copy ending
     longer.prepend(runs[at])
     @effort.windows += longer.admitted.size + longer.doubted.size
 
-    // allow(may-not-terminate): each call has fewer alternatives left, and max_tries runs out
-    // within 450 levels.
+    // The depth stays small. A call with n alternatives left has about n runs or more to try, so
+    // going 450 calls deep takes 1 + 2 + … + 450 tries, which is more than max_tries.
+    // allow(may-not-terminate): each call has fewer alternatives left.
     @try_before(longer, least)
   }
 }

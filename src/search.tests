@@ -12,7 +12,7 @@ test "a search that doesn't say it stopped early finds as tight a phrase as a fu
   list = Date.one_of(firsts.map(first => Date.between(Date(first), Date(first + rng.below(9)))))
   (words, max_names) = (Vocabulary.thirds(), 3 + rng.below(10))
 
-  var full = Searcher { words, max_names }
+  var full = Searcher(words, max_names)
   effort = Effort { tries: max_tries - rng.below(100) }
   var short = Searcher { words, max_names, effort, nested_effort: effort }
   is_as_tight = fewest_days(list, edit short) == fewest_days(list, edit full)
@@ -26,8 +26,9 @@ test "nor does one that stops choosing among nested alternatives" {
   list = Date.one_of([Date(1500), marches, Date(1900, 3), range, Date(1990, 3)])
   words = Vocabulary.thirds()
 
-  var full = Searcher { words, max_names: 3 }
-  var short = Searcher { words, max_names: 3, nested_effort: Effort { nested_left: each(0..60) } }
+  var full = Searcher(words, 3)
+  var short = Searcher(words, 3)
+  short.nested_effort.allowance = :left(each(0..60))
   is_as_tight = fewest_days(list, edit short) == fewest_days(list, edit full)
   expect not full.stopped_early and (is_as_tight or short.stopped_early)
 }

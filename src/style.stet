@@ -87,7 +87,7 @@ pub fn Style.describe(self, date: Date) -> Wording {
 data Phrase { terms: List<Term>, admitted: Date, extra: Date?, is_surely_tightest: Bool }
 
 fn Style.phrase_for(self, date: Date) -> Phrase {
-  var searcher = Searcher { words: @words, max_names: @max_names }
+  var searcher = Searcher(@words, @max_names)
   terms = searcher.terms(date, Scope {}) else panic("one cover for all the alternatives is a plan")
   conventional = checked(terms, date, searcher.stopped_early)
   if @mode == :conventional or conventional.extra is none { return conventional }
