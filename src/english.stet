@@ -15,23 +15,26 @@ const month_names: List<Text> = [
 // Which dates AD say so. Beside one that's BC, any other would be taken for BC as well.
 type Eras = where_unclear | always
 
-fn eras_for(terms: [Term]) -> Eras {
+// What stays the same throughout one phrase, or both of a period's.
+data Phraser { words: read Vocabulary, eras: Eras }
+
+fn Phraser.new(terms: [Term], words: Vocabulary) -> Phraser {
   has_bc = terms.any(term => term.stretch.names().any(name => name.starts_bc()))
-  if has_bc { :always } else { :where_unclear }
+  Phraser { words, eras: if has_bc { :always } else { :where_unclear } }
 }
 
 internal fn phrase(terms: [Term], words: Vocabulary) -> Text {
-  joined_clauses(terms, words, eras_for(terms))
+  Phraser(terms, words).clauses(terms)
 }
 
 // Neighboring terms share a clause where they can, as in "possibly March or June 1923". A clause's
 // doubts and pattern apply to all of it and to nothing else, so ", or" sets clauses apart.
-fn joined_clauses(terms: [Term], words: Vocabulary, eras: Eras) -> Text {
+fn Phraser.clauses(self, terms: [Term]) -> Text {
   var clauses = List<Text>(), start = 0
   for end in 1..=terms.size {
     if end < terms.size and share_a_clause(terms[end - 1], terms[end]) { continue }
-    text = clause(terms[start..end], words, eras)
-    is_set_apart = start > 0 and could_borrow_words(terms[start - 1], terms[start])
+    text = @clause(terms[start..end])
+    is_set_apart = start > 0 and needs_sometime(terms[start - 1], terms[start])
     clauses.push(with_marks(text, terms[start].marks, is_set_apart))
     start = end
   }
@@ -43,15 +46,15 @@ internal data PeriodTexts { whole: Text, start: Text, end: Text }
 
 // The ends' own texts give their eras just as the whole does.
 internal fn period(from: [Term], to: [Term], words: Vocabulary) -> PeriodTexts {
-  eras = eras_for(from + to)
-  (start, end) = (joined_clauses(from, words, eras), joined_clauses(to, words, eras))
-  if sure_name(from) is some(first) and sure_name(to) is some(last) {
+  phraser = Phraser(from + to, words)
+  (start, end) = (phraser.clauses(from), phraser.clauses(to))
+  if undoubted_name(from) is some(first) and undoubted_name(to) is some(last) {
     if first == last and first.kind != :day {
       return PeriodTexts { whole: "within {start}", start, end }
     }
 
     if first != last and first.kind == last.kind and first.unit is :day(..) | :month(..) {
-      ends = shortened([first, last], eras)
+      ends = phraser.shortened([first, last])
       return PeriodTexts { whole: "from {ends[0]} to {ends[1]}", start, end }
     }
   }
@@ -65,7 +68,7 @@ internal fn period(from: [Term], to: [Term], words: Vocabulary) -> PeriodTexts {
   }
 }
 
-fn sure_name(terms: [Term]) -> Name? {
+fn undoubted_name(terms: [Term]) -> Name? {
   if terms is [only] and only.marks.is_empty() { plain_name(only) } else { none }
 }
 
@@ -89,13 +92,28 @@ fn list_well(a: Pattern, b: Pattern) -> Bool {
   a.has_days() and b.has_days() and a.months.is_single() and b.months.is_single()
 }
 
-// "5 March 1921, or possibly 1923" could be read as stating a day in 1923. A year or a month with
-// no doubt before it is set apart from any other kind of clause, too.
-fn could_borrow_words(previous: Term, term: Term) -> Bool {
+// "5 March 1921, or possibly 1923" could be read as stating a day in 1923, so it says "sometime".
+fn needs_sometime(previous: Term, term: Term) -> Bool {
   name = plain_name(term) else return false
-  if states_anything_finer(previous, name.kind.grain) { return true }
-  if has_doubt_before_it(term.marks) or name.kind is not (:month | :year) { return false }
-  plain_name(previous)?.kind != name.kind
+  has_doubt_before_it = term.marks.has(possibly) or term.marks.has(around)
+  is_bare = name.kind is :month | :year and not has_doubt_before_it
+  could_borrow_words(contrast(previous, name), is_bare)
+}
+
+// How the clause before a name compares with it.
+type Contrast = finer | same_kind | other
+
+// A bare name is a year or a month with no word of its own in front.
+table could_borrow_words(previous: Contrast, is_bare: Bool) -> Bool {
+  :finer     | _     => true
+  :other     | true  => true
+  :other     | false => false
+  :same_kind | _     => false
+}
+
+fn contrast(previous: Term, name: Name) -> Contrast {
+  if states_anything_finer(previous, name.kind.grain) { return :finer }
+  if plain_name(previous)?.kind == name.kind { :same_kind } else { :other }
 }
 
 // The terms of a clause all have the same shape, so any of them can answer for it.
@@ -111,70 +129,66 @@ fn plain_name(term: Term) -> Name? {
 }
 
 // Leaves out the clause's doubts.
-fn clause(terms: [Term], words: Vocabulary, eras: Eras) -> Text {
+fn Phraser.clause(self, terms: [Term]) -> Text {
   first = terms[0]
   match first.stretch {
     :named(_) => {
       names = terms.flat_map(term => term.stretch.names())
-      within_names(first.pattern, names, words, eras)
+      @within_names(first.pattern, names)
     }
-    :bounds(none, none) => within_all_time(terms.map(term => term.pattern), words)
+    :bounds(none, none) => @within_all_time(terms.map(term => term.pattern))
     :bounds(some(from), some(to)) => {
-      [start, end] = shortened([from, to], eras)[..] else panic("each name has a spelling")
-      within_bounds(first.pattern, "between {start} and {end}", words)
+      [start, end] = @shortened([from, to])[..] else panic("each name has a spelling")
+      @within_bounds(first.pattern, "between {start} and {end}")
     }
     :bounds(some(from), none) =>
-      one_sided(first.pattern, spell(pieces(from, eras)), "later", "no earlier than", words)
+      @one_sided(first.pattern, spell(@pieces(from)), "later", "no earlier than")
     :bounds(none, some(to)) =>
-      one_sided(first.pattern, spell(pieces(to, eras)), "earlier", "no later than", words)
+      @one_sided(first.pattern, spell(@pieces(to)), "earlier", "no later than")
   }
 }
 
-fn within_names(pattern: Pattern, names: [Name], words: Vocabulary, eras: Eras) -> Text {
+fn Phraser.within_names(self, pattern: Pattern, names: [Name]) -> Text {
   article = if names[0].unit is :decade(..) | :century(..) { "the " } else { "" }
-  list = article + either(shortened(names, eras))
+  list = article + either(@shortened(names))
   if pattern.is_plain() { return list }
   if pattern.has_months() and names[0].kind == :year {
-    return "{day_in_year(pattern, true, words)} of {list}"
+    return "{@day_in_year(pattern, true)} of {list}"
   }
 
   if not pattern.has_months() and names[0].kind == :month {
     return "{ordinal_days(pattern.days)} of {list}"
   }
 
-  within_bounds(pattern, "in {list}", words)
+  @within_bounds(pattern, "in {list}")
 }
 
-fn within_all_time(patterns: [Pattern], words: Vocabulary) -> Text {
+fn Phraser.within_all_time(self, patterns: [Pattern]) -> Text {
   first = patterns[0]
   if first.is_plain() { return "an unknown date" }
   if not first.has_months() {
     return "{ordinal_days(first.days)} of an unknown month and year"
   }
 
-  "{either(patterns.map(pattern => day_in_year(pattern, false, words)))} of an unknown year"
+  "{either(patterns.map(pattern => @day_in_year(pattern, false)))} of an unknown year"
 }
 
-fn within_bounds(pattern: Pattern, bounds: Str, words: Vocabulary) -> Text {
+fn Phraser.within_bounds(self, pattern: Pattern, bounds: Str) -> Text {
   if pattern.is_plain() { return bounds }
   if not pattern.has_months() {
     return "{ordinal_days(pattern.days)} of an unknown month {bounds}"
   }
 
-  "{day_in_year(pattern, true, words)} of an unknown year {bounds}"
+  "{@day_in_year(pattern, true)} of an unknown year {bounds}"
 }
 
-fn one_sided(pattern: Pattern, bound: Str, side: Str, limit: Str, words: Vocabulary) -> Text {
-  if pattern.is_plain() {
-    "{bound} or {side}"
-  } else {
-    within_bounds(pattern, "{limit} {bound}", words)
-  }
+fn Phraser.one_sided(self, pattern: Pattern, bound: Str, side: Str, limit: Str) -> Text {
+  if pattern.is_plain() { "{bound} or {side}" } else { @within_bounds(pattern, "{limit} {bound}") }
 }
 
 // Words a pattern that restricts the month, as in "late March" or "summer".
-fn day_in_year(pattern: Pattern, has_years: Bool, words: Vocabulary) -> Text {
-  months = months_text(pattern, has_years, words)
+fn Phraser.day_in_year(self, pattern: Pattern, has_years: Bool) -> Text {
+  months = @months_text(pattern, has_years)
   days = pattern.days
   if not pattern.has_days() { return months }
   if not pattern.months.is_single() {
@@ -183,14 +197,14 @@ fn day_in_year(pattern: Pattern, has_years: Bool, words: Vocabulary) -> Text {
 
   last = min(days.last, calendar.longest_month_length(pattern.months.first))
   if days.first == last { return "{last} {months}" }
-  if words.word_for(:part_of_month(days)) is some(word) { return spell([word, months]) }
+  if @words.word_for(:part_of_month(days)) is some(word) { return spell([word, months]) }
   "{days.first} to {last} {months}"
 }
 
-fn months_text(pattern: Pattern, has_years: Bool, words: Vocabulary) -> Text {
+fn Phraser.months_text(self, pattern: Pattern, has_years: Bool) -> Text {
   MonthRun { first, last } = pattern.months
-  if first == last { return month_name(first) }
-  if words.word_for(:season(pattern.months)) is some(word) {
+  if first == last { return month_text(first) }
+  if @words.word_for(:season(pattern.months)) is some(word) {
     // A pattern keeps to calendar years, which "winter of 1923" wouldn't be taken to do.
     season = without_hyphen(word)
     return if pattern.months.is_over_new_year() and has_years {
@@ -200,7 +214,7 @@ fn months_text(pattern: Pattern, has_years: Bool, words: Vocabulary) -> Text {
     }
   }
 
-  "{month_name(first)} to {month_name(last)}"
+  "{month_text(first)} to {month_text(last)}"
 }
 
 fn ordinal_days(days: Range) -> Text {
@@ -210,12 +224,12 @@ fn ordinal_days(days: Range) -> Text {
 
 // Spells each name, leaving off the ending that it shares with the next if that's of the same kind.
 // A definition of several words, such as "first half of the", can't do without its ending.
-fn shortened(names: [Name], eras: Eras) -> List<Text> {
+fn Phraser.shortened(self, names: [Name]) -> List<Text> {
   List.filled_by(names.size, at => {
-    var mine = pieces(names[at], eras)
+    var mine = @pieces(names[at])
     is_long = names[at].word is some(word) and word.chars.any(letter => letter.is_space())
     if not is_long and names.get(at + 1) is some(next) and next.kind == names[at].kind {
-      var theirs = pieces(next, eras)
+      var theirs = @pieces(next)
       while mine.size > 1 and mine.last() == theirs.last() {
         _ = mine.pop()
         _ = theirs.pop()
@@ -226,14 +240,14 @@ fn shortened(names: [Name], eras: Eras) -> List<Text> {
   })
 }
 
-fn pieces(name: Name, eras: Eras) -> List<Text> {
+fn Phraser.pieces(self, name: Name) -> List<Text> {
   unit: List<Text> = match name.unit {
-    :day(day) => ["{day.day}", month_name(day.month), year_text(day.year, eras)]
-    :month(year, month) => [month_name(month), year_text(year, eras)]
-    :year(year) => [year_text(year, eras)]
-    :turn_of_year(year) => [turn_of_year_text(year, eras)]
-    :decade(era, lowest) => [decade_text(era, lowest, eras)]
-    :century(era, number) => [ordinal(number), "century{era_suffix(era, eras, number == 1)}"]
+    :day(day) => ["{day.day}", month_text(day.month), @year_text(day.year)]
+    :month(year, month) => [month_text(month), @year_text(year)]
+    :year(year) => [@year_text(year)]
+    :turn_of_year(year) => [@turn_of_year_text(year)]
+    :decade(era, lowest) => [@decade_text(era, lowest)]
+    :century(era, number) => [ordinal(number), "century{era_suffix(era, @eras, number == 1)}"]
   }
 
   if name.word is some(word) { [word] + unit } else { unit }
@@ -254,23 +268,23 @@ fn either(choices: [Text]) -> Text {
   if last == 0 { choices[0] } else { "{choices[..last].join(", ")} or {choices[last]}" }
 }
 
-fn month_name(month: Int) -> Text { month_names[month - 1] }
+fn month_text(month: Int) -> Text { month_names[month - 1] }
 
 // Without its era, a short year could be taken for a day, or for a year of this century.
-fn year_text(year: Int, eras: Eras) -> Text {
+fn Phraser.year_text(self, year: Int) -> Text {
   (era, number) = name.written_year(year)
-  "{number}{era_suffix(era, eras, number < 1000)}"
+  "{number}{era_suffix(era, @eras, number < 1000)}"
 }
 
-fn turn_of_year_text(year: Int, eras: Eras) -> Text {
-  is_short = eras == :where_unclear and year >= 1000 and year % 100 != 99
-  next = if is_short { ((year + 1) % 100).zero_pad(2) } else { year_text(year + 1, eras) }
-  "{year_text(year, eras)}–{next}"
+fn Phraser.turn_of_year_text(self, year: Int) -> Text {
+  is_short = @eras == :where_unclear and year >= 1000 and year % 100 != 99
+  next = if is_short { ((year + 1) % 100).zero_pad(2) } else { @year_text(year + 1) }
+  "{@year_text(year)}–{next}"
 }
 
 // Most readers take "the late 1900s" for the end of the century, which would leave out the date.
-fn decade_text(era: Era, lowest: Int, eras: Eras) -> Text {
-  "{lowest}s{era_suffix(era, eras, lowest < 1000)}{if lowest % 100 == 0 { " decade" } else { "" }}"
+fn Phraser.decade_text(self, era: Era, lowest: Int) -> Text {
+  "{lowest}s{era_suffix(era, @eras, lowest < 1000)}{if lowest % 100 == 0 { " decade" } else { "" }}"
 }
 
 table era_suffix(era: Era, eras: Eras, is_unclear: Bool) -> Str {
@@ -292,8 +306,6 @@ fn ordinal(number: Int) -> Text {
 
 const possibly = Mark { doubt: :uncertain, field: :whole }
 const around = Mark { doubt: :approximate, field: :whole }
-
-fn has_doubt_before_it(marks: Set<Mark>) -> Bool { marks.has(possibly) or marks.has(around) }
 
 // A doubt about a field is kept even if the phrase no longer states that field.
 fn with_marks(text: Str, marks: Set<Mark>, is_set_apart: Bool) -> Text {
