@@ -3,6 +3,7 @@ import ./calendar
 import ./date { Doubt, Field, Mark }
 import ./month_run { MonthRun }
 import ./name { Era, Grain, Name }
+import ./prose { Prose, defined, either, plain }
 import ./term { Pattern, Term }
 import ./vocabulary { Vocabulary, without_hyphen }
 import ./window { Range }
@@ -24,22 +25,21 @@ fn Phraser.new(terms: [Term], words: Vocabulary) -> Phraser {
 }
 
 internal fn phrase(terms: [Term], words: Vocabulary) -> Text {
-  Phraser(terms, words).clauses(terms)
+  Phraser(terms, words).clauses(terms).text
 }
 
 // Neighboring terms share a clause where they can, as in "possibly March or June 1923". A clause's
 // doubts and pattern apply to all of it and to nothing else, so ", or" sets clauses apart.
-fn Phraser.clauses(self, terms: [Term]) -> Text {
-  var clauses = List<Text>(), start = 0
+fn Phraser.clauses(self, terms: [Term]) -> Prose {
+  var clauses = List<Prose>(), start = 0
   for end in 1..=terms.size {
     if end < terms.size and share_a_clause(terms[end - 1], terms[end]) { continue }
-    text = @clause(terms[start..end])
     is_set_apart = start > 0 and needs_sometime(terms[start - 1], terms[start])
-    clauses.push(with_marks(text, terms[start].marks, is_set_apart))
+    clauses.push(with_marks(@clause(terms[start..end]), terms[start].marks, is_set_apart))
     start = end
   }
 
-  clauses.join(", or ")
+  prose.listed(clauses, ", or ")
 }
 
 internal data PeriodTexts { whole: Text, start: Text, end: Text }
@@ -48,33 +48,34 @@ internal data PeriodTexts { whole: Text, start: Text, end: Text }
 internal fn period(from: [Term], to: [Term], words: Vocabulary) -> PeriodTexts {
   phraser = Phraser(from + to, words)
   (start, end) = (phraser.clauses(from), phraser.clauses(to))
-  if undoubted_name(from) is some(first) and undoubted_name(to) is some(last) {
-    if first == last and first.kind != :day {
-      return PeriodTexts { whole: "within {start}", start, end }
-    }
-
-    if first != last and first.kind == last.kind and first.unit is :day(..) | :month(..) {
-      ends = phraser.shortened([first, last])
-      return PeriodTexts { whole: "from {ends[0]} to {ends[1]}", start, end }
-    }
-  }
 
   // The comma shows where a start that has several parts stops.
-  comma = if start.contains(", ") or start.contains(" to ") { "," } else { "" }
-  PeriodTexts {
-    whole: "from {period_end(from, start)}{comma} to {period_end(to, end)}",
-    start,
-    end,
+  comma = if start.has_parts { "," } else { "" }
+  whole = phraser.with_shared_words(from, to, start.text)
+    else "from {noun_for(from)}{start.text}{comma} to {noun_for(to)}{end.text}"
+  PeriodTexts { whole, start: take start.text, end: take end.text }
+}
+
+// As in "within 1923" or "from 5 to 9 March 1923". Returns none if the ends have nothing to share.
+fn Phraser.with_shared_words(self, from: [Term], to: [Term], start: Str) -> Text? {
+  (first, last) = (try undoubted_name(from), try undoubted_name(to))
+  if first == last {
+    return if first.kind == :day { none } else { "within {start}" }
   }
+
+  if first.kind != last.kind or first.unit is not (:day(..) | :month(..)) { return none }
+  ends = @shortened([first, last])
+  "from {ends[0].text} to {ends[1].text}"
 }
 
 fn undoubted_name(terms: [Term]) -> Name? {
   if terms is [only] and only.marks.is_empty() { plain_name(only) } else { none }
 }
 
-fn period_end(terms: [Term], text: Str) -> Text {
+// Bounds can't follow "from" or "to" by themselves.
+fn noun_for(terms: [Term]) -> Str {
   opens_with_bounds = terms[0].pattern.is_plain() and terms[0].stretch is :bounds(some(_), some(_))
-  if opens_with_bounds { "a date {text}" } else { text }
+  if opens_with_bounds { "a date " } else { "" }
 }
 
 fn share_a_clause(a: Term, b: Term) -> Bool {
@@ -129,102 +130,94 @@ fn plain_name(term: Term) -> Name? {
 }
 
 // Leaves out the clause's doubts.
-fn Phraser.clause(self, terms: [Term]) -> Text {
+fn Phraser.clause(self, terms: [Term]) -> Prose {
   first = terms[0]
   match first.stretch {
-    :named(_) => {
-      names = terms.flat_map(term => term.stretch.names())
-      @within_names(first.pattern, names)
-    }
+    :named(_) => @within_names(first.pattern, terms.flat_map(term => term.stretch.names()))
     :bounds(none, none) => @within_all_time(terms.map(term => term.pattern))
     :bounds(some(from), some(to)) => {
       [start, end] = @shortened([from, to])[..] else panic("each name has a spelling")
-      @within_bounds(first.pattern, "between {start} and {end}")
+      @within_bounds(first.pattern, prose.between(start, end))
     }
-    :bounds(some(from), none) =>
-      @one_sided(first.pattern, spell(@pieces(from)), "later", "no earlier than")
-    :bounds(none, some(to)) =>
-      @one_sided(first.pattern, spell(@pieces(to)), "earlier", "no later than")
+    :bounds(some(from), none) => @one_sided(first.pattern, from, "later", "no earlier than")
+    :bounds(none, some(to)) => @one_sided(first.pattern, to, "earlier", "no later than")
   }
 }
 
-fn Phraser.within_names(self, pattern: Pattern, names: [Name]) -> Text {
-  article = if names[0].unit is :decade(..) | :century(..) { "the " } else { "" }
-  list = article + either(@shortened(names))
+fn Phraser.within_names(self, pattern: Pattern, names: [Name]) -> Prose {
+  var list = either(@shortened(names))
+  if names[0].unit is :decade(..) | :century(..) { list = list.after("the ") }
   if pattern.is_plain() { return list }
   if pattern.has_months() and names[0].kind == :year {
-    return "{@day_in_year(pattern, true)} of {list}"
+    return @day_in_year(pattern, true).then(" of ", list)
   }
 
   if not pattern.has_months() and names[0].kind == :month {
-    return "{ordinal_days(pattern.days)} of {list}"
+    return ordinal_days(pattern.days).then(" of ", list)
   }
 
-  @within_bounds(pattern, "in {list}")
+  @within_bounds(pattern, list.after("in "))
 }
 
-fn Phraser.within_all_time(self, patterns: [Pattern]) -> Text {
+fn Phraser.within_all_time(self, patterns: [Pattern]) -> Prose {
   first = patterns[0]
-  if first.is_plain() { return "an unknown date" }
+  if first.is_plain() { return plain("an unknown date") }
   if not first.has_months() {
-    return "{ordinal_days(first.days)} of an unknown month and year"
+    return ordinal_days(first.days).before(" of an unknown month and year")
   }
 
-  "{either(patterns.map(pattern => @day_in_year(pattern, false)))} of an unknown year"
+  either(patterns.map(pattern => @day_in_year(pattern, false))).before(" of an unknown year")
 }
 
-fn Phraser.within_bounds(self, pattern: Pattern, bounds: Str) -> Text {
+fn Phraser.within_bounds(self, pattern: Pattern, take bounds: Prose) -> Prose {
   if pattern.is_plain() { return bounds }
   if not pattern.has_months() {
-    return "{ordinal_days(pattern.days)} of an unknown month {bounds}"
+    return ordinal_days(pattern.days).then(" of an unknown month ", bounds)
   }
 
-  "{@day_in_year(pattern, true)} of an unknown year {bounds}"
+  @day_in_year(pattern, true).then(" of an unknown year ", bounds)
 }
 
-fn Phraser.one_sided(self, pattern: Pattern, bound: Str, side: Str, limit: Str) -> Text {
-  if pattern.is_plain() { "{bound} or {side}" } else { @within_bounds(pattern, "{limit} {bound}") }
+// A bound is a day, a month or a year, so it has none of the caller's words.
+fn Phraser.one_sided(self, pattern: Pattern, bound: Name, side: Str, limit: Str) -> Prose {
+  text = spell(@pieces(bound))
+  if pattern.is_plain() { return plain("{text} or {side}") }
+  @within_bounds(pattern, plain("{limit} {text}"))
 }
 
 // Words a pattern that restricts the month, as in "late March" or "summer".
-fn Phraser.day_in_year(self, pattern: Pattern, has_years: Bool) -> Text {
-  months = @months_text(pattern, has_years)
-  days = pattern.days
-  if not pattern.has_days() { return months }
-  if not pattern.months.is_single() {
-    return "{ordinal_days(days)} of an unknown month in {months}"
+fn Phraser.day_in_year(self, pattern: Pattern, has_years: Bool) -> Prose {
+  Pattern { months, days } = pattern
+  if not pattern.has_days() { return @month_run(months, has_years) }
+  if not months.is_single() {
+    return ordinal_days(days).then(" of an unknown month in ", @month_run(months, has_years))
   }
 
-  last = min(days.last, calendar.longest_month_length(pattern.months.first))
-  if days.first == last { return "{last} {months}" }
-  if @words.word_for(:part_of_month(days)) is some(word) { return spell([word, months]) }
-  "{days.first} to {last} {months}"
+  month = month_text(months.first)
+  last = min(days.last, calendar.longest_month_length(months.first))
+  if days.first == last { return plain("{last} {month}") }
+  if @words.word_for(:part_of_month(days)) is some(word) { return defined(spell([word, month])) }
+  prose.range("{days.first}", "{last} {month}")
 }
 
-fn Phraser.months_text(self, pattern: Pattern, has_years: Bool) -> Text {
-  MonthRun { first, last } = pattern.months
-  if first == last { return month_text(first) }
-  if @words.word_for(:season(pattern.months)) is some(word) {
-    // A pattern keeps to calendar years, which "winter of 1923" wouldn't be taken to do.
-    season = without_hyphen(word)
-    return if pattern.months.is_over_new_year() and has_years {
-      "the {season} months"
-    } else {
-      season
-    }
-  }
+fn Phraser.month_run(self, run: MonthRun, has_years: Bool) -> Prose {
+  if run.is_single() { return plain(month_text(run.first)) }
+  word = @words.word_for(:season(run))
+    else return prose.range(month_text(run.first), month_text(run.last))
 
-  "{month_text(first)} to {month_text(last)}"
+  // A pattern keeps to calendar years, which "winter of 1923" wouldn't be taken to do.
+  season = defined(without_hyphen(word))
+  if run.is_over_new_year() and has_years { season.after("the ").before(" months") } else { season }
 }
 
-fn ordinal_days(days: Range) -> Text {
+fn ordinal_days(days: Range) -> Prose {
   first = "the {ordinal(days.first)}"
-  if days.is_single() { first } else { "{first} to {ordinal(days.last)}" }
+  if days.is_single() { plain(first) } else { prose.range(first, ordinal(days.last)) }
 }
 
 // Spells each name, leaving off the ending that it shares with the next if that's of the same kind.
 // A definition of several words, such as "first half of the", can't do without its ending.
-fn Phraser.shortened(self, names: [Name]) -> List<Text> {
+fn Phraser.shortened(self, names: [Name]) -> List<Prose> {
   List.filled_by(names.size, at => {
     var mine = @pieces(names[at])
     is_long = names[at].word is some(word) and word.chars.any(letter => letter.is_space())
@@ -236,7 +229,7 @@ fn Phraser.shortened(self, names: [Name]) -> List<Text> {
       }
     }
 
-    spell(mine)
+    if names[at].word is none { plain(spell(mine)) } else { defined(spell(mine)) }
   })
 }
 
@@ -261,11 +254,6 @@ fn spell(pieces: [Text]) -> Text {
   }
 
   without_hyphen(text)
-}
-
-fn either(choices: [Text]) -> Text {
-  last = choices.size - 1
-  if last == 0 { choices[0] } else { "{choices[..last].join(", ")} or {choices[last]}" }
 }
 
 fn month_text(month: Int) -> Text { month_names[month - 1] }
@@ -308,26 +296,23 @@ const possibly = Mark { doubt: :uncertain, field: :whole }
 const around = Mark { doubt: :approximate, field: :whole }
 
 // A doubt about a field is kept even if the phrase no longer states that field.
-fn with_marks(text: Str, marks: Set<Mark>, is_set_apart: Bool) -> Text {
-  var marked = ""
-  if marks.has(possibly) { marked.add("possibly ") }
+fn with_marks(take clause: Prose, marks: Set<Mark>, is_set_apart: Bool) -> Prose {
   if is_set_apart {
-    marked.add(if marks.has(around) { "sometime around " } else { "sometime in " })
+    clause = clause.after(if marks.has(around) { "sometime around " } else { "sometime in " })
   } else if marks.has(around) {
-    marked.add(if text.starts_with("between ") { "roughly " } else { "around " })
+    clause = clause.after(if clause.opening == :between { "roughly " } else { "around " })
   }
 
-  marked.add(text)
+  if marks.has(possibly) { clause = clause.after("possibly ") }
 
-  var notes = List<Text>()
+  var notes = List<Prose>()
   for field in Field.all {
     for doubt in Doubt.all {
       mark = Mark { doubt, field }
       if not marks.has(mark) or mark == possibly or mark == around { continue }
-      notes.push(if field == :whole { doubt.name } else { "{field.name} {doubt.name}" })
+      notes.push(plain(if field == :whole { doubt.name } else { "{field.name} {doubt.name}" }))
     }
   }
 
-  if not notes.is_empty() { marked.add(" ({notes.join(", ")})") }
-  marked
+  if notes.is_empty() { clause } else { clause.then(" (", prose.listed(notes, ", ")).before(")") }
 }
