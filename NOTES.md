@@ -64,11 +64,11 @@
   the 1920s or possibly 1928, with an end of 1925, is "from possibly the early or mid-1920s to
   1925". Otherwise what's left of its end takes on the other end's marks. Either way the end is cut
   to its possible days, unless it's tighter with the remaining alternatives left whole.
-- With years only, a period's ends become whole years before one narrows the other. An answer with
-  extra time is then sure only if the years that are left of each alternative all lie within the
-  years that one alternative could really be in. If the phrase adds a whole year, that must also be
-  true of those alternatives uncut. So `[192X,1923-08]/1923-03` is sure. `[192X-08,1923]/1923-03`
-  isn't, since 1920 to 1923 is left of its first alternative, which could really be in 1920 to 1922.
+- With years only, a period with extra time is sure only if the whole years that are left of each
+  alternative all lie within the years that one alternative could really be in. So
+  `[192X,1923-08]/1923-03` is sure. `[192X-08,1923]/1923-03` isn't, since 1920 to 1923 is left of
+  its first alternative, which could really be in only 1920 to 1922. If the phrase adds a whole
+  year, each alternative that's left must also lie, uncut, within the years of one that's possible.
 
 ### EDTF
 - `-0000` is the year 0, so `-000X` is -9 to 0. `-XXXX` is refused, since it could mean either the

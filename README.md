@@ -1,10 +1,15 @@
 # circa
-Words partly known dates and periods in English, as in "the late 1920s" or "March of an unknown
-year", without inventing precision. You say what you know, and what words such as early and late
-mean. You get the tightest conventional phrase that covers it, a sort key, and any extra time that
-the phrase admits. It also reads and writes the EDTF text that catalogs hold.
+Archives, family histories and photo libraries hold dates that are only partly known. This Stet
+package puts such dates and periods into English without inventing precision, as in "the late 1920s"
+or "March of an unknown year".
 
-Add it to a Stet program with `stet add PATH/TO/THIS/FOLDER local/circa`.
+You say what you know about a date, and what words such as early and late mean. The package gives
+you the tightest conventional phrase that covers every possibility, a key to sort by, and any extra
+time that the phrase admits. It also reads and writes EDTF, the date format that many catalogs use.
+
+## Wording a date
+Add the package to your Stet program with `stet add PATH/TO/THIS/FOLDER local/circa`. Then put this
+in src/main.stet, and start it with `stet run`. Each comment shows what its line prints.
 
 ```stet
 import local/circa { Date, Style, Vocabulary }
@@ -26,9 +31,15 @@ fn main() {
   Console.print(period.text)  // from the late 1920s to possibly March 1931
 }
 ```
-demo/main.stet is a longer example, which sorts and labels a box of photos.
 
-## Describing a date
+A `Date` holds what you know, a `Vocabulary` holds your words, and a `Style` turns a date into a
+phrase. Here "late" means the years 6 to 9 of a decade, so "the late 1920s" also admits 1929, which
+is reported as extra time. There's a longer example in demo/main.stet, which sorts and labels a box
+of photos.
+
+## Saying what you know
+These calls build a date.
+
 | Call | Its phrase, with `Vocabulary.thirds()` |
 |-|-|
 | `Date(1923, 3, 5)` | 5 March 1923 |
@@ -46,8 +57,8 @@ demo/main.stet is a longer example, which sorts and labels a box of photos.
 
 There are also `Date.not_after` and `Date.after`. A mark is `:uncertain`, `:approximate` or
 `:inferred`, and is on the whole date or on its `:year`, `:month` or `:day`. It never widens the
-date. A description that no day fits fails with a `DateError`, as does a bound with no limit on
-either side, such as March of an unknown year.
+date, so a period from 1851 to around 1850 is refused. A description that no day fits fails with a
+`DateError`, as does a bound with no limit on either side, such as March of an unknown year.
 
 For `between`, `not_before` and `not_after`, a bound that's open on the side that's needed sets no
 limit, and still passes on its marks. So between "before 1850" and 1900 is "1900 or earlier".
@@ -79,72 +90,29 @@ of the" to get "the first half of the 20th century".
 A season of all twelve months, such as a fiscal year from 4 to 3, names a stretch: "fiscal year
 1923–24". Months with no year are worded as if it weren't defined.
 
+## Choosing a style
+A Style needs only its `words`, and has three other settings.
+
+| Setting | Default | What it does |
+|-|-|-|
+| `mode` | `:conventional` | A conventional phrase is short, and may admit extra days. An `:exact` one admits none, however long that makes it. |
+| `max_names` | 2 | A conventional phrase joins at most this many names with "or", as in "1921 or 1923". |
+| `years_only` | false | If it's true, a phrase leaves out days and months. |
+
 ## What you get
-`style.describe(date)` returns:
-- `text`, the phrase.
-- `key`, an Int to sort by. It needs all 64 bits, and is the same in every style.
-- `admitted`, a Date of all that the phrase admits.
-- `extra`, a Date of what the phrase admits and your description doesn't, or none.
-- `is_surely_tightest`, which is false if the search stopped early and the phrase has extra time.
-  Those are the labels to check by hand. It's always true in exact mode, and with one or two names,
-  but for one kind of period with years only (see below).
+`style.describe(date)` returns a `Wording` with five fields.
+- `text` is the phrase.
+- `key` is an Int to sort by. It needs all 64 bits, and is the same in every style.
+- `admitted` is a Date of all that the phrase admits.
+- `extra` is a Date of what the phrase admits and your description doesn't, or none.
+- `is_surely_tightest` is false if a tighter phrase may have been missed, so those are the labels to
+  check by hand. We call an answer "sure" if it's true. An answer is always sure if it has no extra
+  time. It's also sure with one or two names, except for some periods with years only.
 
-`style.describe_period(start, end)` returns a `text`, `is_surely_tightest` and a `key`, which sorts
-among those of dates, and a `start` and an `end` that each have their own `text`, `admitted` and
+`style.describe_period(start, end)` takes a Date for each end, and fails if the period would have to
+end before it starts. It returns a `text`, `is_surely_tightest` and a `key`, which sorts among those
+of dates. It also returns a `start` and an `end`, which each have their own `text`, `admitted` and
 `extra`.
-
-**Keys** sort by earliest day, and then the wider first, so 1923 comes before January 1923. A date
-with no earliest day goes just after its latest one, so "1922 or earlier" comes after 31 December
-1922 and before 1923. Dates with neither, such as those with no year, come last, by month and day.
-A period sorts like a date from its earliest start to its latest end. If it has no earliest start,
-it goes just after its latest possible start, or last if it has none of those either.
-
-**A conventional phrase** joins at most `max_names` names with "or", which is 2 unless you set it in
-the Style. A name is a day, month, year, decade or century, or one of your words for a part of one,
-and it keeps a month, season or day that all of its dates share. Each run of alternatives, in date
-order, gets one name or two neighbors of the same kind. Of all such phrases, the one that admits the
-fewest days is chosen, and a day that two names admit counts once. Where no name reaches a run, the
-phrase gives bounds: "between 1890 and 1960". It gives them nowhere else, so one name can be tighter
-than two. An alternative is never split or taken out of its order, so the same days can get a looser
-phrase if they're described in another way.
-
-**An alternative that lies within another** never adds extra time to a sure phrase, since its run
-may leave it out. So "before 1900, March of any year, or 1850" is "1899 or earlier, or March of an
-unknown year". If it gets no name of its own, its marks go on one that covers it.
-
-**A period's two phrases** are chosen together, so that its ends' extra days add up to the fewest.
-A start isn't extra if it would come after every end, so a period that starts between 1934 and 1945
-and ends in 1945 is "from the mid-20th century to 1945". An alternative that the other end rules out
-never adds extra time to a sure period, so `[1890..1960,1990]/1925` is "from a date between 1890 and
-1960 to 1925".
-
-**"Sometime in"** keeps a name from seeming to share the day or month before it, as in "5 March
-1921, or possibly sometime in 1923". A clause that's just names gets it if the clause before states
-anything of a smaller size. The three sizes are a day or a part of a month; a month, a season or a
-part of a year; and a year or anything longer. Years or months with no "possibly" or "around" get it
-after any clause that isn't just names of the same kind: "the early 1920s, or sometime in 1950". An
-approximate one says "sometime around". Bounds never get it, and a period's end doesn't get it on
-account of the start.
-
-**Eras.** Years and decades before 1000, and the 1st century, say "AD". If a phrase gives any year,
-decade or century BC, then every one that's AD says so: "from 1500 BC to 1200 AD". For a period, a
-BC at either end counts for the whole text and for both ends' own texts.
-
-**An exact phrase** is the conventional one if that adds nothing. Otherwise it uses as many names
-and bounds as it needs. Each end of an exact period is worded by itself, so its words may differ
-from the conventional period's even where that adds nothing.
-
-A date takes about 10 µs to word. Time grows with the square of its alternatives, to about a second
-for 5,000. It's much slower with a `max_names` of 3 or more: 2,000 alternatives with three names, or
-1,000 that are all listed, take up to 9 s. Alternatives that lie within others can take a second
-search, and the worst lists of 5,000 that were tried took 7 s with two names. A period may also be
-searched twice if it lists an alternative that its other end rules out.
-
-With `max_names` of 3 or more, the search for the tightest phrase stops after a fixed amount of
-work, which takes up to a second or so. That has been seen from about ten alternatives up, where
-they overlap heavily, and from about a hundred where many lie within others. If a tighter phrase may
-have been missed, `is_surely_tightest` is false, and every other rule still holds. With the default
-of 2, the search always finishes.
 
 ## Showing years only
 Set `years_only` in the Style for a timeline or a family tree. It's off unless you ask for it.
@@ -171,9 +139,7 @@ end stays open. Decades, centuries, your words for their parts and `max_names` w
 - `extra` goes by your description, so for 5 March 1923 it's the other 364 days.
 - **An exact phrase still adds no time.** In exact mode the setting applies only where whole years
   add none, so 5 March 1923 stays "5 March 1923".
-- `is_surely_tightest` compares phrases that give years only. It's also false for a period if whole
-  years bring back one that the other end ruled out. A start of 1900 or August 1923, with an end of
-  March 1923, is "from 1900 or 1923 to 1923".
+- `is_surely_tightest` compares just the phrases that give years only.
 
 ## Reading and writing EDTF
 ```stet
@@ -240,7 +206,38 @@ wording, so a start isn't extra if it would come after every end.
 Reading takes about 1 µs for each alternative. Writing 5,000 usually takes under half a second, and
 took 2.4 s when each was listed out over 200 years.
 
-## What's proved
+## Limits
+The examples here are EDTF, worded with `Vocabulary.thirds()` and two names.
+
+**Years only can bring back a year or a doubt that was ruled out.** A period's ends become whole
+years before one narrows the other. So `[1900,1923-08]/1923-03` is "from 1900 or 1923 to 1923",
+though it can't start in August 1923, and that answer isn't sure. `[1923-01,1923-08?]/1923-03` is
+"from possibly 1923 to 1923", though the only doubt was on August. The test for a year that came
+back is cautious, so a period can be unsure with no need. `[192X-08,1923]/1923-03` is "from the
+1920s to 1923" and isn't sure, though no phrase in years is tighter.
+
+**A narrowed end can take a doubt from an impossible alternative of the other end.** It takes on all
+of that end's marks. So `[1923,1950]/[1800?,1930]` is "from possibly 1923 to 1930", though the only
+doubt was on 1800.
+
+**Long lists with many names are slow, and exact mode lists them much faster.** One date takes about
+10 µs to word. With two names, the time grows with the square of its alternatives, to about a second
+for 5,000. The worst lists of that size that were tried, in which many lie within others, took 7 s.
+With three names, 5,000 scattered days take 20 to 30 s. With a name for each, 1,000 take 3 or 4 s,
+2,000 take 20 to 30 s, and 5,000 take minutes. To list them all, use exact mode and leave
+`max_names` at 2, which takes under a second for 5,000.
+
+**With three names or more, the search for the tightest phrase can stop early.** It stops after a
+fixed amount of work, which takes up to a second or so. That has been seen from about ten
+alternatives up, where they overlap heavily, and from about a hundred where many lie within others.
+If a tighter phrase may have been missed, the answer isn't sure, and every other rule still holds.
+
+## What's proved and what's only tested
+In short, it's proved that an answer's extra time is right, and that a date with an earlier first
+day sorts first. Every call checks that its answer has lost no day or doubt. The English itself, and
+the choice of the tightest phrase, are only tested.
+
+### Proved
 These hold for every call that returns. Here, what a phrase or an EDTF text "admits" means its
 answer's `admitted`. That the text itself says the same is only tested.
 - A Date allows just the days that its fields, alternatives and narrowing say, and `marked`,
@@ -264,9 +261,10 @@ answer's `admitted`. That the text itself says the same is only tested.
 - The extra time of a written date, or of a written period's end, is exact in the same way as a
   wording's.
 
-**Checked on every call,** which panics if the check fails. An answer that passes is proved to keep
-these rules, and the check for lost days and doubts is proved to pass whatever keeps them all. That
-the search always finds such an answer is only tested.
+### Checked on every call
+A call panics if one of these checks fails. An answer that passes is proved to keep these rules, and
+the check for lost days and doubts is proved to pass whatever keeps them all. That the search always
+finds such an answer is only tested.
 - A phrase admits every day that a date allows, and every start and end that a period allows.
 - Each day of a date, and each possible start and end of a period, keeps its marks of doubt. An end
   whose phrase leaves out a day that it was given has the other end's marks too.
@@ -275,39 +273,87 @@ the search always finds such an answer is only tested.
 - What's written has every day of a date or of a period's ends in its `admitted`, with every doubt,
   inferred as uncertain. That comes from reading back each plain form and range that's written.
 
-**Only tested.** Generated dates lie around 1900 and around 1 BC, and use two vocabularies. Outside
-one test, nearly all have at most one mark on each alternative.
-- That the English admits the days that `admitted` does, keeps every mark, has none that you didn't
-  give, and keeps to `max_names`. An independent reader parses generated phrases back, and compares
-  them with their descriptions day by day. It knows only definitions of one word.
-- That a season of twelve months changes no answer for months with no year.
-- That "sometime in" is on just the clauses that need it.
-- That a phrase which says BC gives every era, for years up to about 15,000.
-- That `before` and `after` accept a bound that has the limit they need.
-- That no unknown month or day is stated as fact. Each clause of a date or a period has to be true
-  of a whole alternative, and to name only months and days that come from what was known of it, or
-  limits that are worked out from those.
-- That the phrase is the tightest, against a search of every conventional phrase. That covers dates
+### Only tested
+Tests try these on examples and on generated dates. Most of those dates lie around 1900 or around
+1 BC, use one of two vocabularies, and have at most one mark on each alternative.
+- The English admits the days that `admitted` does, keeps every mark, has none that you didn't give,
+  and keeps to `max_names`. An independent reader parses generated phrases back, and compares them
+  with their descriptions day by day. It knows only definitions of one word.
+- A season of twelve months changes no answer for months with no year.
+- "Sometime in" is on just the clauses that need it. "Roughly", and the comma after a period's
+  start, go where they should even if your own words have "between" or "to" in them.
+- A phrase that says BC gives every era. That's tried for years up to about 15,000.
+- `before` and `after` accept a bound that has the limit they need.
+- No unknown month or day is stated as fact. Each clause of a date or a period has to be true of a
+  whole alternative, and to name only months and days that come from what was known of it, or limits
+  that are worked out from those.
+- The phrase is the tightest, compared with a search of every conventional phrase. That covers dates
   of up to six alternatives and periods of up to three at each end, including those with an open
   end, with no year, or that no name reaches. The rules for ties are tested in the same way as far
   as a date's doubted days, and beyond that by examples.
-- That listing an alternative within another never loosens a sure phrase, for a date or a period.
-- That listing an alternative which the other end rules out never loosens a sure period.
-- That a search which may have missed a tighter phrase says so. Sure answers for longer lists are
-  compared with those for fewer names, and searches that are cut short with full ones.
-- That an answer is sure with one or two names, and for short lists.
-- That years only gives the phrase for whole years that are built by hand, states nothing finer than
-  a year, and words a date that's already whole years as before. That a period has the same key, is
-  refused just as without it, and is sure only if no pair of phrases in years is tighter.
-- The rest of the order of keys: the wider first, what goes just before "1922 or earlier", and dates
-  with no year.
-- That an EDTF text is read whole, as the date or period that you'd build by hand, or else refused.
-  A separate model of the forms is compared on every one-character slip in a set of texts, and on
+- Listing an alternative that lies within another, or that a period's other end rules out, never
+  loosens a sure answer.
+- A search that may have missed a tighter phrase says so. Sure answers for longer lists are compared
+  with those for fewer names, and searches that are cut short with full ones.
+- An answer is sure with one or two names, and for short lists, unless it's a period in years only.
+- Years only gives the phrase for whole years that are built by hand, and states nothing finer than
+  a year. It makes no difference to a date that's already whole years, to a period's key, or to
+  whether a period is refused. A period is sure only if no pair of phrases in years is tighter.
+- The rest of the order of keys is right: the wider date comes first, and dates with no earliest day
+  or no year go in their places.
+- An EDTF text is read whole, as the date or period that you'd build by hand, or else refused. A
+  separate model of the forms is compared on every one-character slip in a set of texts, and on
   splices of them. A refusal's reason and place are tested by examples.
-- That a whole written text reads back as its `admitted`, gains no doubt or day unless it's widened,
-  and has the shortest forms. Their order and the places of their marks are tested by examples.
-- That the checks above pass for those generated dates, including ones with up to three marks on
-  each alternative, and that a period's search comes to an end.
-- Day counts.
-- That long lists are worded in good time, and that narrowing a date again and again doesn't swell
-  it.
+- A whole written text reads back as its `admitted`, gains no doubt or day unless it's widened, and
+  has the shortest forms. Their order and the places of their marks are tested by examples.
+- The checks on every call pass, even with up to three marks on each alternative, and a period's
+  search comes to an end.
+- `day_count()` gives the right number.
+- Long lists are worded in good time, and narrowing a date again and again doesn't swell it.
+
+## The fine print
+You don't need this section to use the package. It says how a phrase is chosen and how keys sort,
+and NOTES.md has the smaller rules.
+
+**A conventional phrase** joins at most `max_names` names with "or", which is 2 unless you set it in
+the Style. A name is a day, month, year, decade or century, or one of your words for a part of one,
+and it keeps a month, season or day that all of its dates share. Each run of alternatives, in date
+order, gets one name or two neighbors of the same kind. Of all such phrases, the one that admits the
+fewest days is chosen, and a day that two names admit counts once. Where no name reaches a run, the
+phrase gives bounds: "between 1890 and 1960". It gives them nowhere else, so one name can be tighter
+than two. The years 1899 to 1902 are "between 1899 and 1902" with one, and "the late 1890s or early
+1900s decade" with two. An alternative is never split or taken out of its order, so the same days
+can get a looser phrase if they're described in another way.
+
+**An alternative that lies within another** never adds extra time to a sure phrase, since its run
+may leave it out. So "before 1900, March of any year, or 1850" is "1899 or earlier, or March of an
+unknown year". If it gets no name of its own, its marks go on one that covers it.
+
+**A period's two phrases** are chosen together, so that its ends' extra days add up to the fewest.
+A start isn't extra if it would come after every end, so a period that starts between 1934 and 1945
+and ends in 1945 is "from the mid-20th century to 1945". An alternative that the other end rules out
+never adds extra time to a sure period, so `[1890..1960,1990]/1925` is "from a date between 1890 and
+1960 to 1925".
+
+**"Sometime in"** keeps a name from seeming to share the day or month before it, as in "5 March
+1921, or possibly sometime in 1923". A clause that's just names gets it if the clause before states
+anything of a smaller size. The three sizes are a day or a part of a month; a month, a season or a
+part of a year; and a year or anything longer. Years or months with no "possibly" or "around" get it
+after any clause that isn't just names of the same kind: "the early 1920s, or sometime in 1950". An
+approximate one says "sometime around". Bounds never get it, and a period's end doesn't get it on
+account of the start.
+
+**Eras** are given where they're needed. Years and decades before 1000, and the 1st century, say
+"AD". If a phrase gives any year, decade or century BC, then every one that's AD says so: "from 1500
+BC to 1200 AD". For a period, a BC at either end counts for the whole text and for both ends' own
+texts.
+
+**An exact phrase** is the conventional one if that adds nothing. Otherwise it uses as many names
+and bounds as it needs. Each end of an exact period is worded by itself, so its words may differ
+from the conventional period's even where that adds nothing.
+
+**Keys** sort by earliest day, and then the wider first, so 1923 comes before January 1923. A date
+with no earliest day goes just after its latest one, so "1922 or earlier" comes after 31 December
+1922 and before 1923. Dates with neither, such as those with no year, come last, by month and day.
+A period sorts like a date from its earliest start to its latest end. If it has no earliest start,
+it goes just after its latest possible start, or last if it has none of those either.
