@@ -1,10 +1,10 @@
-// What becomes of the alternatives of a period's end that the other end leaves no day of.
-// The whole of each alternative that has a day in the range.
+// What becomes of the alternatives of a period's end that the other end wholly rules out.
 import ./calendar { Day }
 import ./date { Alternative, Date, DateError, Doubt, Field, Mark, has_mark }
 import ./outline { Outline }
 import ./window { Range, Window }
 
+// The whole of each alternative that has a day in the range.
 internal fn reaching(date: Date, range: Range) -> Date fails DateError {
   claim every day: Day {
     if date.allows(day) and range.has(day.position()) { succeeds and result.allows(day) }
