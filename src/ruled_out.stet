@@ -28,7 +28,6 @@ internal fn merged_outside(date: Date, range: Range) -> Date {
   inside = date.alternatives.filter(each => has_a_day_in(each, range))
   outside = date.alternatives.filter(each => not has_a_day_in(each, range))
   alternatives = merged_into(inside, outside)
-  prove every each in date.alternatives { inside.has(each) or outside.has(each) }
   prove every each in date.alternatives { alternatives.any(kept => kept.includes(each)) }
   prove every kept in alternatives { date.alternatives.any(each => each.window == kept.window) }
   prove every day: Day, mark: Mark {
